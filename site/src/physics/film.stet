@@ -1,0 +1,75 @@
+// A motion of a frame, as a list of poses. The page draws a moving frame only from a Film, and a
+// Film refuses any pose that the bars wouldn't allow, so a fault in the physics can't be shown.
+import /site/src/rules/frame { Frame }
+import /site/src/rules/rigidity { Bar, Joint }
+import ./point { Point }
+
+// Where each joint is.
+pub type Pose = List<Point>
+
+// In centimeters, how far a bar's length may be off, and how far a joint may go between poses.
+const length_tolerance = 0.05
+const longest_step = 15.0
+
+pub fn place_of(joint: Joint) -> Point { Point { x: F64(joint.x), y: F64(joint.y) } }
+
+pub fn rest_pose(joints: [Joint]) -> Pose { joints.map(place_of) }
+
+pub type Film { joints: List<Joint>, bars: List<Bar>, pub readonly poses: List<Pose> }
+  claim every at in 0..@poses.size {
+    is_possible(@joints, @bars, @poses[at])
+      and is_near(if at == 0 { rest_pose(@joints) } else { @poses[at - 1] }, @poses[at])
+  }
+
+// The feet are where they were pinned, nothing is below the floor, and every bar has its length.
+fn is_possible(joints: [Joint], bars: [Bar], pose: [Point]) -> Bool {
+  pose.size == joints.size
+    and (every at, joint in joints {
+      if joint.is_foot { pose[at] == place_of(joint) } else { pose[at].y >= 0.0 }
+    })
+    and bars.all(bar => bar.fits(joints) and keeps_length(joints, bar, pose))
+}
+
+fn keeps_length(joints: [Joint], bar: Bar, pose: [Point]) -> Bool {
+  length = place_of(joints[bar.from]).distance_to(place_of(joints[bar.to]))
+  pose[bar.from].distance_to(pose[bar.to]).is_near(length, length_tolerance)
+}
+
+fn is_near(before: [Point], after: [Point]) -> Bool {
+  before.size == after.size
+    and every at in 0..after.size { before[at].distance_to(after[at]) <= longest_step }
+}
+
+pub fn Film.new(frame: Frame) -> Film {
+  claim result.joints == frame.joints and result.bars == frame.bars
+
+  Film { joints: frame.joints, bars: frame.bars, poses: [] }
+}
+
+// Returns false, and records nothing, if the frame couldn't go from its last pose to this one.
+pub fn Film.record(edit self, pose: Pose) -> Bool {
+  before = if @poses.is_empty() { rest_pose(@joints) } else { @poses[@poses.size - 1] }
+  if not is_possible(@joints, @bars, pose) or not is_near(before, pose) { return false }
+  @poses.push(pose)
+  true
+}
+
+// The pose after this many steps. A film starts at rest, and stays where it ends.
+pub fn Film.pose_at(self, steps: Int) -> Pose {
+  claim is_possible(@joints, @bars, result) or identical(result, rest_pose(@joints))
+
+  shown = min(steps, @poses.size)
+  if shown <= 0 { rest_pose(@joints) } else { @poses[shown - 1] }
+}
+
+pub fn Film.ending(self) -> Pose { @pose_at(@poses.size) }
+
+// How far from its place the joint that moves most has ended up.
+pub fn Film.travel(self) -> F64 {
+  var furthest = 0.0
+  for at, place in @ending() {
+    furthest = max(furthest, place.distance_to(place_of(@joints[at])))
+  }
+
+  furthest
+}
