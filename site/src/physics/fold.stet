@@ -1,0 +1,129 @@
+// Films of a frame that folds under its own weight, or sways on its hinges.
+//
+// Each small step lets the joints coast, and then nudges them until every bar has its length again.
+import /site/src/rules/frame { Frame }
+import ./film { Film, Pose, rest_pose }
+import ./slack { Flow, Slack, plus, scaled }
+
+pub const poses_a_second = 60
+
+const longest_fall = 3 * poses_a_second
+const steps_a_pose = 6
+const step_seconds = 1.0 / F64(poses_a_second * steps_a_pose)
+
+// In centimeters and seconds. Gravity is gentler than Earth's, to give the eye time to follow.
+const gravity = 620.0
+const first_shove = 55.0
+const top_speed = 480.0
+const drag = 0.5
+const floor_friction = 6.0
+
+// The nudging stops when no bar is off by this much, which is well inside what a Film accepts.
+const settled_error = 0.01
+const most_sweeps = 400
+
+// A sway goes about 9 centimeters each way.
+const sway_poses = 45
+const sway_step = 0.2
+
+// The frame starts along its remaining hinges, and falls until the bars or the floor stop it.
+pub fn collapse(frame: Frame) -> Film {
+  var body = Body(frame, scaled(Slack(frame).lean(), first_shove)), film = Film(frame)
+  for _ in 0..longest_fall {
+    for _ in 0..steps_a_pose {
+      body.feel_forces()
+      body.coast(step_seconds)
+    }
+
+    if not film.record(body.pose) { break }
+  }
+
+  film
+}
+
+pub type Sway { forward: Film, backward: Film }
+
+pub fn Sway.new(frame: Frame) -> Sway {
+  lean = Slack(frame).lean()
+  Sway { forward: drift(frame, lean), backward: drift(frame, scaled(lean, -1.0)) }
+}
+
+// `swing` runs from -1 to 1, and the frame is at rest at 0.
+pub fn Sway.pose_at(self, swing: F64) -> Pose {
+  steps = (swing.abs() * F64(sway_poses)).round().to_int_clamped(0, sway_poses)
+  if swing < 0.0 { @backward.pose_at(steps) } else { @forward.pose_at(steps) }
+}
+
+fn drift(frame: Frame, take flow: Flow) -> Film {
+  var body = Body(frame, flow), film = Film(frame)
+  for _ in 0..sway_poses {
+    body.coast(sway_step)
+    if not film.record(body.pose) { break }
+  }
+
+  film
+}
+
+// `from_share` and `to_share` are how much of a nudge each end takes. A foot takes none.
+type Rod { from: Size, to: Size, length: F64, from_share: F64, to_share: F64 }
+
+type Body { rods: List<Rod>, is_foot: List<Bool>, pose: Pose, velocities: Flow }
+
+fn Body.new(frame: Frame, take velocities: Flow) -> Body {
+  pose = rest_pose(frame.joints)
+  is_foot = frame.joints.map(joint => joint.is_foot)
+  rods = frame.bars.map(bar => Rod {
+    from: bar.from,
+    to: bar.to,
+    length: pose[bar.from].distance_to(pose[bar.to]),
+    from_share: share(is_foot[bar.from], is_foot[bar.to]),
+    to_share: share(is_foot[bar.to], is_foot[bar.from]),
+  })
+
+  Body { rods, is_foot, pose, velocities }
+}
+
+table share(is_foot: Bool, is_other_foot: Bool) -> F64 {
+  true  | _     => 0.0
+  false | true  => 1.0
+  false | false => 0.5
+}
+
+fn Body.feel_forces(edit self) {
+  for joint, edit velocity in @velocities {
+    if @is_foot[joint] { continue }
+    velocity.y -= gravity * step_seconds
+    if @pose[joint].y <= 0.0 { velocity.x *= 1.0 - floor_friction * step_seconds }
+    velocity *= min(1.0 - drag * step_seconds, top_speed / velocity.length())
+  }
+}
+
+fn Body.coast(edit self, seconds: F64) {
+  before = replace(edit @pose, plus(@pose, @velocities, seconds))
+  for _ in 0..most_sweeps {
+    if @sweep() < settled_error { break }
+  }
+
+  @velocities = scaled(plus(@pose, before, -1.0), 1.0 / seconds)
+}
+
+// Gives each bar its length in turn, lifts the joints out of the floor, and returns the worst
+// error.
+fn Body.sweep(edit self) -> F64 {
+  var worst = 0.0
+  for rod in @rods {
+    span = @pose[rod.to] - @pose[rod.from]
+    length = span.length()
+    excess = span * ((length - rod.length) / length)
+    @pose[rod.from] += excess * rod.from_share
+    @pose[rod.to] -= excess * rod.to_share
+    worst = max(worst, (length - rod.length).abs())
+  }
+
+  for edit place in @pose {
+    worst = max(worst, -place.y)
+    place.y = max(place.y, 0.0)
+  }
+
+  worst
+}
