@@ -40,8 +40,12 @@ fn is_near(before: [Point], after: [Point]) -> Bool {
     and every at in 0..after.size { before[at].distance_to(after[at]) <= longest_step }
 }
 
+pub spec fn Film.is_of(self, frame: Frame) -> Bool {
+  @joints == frame.joints and @bars == frame.bars
+}
+
 pub fn Film.new(frame: Frame) -> Film {
-  claim result.joints == frame.joints and result.bars == frame.bars
+  claim result.is_of(frame)
 
   Film { joints: frame.joints, bars: frame.bars, poses: [] }
 }

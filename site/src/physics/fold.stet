@@ -7,7 +7,7 @@ import ./slack { Flow, Slack, plus, scaled }
 
 pub const poses_a_second = 60
 
-const longest_fall = 3 * poses_a_second
+const longest_fall = 6 * poses_a_second
 const steps_a_pose = 6
 const step_seconds = 1.0 / F64(poses_a_second * steps_a_pose)
 
@@ -15,30 +15,47 @@ const step_seconds = 1.0 / F64(poses_a_second * steps_a_pose)
 const gravity = 620.0
 const first_shove = 55.0
 const top_speed = 480.0
-const drag = 0.5
 const floor_friction = 6.0
 
 // The nudging stops when no bar is off by this much, which is well inside what a Film accepts.
 const settled_error = 0.01
 const most_sweeps = 400
 
+// A fall is over when no joint has moved a centimeter in a fifth of a second.
+const still_distance = 1.0
+const still_poses = 12
+
 // A sway goes about 9 centimeters each way.
 const sway_poses = 45
 const sway_step = 0.2
 
-// The frame starts along its remaining hinges, and falls until the bars or the floor stop it.
-pub fn collapse(frame: Frame) -> Film {
+// The frame starts along its remaining hinges, and falls until the bars or the floor stop it. This
+// is none if it doesn't come to rest, or if the physics strays from what the bars allow.
+pub fn collapse(frame: Frame) -> Film? {
+  claim if result is some(film) { film.is_of(frame) }
+
   var body = Body(frame, scaled(Slack(frame).lean(), first_shove)), film = Film(frame)
-  for _ in 0..longest_fall {
+  for shot in 0..longest_fall {
+    seconds = F64(shot) / F64(poses_a_second)
     for _ in 0..steps_a_pose {
-      body.feel_forces()
+      body.feel_forces(drag_at(seconds))
       body.coast(step_seconds)
     }
 
-    if not film.record(body.pose) { break }
+    if not film.record(body.pose) { return none }
+    if has_stopped(film) { return film }
   }
 
-  film
+  none
+}
+
+// The drag grows, so that a dangling part doesn't swing all evening.
+fn drag_at(seconds: F64) -> F64 { min(0.3 + 0.7 * seconds * seconds, 4.0) }
+
+fn has_stopped(film: Film) -> Bool {
+  if film.poses.size < still_poses { return false }
+  (before, now) = (film.pose_at(film.poses.size - still_poses), film.ending())
+  every joint in 0..now.size { before[joint].distance_to(now[joint]) < still_distance }
 }
 
 pub type Sway { forward: Film, backward: Film }
@@ -89,7 +106,7 @@ table share(is_foot: Bool, is_other_foot: Bool) -> F64 {
   false | false => 0.5
 }
 
-fn Body.feel_forces(edit self) {
+fn Body.feel_forces(edit self, drag: F64) {
   for joint, edit velocity in @velocities {
     if @is_foot[joint] { continue }
     velocity.y -= gravity * step_seconds

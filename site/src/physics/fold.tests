@@ -1,14 +1,15 @@
 import /site/src/rules/samples { bar, square, tower }
 
+fn fallen(frame: Frame) -> Film { collapse(frame) else panic("the fall should come to rest") }
+
 test "a square falls all the way to the floor" {
-  film = collapse(square())
-  expect film.poses.size == longest_fall
+  film = fallen(square())
   expect film.ending().all(place => place.y < 1.0)
 }
 
 test "a tower that's braced downstairs folds only upstairs" {
   frame = tower().with_bar(bar(0, 2))
-  (start, film) = (rest_pose(frame.joints), collapse(frame))
+  (start, film) = (rest_pose(frame.joints), fallen(frame))
   for pose in film.poses {
     for joint in 0..4 { expect pose[joint].distance_to(start[joint]) < 0.2 }
   }
@@ -17,7 +18,7 @@ test "a tower that's braced downstairs folds only upstairs" {
 }
 
 test "a frame that stands doesn't move under the same physics" {
-  expect collapse(tower().with_bar(bar(0, 2)).with_bar(bar(3, 4))).travel() < 0.2
+  expect fallen(tower().with_bar(bar(0, 2)).with_bar(bar(3, 4))).travel() < 0.2
 }
 
 test "a square sways as far each way, and passes through its rest" {

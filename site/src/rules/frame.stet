@@ -123,9 +123,8 @@ pub fn Frame.with_bar(self, bar: Bar) -> Frame {
     result.hinges.size == @hinges.size - 1
   }
 
-  bars = @bars + [bar]
-  stopped = @first_hinge_stopped_by(bar)
-    else return Frame { joints: @joints, bars, hinges: @hinges }
+  (joints, bars) = (copy @joints, copy @bars + [bar])
+  stopped = @first_hinge_stopped_by(bar) else return Frame { joints, bars, hinges: copy @hinges }
 
   var hinges = List<Hinge>()
   for at in 0..@hinges.size - 1 {
@@ -144,7 +143,7 @@ pub fn Frame.with_bar(self, bar: Bar) -> Frame {
     stays_complete(self, bar, stopped, hinges, motion)
   }
 
-  Frame { joints: @joints, bars, hinges }
+  Frame { joints, bars, hinges }
 }
 
 // The position of the item that comes `at` places in, when the one at `gap` is left out.

@@ -1,0 +1,62 @@
+import /site/src/physics/film { rest_pose }
+import /site/src/physics/point { Point }
+import /site/src/rules/firm { Part, firm_parts }
+import /site/src/rules/frame { Frame }
+import /site/src/rules/rigidity { Bar, Joint }
+
+test "an order number always deals the same bars, and another deals others" {
+  expect deal(7, 1).assembly.braces == deal(7, 1).assembly.braces
+  expect deal(7, 1).assembly.braces != deal(8, 1).assembly.braces
+}
+
+test "every piece has decoys and spare bars, and no bar is laid twice" {
+  set_time_limit(120s)
+  round = deal(each(1..4), each(0..designs.size))
+  finished = round.assembly.latest()
+  expect round.decisive > round.assembly.stages[0].hinges.size
+  expect round.assembly.braces.size - round.decisive is 3 | 4
+  expect Set.of(finished.bars).size == finished.bars.size
+}
+
+test "a bar that doesn't help doubles up on a part that's firm by its own bars" {
+  set_time_limit(120s)
+  assembly = deal(each(4..7), each(0..designs.size)).assembly
+  for added, brace in assembly.braces {
+    frame = assembly.stages[added]
+    parts = firm_parts(frame)
+    expect parts.any(part => part.holds(brace)) == not frame.is_stiffened_by(brace)
+    for part in parts { expect alone(frame, part).stands() }
+  }
+}
+
+// Just this part's bars. Every other joint is pinned, and so is one bar of a part that's loose.
+fn alone(frame: Frame, part: Part) -> Frame {
+  bars = frame.bars.filter(bar => part.holds(bar))
+  handle: List<Size> = if part.is_grounded { [] } else { [bars[0].from, bars[0].to] }
+  var lone = Frame(List.filled_by(frame.joints.size, at => {
+    joint = frame.joints[at]
+    Joint { ..joint, is_foot: joint.is_foot or handle.has(at) or not part.joints.has(at) }
+  }))
+
+  for bar in bars { lone = lone.with_bar(bar) }
+  lone
+}
+
+test "a collapse keeps every bar's length, and carries each firm part as one piece" {
+  set_time_limit(120s)
+  round = deal(each(7..10), each(0..designs.size))
+  for added, film in round.collapses {
+    frame = round.assembly.stages[added]
+    (start, end) = (rest_pose(frame.joints), film.ending())
+    for bar in frame.bars { expect change_in_length(bar, start, end) <= 0.05 }
+    for part in firm_parts(frame) {
+      for joint in part.joints {
+        expect change_in_length(Bar { from: part.joints[0], to: joint }, start, end) < 1.0
+      }
+    }
+  }
+}
+
+fn change_in_length(bar: Bar, start: [Point], end: [Point]) -> F64 {
+  (start[bar.from].distance_to(start[bar.to]) - end[bar.from].distance_to(end[bar.to])).abs()
+}
