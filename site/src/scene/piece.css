@@ -1,0 +1,9 @@
+.panel { fill: color-mix(in srgb, var(--paint) 68%, #fffaf0); }
+
+.bar { --wood: #dba968; fill: none; stroke-linecap: round; }
+.edge { stroke: var(--ink); stroke-width: 5.8; }
+.wood { stroke: var(--wood); stroke-width: 3.9; }
+
+.bracket { fill: #6d7480; stroke: var(--ink); stroke-linejoin: round; }
+.pin { fill: #fffaf0; stroke: var(--ink); stroke-width: 1.1; }
+.socket { fill: var(--ink); }

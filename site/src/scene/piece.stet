@@ -1,0 +1,33 @@
+// A piece of furniture in some pose: its panels, its bars and its pins.
+import /site/src/game/furniture { Design }
+import /site/src/physics/film { Pose }
+import /site/src/rules/frame { Frame }
+import ./decor { Decor }
+import ./shapes { polygon, segment, spot }
+
+pub view Piece(design: Design, frame: Frame, pose: Pose) {
+  <g class="piece" style.--paint={design.paint}>
+    for at, panel in design.panels key at {
+      corners = panel.corners.map(joint => pose[joint])
+      <path class="panel" d={polygon(corners)}/>
+      <Decor look={panel.look} corners={corners}/>
+    }
+    for at, bar in frame.bars key at { <Plank path={segment(pose[bar.from], pose[bar.to])}/> }
+    for at, joint in frame.joints key at {
+      <g class="joint" class.foot={joint.is_foot} transform="translate({spot(pose[at])})">
+        if joint.is_foot {
+          <path class="bracket" d="M -10 6 L -5 -3 a 5.5 5.5 0 0 1 10 0 L 10 6 Z"/>
+        }
+        <circle class="pin" r="3.3"/>
+        <circle class="socket" r="1.1"/>
+      </g>
+    }
+  </g>
+}
+
+view Plank(path: Str) {
+  <g class="bar">
+    <path class="edge" d={path}/>
+    <path class="wood" d={path}/>
+  </g>
+}
