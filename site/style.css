@@ -3,12 +3,30 @@
 @palette { color: #1f5c99; gray: warm }
 
 :root {
-  color-scheme: light;
+  --font-sans: "Helvetica Neue", Helvetica, Arial, sans-serif;
   --ink: #2e2622;
+  --paper: #fffdf8;
+  --brace: #3573b9;
+  --exact: #1d7a46;
+  --late: #a35a00;
+  --folded: #b3312a;
   --your-top: #e3a72f;
   --your-skin: #f0bf9b;
   --their-top: #3f7f78;
   --their-skin: #a8704d;
 }
 
-.stage { display: block; width: 100%; height: 100dvh; }
+.game {
+  display: grid;
+  grid-template: "stage masthead" auto "stage paper" minmax(0, 1fr) / minmax(0, 1fr) 25rem;
+  height: 100dvh;
+  background: var(--paper);
+  color: var(--ink);
+}
+
+.masthead { grid-area: masthead; display: flex; align-items: center; padding: 1.1rem 1.6rem 0.4rem; }
+.masthead h1 { margin-right: auto; font: italic 700 1.35rem Georgia, "Times New Roman", serif; }
+
+.stage { grid-area: stage; display: block; width: 100%; height: 100%; user-select: none; }
+
+.paper { grid-area: paper; display: flex; flex-direction: column; gap: 1.2rem; padding: 0.6rem 1.6rem 1.2rem; overflow-y: auto; }

@@ -1,24 +1,17 @@
-import ./game/catalogue { designs }
-import ./game/round { deal }
-import ./physics/film { rest_pose }
-import ./scene/piece { Piece }
-import ./scene/room { Room }
-
-live round = deal(1, 0)
+// You Can Let Go Now: hold a wobbly frame while bars are added, and let go as soon as it's rigid.
+import ./manual/hold_button { take_hold_by_key }
+import ./manual/leaflet { Leaflet }
+import ./scene/stage { Stage }
+import ./session
 
 view Page() {
-  live frame = @round.assembly.stages[0]
-
-  <main>
-    <svg
-      class="stage"
-      viewBox="-190 -272 380 304"
-      preserveAspectRatio="xMidYMax meet"
-      role="img"
-      aria-label="A wardrobe"
-    >
-      <Room lateness={0.0} tilt={12.0}/>
-      <Piece design={designs[0]} frame={@frame} pose={rest_pose(@frame.joints)}/>
-    </svg>
+  <main
+    class="game light"
+    on.keydown={if event.key == " " and session.verdict is none { take_hold_by_key(event) }}
+    on.keyup={session.let_go(:key(event.key))}
+  >
+    <header class="masthead"><h1>"You Can Let Go Now"</h1></header>
+    <Stage/>
+    <div class="paper"><Leaflet/></div>
   </main>
 }

@@ -1,9 +1,109 @@
-import test_tabs { css, open_tab }
+// In order 1's wardrobe, bar 1 braces a top cupboard and bar 2 the drawers.
+// Bars 3 to 6 double up on those, bar 7 fixes the doors, and bars 8 to 10 are spare.
+import test_tabs { css, wait }
+import ./playing { drawn_bars, hold_for, open_game, text_of, wait_for_bar }
 
 with test_tabs
 
-test "the wardrobe is drawn with all its joints and bars" {
-  tab = open_tab("/")
+test "the wardrobe wobbles, and nothing is added, until someone takes hold" {
+  tab = open_game(1)
   expect tab.count(css(".joint")) == 12 and tab.count(css(".foot")) == 3
-  expect tab.count(css(".bar")) == 15
+  before = drawn_bars(tab)
+  wait(6s)
+  expect drawn_bars(tab).size == 15 and drawn_bars(tab) != before
+  expect text_of(tab, "#added") == "0" and text_of(tab, "#wobbles") == "3"
+}
+
+test "each bar is drawn as it's counted, and only a useful one takes out a wobble" {
+  tab = open_game(1)
+  tab.key_down("space")
+  for at, left in [2, 1, 1, 1, 1, 1, 0, 0] {
+    wait_for_bar(tab, at + 1)
+    expect tab.count(css(".piece .brace")) == at + 1 and text_of(tab, "#wobbles") == "{left}"
+  }
+}
+
+test "letting go on the decisive bar earns full marks, and the frame keeps still" {
+  tab = open_game(1)
+  hold_for(tab, 7)
+  expect text_of(tab, ".verdict > *")
+    == "Right on time | +100 | Bar 7 made it rigid, and you let go before the next."
+  standing = drawn_bars(tab)
+  wait(6s)
+  expect drawn_bars(tab) == standing and standing.size == 22
+}
+
+test "lateness is the number of bars after the decisive one" {
+  (bars, verdict) = each((8, "1 bar late | +60"), (10, "3 bars late | +20"))
+  tab = open_game(1)
+  hold_for(tab, bars)
+  expect text_of(tab, ".verdict > *")
+    == "{verdict} | Bar 7 made it rigid. You were still holding it after bar {bars}."
+}
+
+test "letting go early folds the storey that has no brace, and no bar changes length" {
+  tab = open_game(1)
+  tab.key_down("space")
+  wait_for_bar(tab, 6)
+  upright = drawn_bars(tab)
+  tab.key_up("space")
+  for _ in 0..8 {
+    wait(300ms)
+    for at, (from, to) in drawn_bars(tab) {
+      expect from.distance_to(to).is_near(upright[at].0.distance_to(upright[at].1), 0.15)
+    }
+  }
+
+  wait(4s)
+
+  // Bar 2 is in the bottom storey, and bar 1 is in the top one.
+  fallen = drawn_bars(tab)
+  expect fallen[16].1.distance_to(upright[16].1) < 1.0
+  expect fallen[15].1.y < upright[15].1.y - 40.0
+  expect text_of(tab, ".verdict > *")
+    == "Too soon | +0 | You let go after 6 bars, with 1 wobble left. Bar 7 would have made it rigid."
+}
+
+test "the pointer can slide off the button without letting go" {
+  tab = open_game(1)
+  tab.point_at(css("#hold"), 20.0, 20.0)
+  tab.pointer_down()
+  tab.point_at(css("h1"), 5.0, 5.0)
+  wait_for_bar(tab, 7)
+  tab.pointer_up()
+  wait(1200ms)
+  expect text_of(tab, ".verdict h3") == "Right on time"
+}
+
+test "a click is met with advice, and not with a collapse" {
+  tab = open_game(1)
+  tab.click("Press and hold")
+  wait(3s)
+  expect text_of(tab, ".hint") == "Keep it pressed down. This takes a while."
+  hold_for(tab, 7)
+  expect text_of(tab, ".verdict h3") == "Right on time"
+}
+
+test "leaving the tab pauses the hold, and it can be taken up again" {
+  tab = open_game(1)
+  tab.key_down("space")
+  wait_for_bar(tab, 2)
+  tab.hide()
+  wait(10s)
+  tab.show()
+  tab.key_up("space")
+  wait(10s)
+  expect text_of(tab, ".hint") == "Paused. Nothing has fallen." and text_of(tab, "#added") == "2"
+  hold_for(tab, 7)
+  expect text_of(tab, ".verdict h3") == "Right on time"
+}
+
+test "other keys and clicks during a hold don't let go" {
+  tab = open_game(1)
+  tab.key_down("space")
+  wait_for_bar(tab, 1)
+  tab.press("a")
+  tab.click(css("#hold"))
+  tab.press("enter")
+  wait_for_bar(tab, 3)
 }

@@ -1,6 +1,7 @@
 .panel { fill: color-mix(in srgb, var(--paint) 68%, #fffaf0); }
 
 .bar { --wood: #dba968; fill: none; stroke-linecap: round; }
+.brace { --wood: var(--brace); }
 .edge { stroke: var(--ink); stroke-width: 5.8; }
 .wood { stroke: var(--wood); stroke-width: 3.9; }
 

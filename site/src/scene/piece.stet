@@ -5,14 +5,19 @@ import /site/src/rules/frame { Frame }
 import ./decor { Decor }
 import ./shapes { polygon, segment, spot }
 
-pub view Piece(design: Design, frame: Frame, pose: Pose) {
+// The bars from `first_brace` on are those that the partner has added.
+pub view Piece(design: Design, frame: Frame, pose: Pose, first_brace: Int) {
   <g class="piece" style.--paint={design.paint}>
     for at, panel in design.panels key at {
       corners = panel.corners.map(joint => pose[joint])
       <path class="panel" d={polygon(corners)}/>
       <Decor look={panel.look} corners={corners}/>
     }
-    for at, bar in frame.bars key at { <Plank path={segment(pose[bar.from], pose[bar.to])}/> }
+    <g class="bars">
+      for at, bar in frame.bars key at {
+        <Plank path={segment(pose[bar.from], pose[bar.to])} is_brace={at >= first_brace}/>
+      }
+    </g>
     for at, joint in frame.joints key at {
       <g class="joint" class.foot={joint.is_foot} transform="translate({spot(pose[at])})">
         if joint.is_foot {
@@ -25,8 +30,8 @@ pub view Piece(design: Design, frame: Frame, pose: Pose) {
   </g>
 }
 
-view Plank(path: Str) {
-  <g class="bar">
+view Plank(path: Str, is_brace: Bool) {
+  <g class="bar" class.brace={is_brace}>
     <path class="edge" d={path}/>
     <path class="wood" d={path}/>
   </g>

@@ -1,0 +1,36 @@
+// The one control that the game is played with.
+import icons { Icon }
+import /site/src/game/turn { Phase }
+import /site/src/session
+
+table label(phase: Phase) -> Str {
+  :ready      => "Press and hold"
+  :holding(_) => "Let go when it's rigid"
+  :paused     => "Hold to carry on"
+  :released   => "Hands off"
+}
+
+// The empty pointermove handler makes the button follow a pointer that slides off it.
+pub view HoldButton() {
+  <button
+    id="hold"
+    class="hold"
+    class.held={session.phase is :holding(_)}
+    aria-disabled={session.phase == :released}
+    on.pointerdown={if event.button == 0 { session.take_hold(:pointer(event.id)) }}
+    on.pointermove={}
+    on.pointerup={session.let_go(:pointer(event.id))}
+    on.pointercancel={if session.phase == :holding(:pointer(event.id)) { session.interrupt() }}
+    on.contextmenu.prevent={}
+    on.keydown.enter={take_hold_by_key(event)}
+  >
+    <Icon name={if session.phase is :holding(_) { icons.hand_grab } else { icons.hand }}/>
+    {label(session.phase)}
+  </button>
+}
+
+// A key that's still down from pressing another button only repeats, and doesn't take hold.
+pub fn take_hold_by_key(event: KeyEvent) {
+  event.prevent_default()
+  if not event.repeat { session.take_hold(:key(event.key)) }
+}

@@ -1,0 +1,72 @@
+// The instruction leaflet beside the room, which names the piece and says what to do next.
+import /site/src/rules/assembly { Outcome, points }
+import /site/src/session
+import ./hold_button { HoldButton }
+import ./words
+
+pub view Leaflet() {
+  <section class="leaflet" aria-label="Instructions">
+    <hgroup>
+      <h2 lang="sv">{session.design.name}</h2>
+      <p>"“{session.design.meaning}” · {session.design.kind}"</p>
+    </hgroup>
+    <div class="body" aria-live="polite">
+      if session.verdict is some(outcome) { <Verdict outcome={outcome}/> } else { <Instructions/> }
+    </div>
+    <div class="controls">
+      if session.verdict is none {
+        <HoldButton/>
+        <p
+          class="hint"
+          class.urgent={session.turn.was_clicked and session.phase == :ready}
+          role="status"
+        >
+          <Hint/>
+        </p>
+      }
+    </div>
+  </section>
+}
+
+view Instructions() {
+  live help = session.design.help
+  live at_start = session.round.assembly.stages[0].hinges.size
+
+  <dl class="counts">
+    <div><dt>"Bars added"</dt><dd id="added">{session.added}</dd></div>
+    <div>
+      if @help.shades_firm_parts {
+        <dt>"Wobbles left"</dt><dd id="wobbles">{session.frame.hinges.size}</dd>
+      } else {
+        <dt>"Wobbles at the start"</dt>
+        <dd id="wobbles">
+          if @help.tells_count { "{@at_start}" } else { "?" }
+        </dd>
+      }
+    </div>
+  </dl>
+  <p class="advice">
+    match @help {
+      :everything => "Hold it steady while your partner adds bars, and let go the moment it can stand alone. A useful bar takes out one wobble. A bar across a part that's already firm does nothing."
+      :wobble => "No shading this time. Count the bars that help, and watch for the wobble to stop."
+      :count => "Your grip is too steady to give anything away. Count the bars that help, and ignore any that double up on a firm part."
+      :unaided => "The cat has eaten this page. You'll have to work out for yourself when nothing can move."
+    }
+  </p>
+}
+
+view Hint() {
+  match session.phase {
+    :ready if session.turn.was_clicked => "Keep it pressed down. This takes a while."
+    :paused => "Paused. Nothing has fallen."
+    else => { "Or hold " <kbd>"Space"</kbd> }
+  }
+}
+
+view Verdict(outcome: Outcome) {
+  <div class="verdict" class.folded={outcome == :folded} class.exact={outcome == :stood(0)}>
+    <h3>{words.headline(outcome)}</h3>
+    <strong class="points">"+{points(outcome)}"</strong>
+    <p>{words.explanation(session.round, session.added)}</p>
+  </div>
+}

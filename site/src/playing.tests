@@ -1,0 +1,34 @@
+// Steps that the page tests share.
+import test_tabs { BrowserTab, becomes_true, css, open_tab, wait }
+import ./physics/point { Point }
+
+pub fn open_game(order: Int) -> BrowserTab {
+  tab = open_tab("/?order={order}")
+  tab.set_frame_rate(10)
+  tab
+}
+
+pub fn text_of(tab: BrowserTab, selector: Str) -> Text { tab.texts(css(selector)).join(" | ") }
+
+pub fn wait_for_bar(tab: BrowserTab, number: Int) {
+  expect becomes_true(60s, () => text_of(tab, "#added") == "{number}")
+}
+
+// Holds Space until this many bars are in, lets go, and waits for the verdict.
+pub fn hold_for(tab: BrowserTab, bars: Int) {
+  tab.key_down("space")
+  wait_for_bar(tab, bars)
+  wait(1s)
+  tab.key_up("space")
+  wait(1200ms)
+}
+
+// The two ends of each bar, read back from the drawing, whose paths are "M x y L x y".
+pub fn drawn_bars(tab: BrowserTab) -> List<(Point, Point)> {
+  List.filled_by(tab.count(css(".piece .bar")), at => {
+    path =
+      tab.attribute(css(".bars > :nth-child({at + 1}) .wood"), "d") else panic("a bar has a path")
+    numbers = path.words().list().filter_map(word => word.to_float())
+    (Point { x: numbers[0], y: -numbers[1] }, Point { x: numbers[2], y: -numbers[3] })
+  })
+}

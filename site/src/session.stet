@@ -1,0 +1,85 @@
+// The game in progress, and the clock that moves it.
+import math { pi }
+import router
+import ./game/catalogue { designs }
+import ./game/round { Round, deal }
+import ./game/turn { Hand, Turn }
+import ./physics/fold { Sway, poses_a_second }
+import ./physics/film { Pose }
+import ./rules/assembly { Outcome }
+
+// In seconds. A frame hangs for a moment before it falls, and the verdict waits for the fall.
+const suspense = 0.3
+const verdict_delay = 1.0
+
+var order = router.query("order")?.to_int() else 1
+pub var piece: Size = 0
+pub live design = designs[@piece]
+pub live round: Round = deal(@order, @piece)
+pub var turn = Turn(@round.assembly.braces.size)
+
+pub live frame = @round.assembly.stages[@added]
+pub live added = @turn.added
+pub live phase = @turn.phase
+pub live outcome: Outcome? = if @phase == :released { @round.assembly.let_go(@added) } else { none }
+
+// Seconds since the page opened, and since the player let go.
+var seconds = 0.0
+var seconds_alone = 0.0
+
+pub live verdict: Outcome? = if @seconds_alone >= verdict_delay { @outcome } else { none }
+
+// How far the frame is leaning along its hinges, from -1 to 1.
+var swing = 0.0
+live sway = Sway(@frame)
+
+pub live is_falling = @outcome == :folded and @seconds_alone >= suspense
+
+pub live pose: Pose = if @is_falling {
+  steps = (@seconds_alone - suspense) * F64(poses_a_second)
+  @round.collapses[@added].pose_at(steps.to_int_clamped())
+} else {
+  @sway.pose_at(@swing)
+}
+
+// In hand, a wobble dies down as each bar lands, so that the bar meets its joints.
+fn wanted_swing() -> F64 {
+  match @phase {
+    :ready => (2.4 * @seconds).sin()
+    :holding(_) if @design.help.wobbles_in_hand =>
+      0.7 * (pi * @turn.progress).sin() * (4.0 * pi * @turn.progress).sin()
+    else => 0.0
+  }
+}
+
+task keep_time {
+  var last_frame = await Window.next_frame()
+  loop {
+    now = await Window.next_frame()
+
+    // If the page stalls, the partner stalls with it.
+    tick(min(now - last_frame, 100.0) / 1000.0)
+    last_frame = now
+  }
+}
+
+fn tick(elapsed: F64) {
+  @seconds += elapsed
+  if @phase == :released { @seconds_alone += elapsed }
+  _ = @turn.advance(elapsed * 1000.0 / F64(@design.beat.ms()))
+  @swing += (wanted_swing() - @swing) * min(16.0 * elapsed, 1.0)
+}
+
+// A key that's let go in another window is never reported.
+task pause_when_away {
+  loop {
+    await Window.wait_for(["blur", "visibilitychange"])
+    interrupt()
+  }
+}
+
+pub fn take_hold(hand: Hand) { @turn.take_hold(hand) }
+
+pub fn interrupt() { @turn.interrupt() }
+
+pub fn let_go(hand: Hand) { _ = @turn.let_go(hand) }
