@@ -8,8 +8,10 @@ import ./physics/fold { Sway, poses_a_second }
 import ./physics/film { Pose }
 import ./rules/assembly { Outcome }
 
-// In seconds. A frame hangs for a moment before it falls, and the verdict waits for the fall.
+// In seconds. A frame hangs for a moment before it falls, and the couple and the verdict wait to
+// see.
 const suspense = 0.3
+const reaction_delay = 0.6
 const verdict_delay = 1.0
 
 var order = router.query("order")?.to_int() else 1
@@ -27,6 +29,7 @@ pub live outcome: Outcome? = if @phase == :released { @round.assembly.let_go(@ad
 var seconds = 0.0
 var seconds_alone = 0.0
 
+pub live reaction: Outcome? = if @seconds_alone >= reaction_delay { @outcome } else { none }
 pub live verdict: Outcome? = if @seconds_alone >= verdict_delay { @outcome } else { none }
 
 // How far the frame is leaning along its hinges, from -1 to 1.

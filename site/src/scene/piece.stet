@@ -15,7 +15,10 @@ pub view Piece(design: Design, frame: Frame, pose: Pose, first_brace: Int) {
     }
     <g class="bars">
       for at, bar in frame.bars key at {
-        <Plank path={segment(pose[bar.from], pose[bar.to])} is_brace={at >= first_brace}/>
+        <Plank
+          path={segment(pose[bar.from], pose[bar.to])}
+          kind={if at >= first_brace { :brace } else { :outline }}
+        />
       }
     </g>
     for at, joint in frame.joints key at {
@@ -30,8 +33,10 @@ pub view Piece(design: Design, frame: Frame, pose: Pose, first_brace: Int) {
   </g>
 }
 
-view Plank(path: Str, is_brace: Bool) {
-  <g class="bar" class.brace={is_brace}>
+pub type BarKind = outline | brace | carried
+
+pub view Plank(path: Str, kind: BarKind) {
+  <g class="bar {kind.name}">
     <path class="edge" d={path}/>
     <path class="wood" d={path}/>
   </g>

@@ -1,5 +1,6 @@
 // The whole picture of the game in progress.
 import /site/src/session
+import ./couple { NextBar, Partner, Remark, You }
 import ./piece { Piece }
 import ./room { Room }
 
@@ -16,11 +17,15 @@ pub view Stage() {
     aria-label={@description}
   >
     <Room lateness={0.0} tilt={12.0}/>
+    <Partner/>
     <Piece
       design={session.design}
       frame={@frame}
       pose={session.pose}
       first_brace={@frame.bars.size - session.added}
     />
+    <You/>
+    <NextBar/>
+    <Remark/>
   </svg>
 }
