@@ -6,15 +6,23 @@
   --font-sans: "Helvetica Neue", Helvetica, Arial, sans-serif;
   --ink: #2e2622;
   --paper: #fffdf8;
-  --brace: #3573b9;
+  --brace: #2f6cb3;
   --exact: #1d7a46;
   --late: #a35a00;
   --folded: #b3312a;
+  --firm-grounded: #8fd19e;
+  --firm-loose: #c9b3f0;
   --your-top: #e3a72f;
   --your-skin: #f0bf9b;
   --their-top: #3f7f78;
   --their-skin: #a8704d;
 }
+
+/* A brace has the same color in the picture as in the leaflet. */
+.role-helped { --role: var(--brace); }
+.role-doubled { --role: #d8d2c8; --on-role: var(--ink); }
+.role-decisive { --role: var(--exact); }
+.role-spare { --role: #f59b3d; --on-role: var(--ink); }
 
 .game {
   display: grid;

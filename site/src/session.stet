@@ -20,7 +20,11 @@ pub live design = designs[@piece]
 pub live round: Round = deal(@order, @piece)
 pub var turn = Turn(@round.assembly.braces.size)
 
-pub live frame = @round.assembly.stages[@added]
+// After the verdict, the player can look at the frame as it was after any bar.
+pub var replayed: Size? = none
+
+pub live bars_shown = @replayed else @added
+pub live frame = @round.assembly.stages[@bars_shown]
 pub live added = @turn.added
 pub live phase = @turn.phase
 pub live outcome: Outcome? = if @phase == :released { @round.assembly.let_go(@added) } else { none }
@@ -29,14 +33,19 @@ pub live outcome: Outcome? = if @phase == :released { @round.assembly.let_go(@ad
 var seconds = 0.0
 var seconds_alone = 0.0
 
-pub live reaction: Outcome? = if @seconds_alone >= reaction_delay { @outcome } else { none }
+pub live reaction: Outcome? = if @seconds_alone >= reaction_delay and @replayed is none {
+  @outcome
+} else {
+  none
+}
+
 pub live verdict: Outcome? = if @seconds_alone >= verdict_delay { @outcome } else { none }
 
 // How far the frame is leaning along its hinges, from -1 to 1.
 var swing = 0.0
 live sway = Sway(@frame)
 
-pub live is_falling = @outcome == :folded and @seconds_alone >= suspense
+pub live is_falling = @outcome == :folded and @seconds_alone >= suspense and @replayed is none
 
 pub live pose: Pose = if @is_falling {
   steps = (@seconds_alone - suspense) * F64(poses_a_second)
@@ -48,7 +57,7 @@ pub live pose: Pose = if @is_falling {
 // In hand, a wobble dies down as each bar lands, so that the bar meets its joints.
 fn wanted_swing() -> F64 {
   match @phase {
-    :ready => (2.4 * @seconds).sin()
+    _ if @phase == :ready or @replayed is not none => (2.4 * @seconds).sin()
     :holding(_) if @design.help.wobbles_in_hand =>
       0.7 * (pi * @turn.progress).sin() * (4.0 * pi * @turn.progress).sin()
     else => 0.0
@@ -86,3 +95,8 @@ pub fn take_hold(hand: Hand) { @turn.take_hold(hand) }
 pub fn interrupt() { @turn.interrupt() }
 
 pub fn let_go(hand: Hand) { _ = @turn.let_go(hand) }
+
+// Choosing the same bar again goes back to how the frame was left.
+pub fn replay(number: Size) {
+  @replayed = if @replayed == number { none } else { number }
+}

@@ -2,6 +2,7 @@
 import /site/src/rules/assembly { Outcome, points }
 import /site/src/session
 import ./hold_button { HoldButton }
+import ./replay { Replay, ShadingKey }
 import ./words
 
 pub view Leaflet() {
@@ -11,7 +12,12 @@ pub view Leaflet() {
       <p>"“{session.design.meaning}” · {session.design.kind}"</p>
     </hgroup>
     <div class="body" aria-live="polite">
-      if session.verdict is some(outcome) { <Verdict outcome={outcome}/> } else { <Instructions/> }
+      if session.verdict is some(outcome) {
+        <Verdict outcome={outcome}/>
+        <Replay/>
+      } else {
+        <Instructions/>
+      }
     </div>
     <div class="controls">
       if session.verdict is none {
@@ -53,6 +59,7 @@ view Instructions() {
       :unaided => "The cat has eaten this page. You'll have to work out for yourself when nothing can move."
     }
   </p>
+  if @help.shades_firm_parts { <ShadingKey/> }
 }
 
 view Hint() {

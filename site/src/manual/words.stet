@@ -1,6 +1,6 @@
 // What the page says about a turn.
 import /site/src/game/round { Round }
-import /site/src/rules/assembly { Outcome }
+import /site/src/rules/assembly { Outcome, Role }
 
 pub fn bars(count: Int) -> Text { count.with_noun("bar", "bars") }
 
@@ -23,4 +23,27 @@ pub fn explanation(round: Round, added: Size) -> Text {
     :stood(0) => "Bar {round.decisive} made it rigid, and you let go before the next."
     :stood(_) => "Bar {round.decisive} made it rigid. You were still holding it after bar {added}."
   }
+}
+
+pub table role_name(role: Role) -> Str {
+  :helped   => "helped"
+  :doubled  => "doubled up"
+  :decisive => "decisive"
+  :spare    => "too many"
+}
+
+table deed(role: Role, went_in: Bool) -> Str {
+  :helped   | true  => "took out a wobble"
+  :helped   | false => "would have taken out a wobble"
+  :doubled  | true  => "doubled up on a firm part"
+  :doubled  | false => "would have doubled up on a firm part"
+  :decisive | true  => "took out the last wobble"
+  :decisive | false => "would have taken out the last wobble"
+  :spare    | _     => "went into a frame that was already rigid"
+}
+
+pub fn story_of_bar(round: Round, number: Size, added: Size) -> Text {
+  left = round.assembly.stages[number].hinges.size
+  remainder = if left > 0 { ", leaving {wobbles(left)}" } else { "" }
+  "Bar {number} {deed(round.assembly.role_of(number), number <= added)}{remainder}."
 }

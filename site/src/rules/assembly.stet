@@ -9,6 +9,12 @@ pub type Assembly { pub readonly braces: List<Bar>, pub readonly stages: List<Fr
     @stages[n].joints == @stages[0].joints and @stages[n].bars == @stages[0].bars + @braces[..n]
   }
 
+  // A redundant brace never helps, and any other takes away one hinge.
+  claim every n, brace in @braces {
+    @stages[n + 1].hinges.size
+      == @stages[n].hinges.size - if @stages[n].is_redundant(brace) { 0 } else { 1 }
+  }
+
   // No bar ever loosens the frame.
   claim every later in 0..@stages.size {
     every earlier in 0..later { @stages[later].hinges.size <= @stages[earlier].hinges.size }
@@ -42,6 +48,23 @@ pub fn Assembly.decisive(self) -> Size? {
   }
 
   none
+}
+
+// What a brace did. One that doubled up was redundant in a frame that still moved, and a spare one
+// came when the frame was already rigid.
+pub type Role = helped | doubled | decisive | spare
+
+// Braces are numbered from 1.
+pub fn Assembly.role_of(self, number: Int) -> Role {
+  require 1 <= number <= @braces.size
+  claim (result == :spare) == @is_rigid_after(number - 1)
+  claim (result == :decisive) == (@is_rigid_after(number) and not @is_rigid_after(number - 1))
+  claim (result is :doubled | :spare) == @stages[number - 1].is_redundant(@braces[number - 1])
+
+  before = @stages[number - 1]
+  if before.stands() { return :spare }
+  if @stages[number].stands() { return :decisive }
+  if before.is_stiffened_by(@braces[number - 1]) { :helped } else { :doubled }
 }
 
 pub type Outcome = folded | stood(late: Size)

@@ -14,6 +14,12 @@ test "letting go folds the frame until the decisive bar, and is then late by eac
     == [:folded, :folded, :folded, :stood(0), :stood(1), :stood(2)]
 }
 
+test "each brace has its role" {
+  assembly = braced_tower()
+  expect List.filled_by(5, at => assembly.role_of(at + 1))
+    == [:helped, :doubled, :decisive, :spare, :spare]
+}
+
 test "a frame that's never braced enough has no decisive bar" {
   var assembly = Assembly(tower())
   assembly.add(bar(0, 2))

@@ -20,7 +20,7 @@ live in_flight: Flight? =
   @next_bar.map(bar => flight(bar, session.pose, @their_x, session.turn.progress))
 
 fn your_manner() -> (Mood, Hands) {
-  if session.phase != :released {
+  if session.phase != :released or session.replayed is not none {
     feet = Point { x: @your_x }
     near = Reach { hand: handhold(@start, session.pose, 100.0) - feet }
     far = Reach { hand: handhold(@start, session.pose, 124.0) - feet }

@@ -18,7 +18,7 @@ pub table Mood | eyes: Str                                | brows: Str          
 pub data Reach { hand: Point, bend: F64 = -1.0 }
 pub data Hands { near: Reach, far: Reach }
 
-pub const at_sides = Hands { near: reach(-15.0, 70.0, -1.0), far: reach(17.0, 70.0, 1.0) }
+pub const at_sides = Hands { near: reach(-17.0, 65.0, -1.0), far: reach(18.0, 65.0, 1.0) }
 pub const folded_arms = Hands { near: reach(13.0, 103.0, -1.0), far: reach(-11.0, 99.0, 1.0) }
 pub const on_head = Hands { near: reach(-13.0, 154.0, 1.0), far: reach(17.0, 158.0, -1.0) }
 pub const cheering = Hands { near: reach(-30.0, 172.0, 1.0), far: reach(32.0, 172.0, -1.0) }

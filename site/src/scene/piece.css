@@ -1,7 +1,8 @@
 .panel { fill: color-mix(in srgb, var(--paint) 68%, #fffaf0); }
+.shaded .panel { fill: color-mix(in srgb, var(--paint) 52%, #fffaf0); }
 
 .bar { --wood: #dba968; fill: none; stroke-linecap: round; }
-.brace { --wood: var(--brace); }
+.brace { --wood: var(--role, var(--brace)); }
 .brace .wood { animation: land 0.5s ease-out; }
 .carried { --wood: #d5e5f7; }
 .carried .edge { stroke: var(--brace); }
@@ -11,5 +12,8 @@
 .bracket { fill: #6d7480; stroke: var(--ink); stroke-linejoin: round; }
 .pin { fill: #fffaf0; stroke: var(--ink); stroke-width: 1.1; }
 .socket { fill: var(--ink); }
+
+.tag circle { fill: var(--role); stroke: var(--ink); }
+.tag text { fill: var(--on-role, white); font-size: 7.5px; font-weight: 700; text-anchor: middle; }
 
 @keyframes land { from { stroke: white; stroke-width: 8; } }

@@ -1,33 +1,51 @@
 // A piece of furniture in some pose: its panels, its bars and its pins.
 import /site/src/game/furniture { Design }
 import /site/src/physics/film { Pose }
+import /site/src/rules/assembly { Role }
 import /site/src/rules/frame { Frame }
 import ./decor { Decor }
+import ./shading { Shading }
 import ./shapes { polygon, segment, spot }
 
-// The bars from `first_brace` on are those that the partner has added.
-pub view Piece(design: Design, frame: Frame, pose: Pose, first_brace: Int) {
-  <g class="piece" style.--paint={design.paint}>
+// The bars from `first_brace` on are the partner's. Given their `roles`, they're numbered and
+// colored.
+pub view Piece(
+  design: Design,
+  frame: Frame,
+  pose: Pose,
+  first_brace: Int,
+  roles: [Role] = [],
+  is_shaded: Bool = false,
+) {
+  <g class="piece" class.shaded={is_shaded} style.--paint={design.paint}>
     for at, panel in design.panels key at {
-      corners = panel.corners.map(joint => pose[joint])
-      <path class="panel" d={polygon(corners)}/>
-      <Decor look={panel.look} corners={corners}/>
+      <path class="panel" d={polygon(panel.corners.map(joint => pose[joint]))}/>
+    }
+    if is_shaded {
+      <Shading panels={design.panels} frame={frame} pose={pose}/>
+    }
+    for at, panel in design.panels key at {
+      <Decor look={panel.look} corners={panel.corners.map(joint => pose[joint])}/>
     }
     <g class="bars">
       for at, bar in frame.bars key at {
         <Plank
           path={segment(pose[bar.from], pose[bar.to])}
           kind={if at >= first_brace { :brace } else { :outline }}
+          role={roles.get(at - first_brace)}
         />
       }
     </g>
-    for at, joint in frame.joints key at {
-      <g class="joint" class.foot={joint.is_foot} transform="translate({spot(pose[at])})">
-        if joint.is_foot {
-          <path class="bracket" d="M -10 6 L -5 -3 a 5.5 5.5 0 0 1 10 0 L 10 6 Z"/>
-        }
-        <circle class="pin" r="3.3"/>
-        <circle class="socket" r="1.1"/>
+    for at, joint in frame.joints key at { <Pin place={spot(pose[at])} is_foot={joint.is_foot}/> }
+    for at, role in roles key at {
+      // The tag is off center, since two diagonals cross in the middle.
+      bar = frame.bars[first_brace + at]
+      <g
+        class="tag role-{role.name}"
+        transform="translate({spot(pose[bar.from].toward(pose[bar.to], 0.3))})"
+      >
+        <circle r="6.2"/>
+        <text y="2.7">{at + 1}</text>
       </g>
     }
   </g>
@@ -35,9 +53,19 @@ pub view Piece(design: Design, frame: Frame, pose: Pose, first_brace: Int) {
 
 pub type BarKind = outline | brace | carried
 
-pub view Plank(path: Str, kind: BarKind) {
-  <g class="bar {kind.name}">
+pub view Plank(path: Str, kind: BarKind, role: Role? = none) {
+  <g class="bar {kind.name} role-{role?.name else "untold"}">
     <path class="edge" d={path}/>
     <path class="wood" d={path}/>
+  </g>
+}
+
+view Pin(place: Str, is_foot: Bool) {
+  <g class="joint" class.foot={is_foot} transform="translate({place})">
+    if is_foot {
+      <path class="bracket" d="M -10 6 L -5 -3 a 5.5 5.5 0 0 1 10 0 L 10 6 Z"/>
+    }
+    <circle class="pin" r="3.3"/>
+    <circle class="socket" r="1.1"/>
   </g>
 }

@@ -9,6 +9,18 @@ pub view Stage() {
   live description =
     "A {session.design.kind} of {@frame.joints.size} joints and {@frame.bars.size} bars"
 
+  // Once the verdict is in, there's nothing left to give away.
+  live is_judged = session.verdict is not none
+  live roles = List.filled_by(
+    if @is_judged { session.bars_shown } else { 0 },
+    at => session.round.assembly.role_of(at + 1),
+  )
+  live is_shaded = if @is_judged {
+    session.replayed is not none or session.outcome == :folded
+  } else {
+    session.design.help.shades_firm_parts
+  }
+
   <svg
     class="stage"
     viewBox="-190 -292 380 324"
@@ -22,7 +34,9 @@ pub view Stage() {
       design={session.design}
       frame={@frame}
       pose={session.pose}
-      first_brace={@frame.bars.size - session.added}
+      first_brace={@frame.bars.size - session.bars_shown}
+      roles={@roles}
+      is_shaded={@is_shaded}
     />
     <You/>
     <NextBar/>

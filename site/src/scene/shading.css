@@ -1,0 +1,2 @@
+.firm { fill: var(--firm-loose); }
+.grounded { fill: var(--firm-grounded); }

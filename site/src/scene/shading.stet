@@ -1,0 +1,44 @@
+// Color over the parts of a frame that are firm.
+import /site/src/game/furniture { Panel }
+import /site/src/physics/film { Pose }
+import /site/src/rules/firm { Part, firm_parts }
+import /site/src/rules/frame { Frame }
+import /site/src/rules/rigidity { Bar }
+import ./shapes { polygon }
+
+pub view Shading(panels: [Panel], frame: Frame, pose: Pose) {
+  live areas = firm_parts(frame).map(part => (part.is_grounded, patches(part, panels, frame)))
+
+  for at, (is_grounded, shapes) in @areas key at {
+    <g class="firm" class.grounded={is_grounded}>
+      for number, corners in shapes key number {
+        <path d={polygon(corners.map(joint => pose[joint]))}/>
+      }
+    </g>
+  }
+}
+
+// A part covers the panels that are wholly in it, and the triangles that its bars make.
+fn patches(part: Part, panels: [Panel], frame: Frame) -> List<List<Size>> {
+  var found = panels
+    .map(panel => panel.corners)
+    .filter(corners => corners.all(joint => part.joints.has(joint)))
+  for k, c in part.joints {
+    for j, b in part.joints[..k] {
+      for a in part.joints[..j] {
+        if is_triangle(frame, a, b, c) { found.push([a, b, c]) }
+      }
+    }
+  }
+
+  found
+}
+
+fn is_triangle(frame: Frame, a: Size, b: Size, c: Size) -> Bool {
+  are_joined(frame, a, b) and are_joined(frame, b, c) and are_joined(frame, a, c) and [a, b, c].any(joint => not frame.joints[joint].is_foot)
+}
+
+// The floor joins any two feet.
+fn are_joined(frame: Frame, from: Size, to: Size) -> Bool {
+  frame.bars.has(Bar { from, to }) or (frame.joints[from].is_foot and frame.joints[to].is_foot)
+}
