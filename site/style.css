@@ -38,3 +38,9 @@
 .stage { grid-area: stage; display: block; width: 100%; height: 100%; user-select: none; }
 
 .paper { grid-area: paper; display: flex; flex-direction: column; gap: 1.2rem; padding: 0.6rem 1.6rem 1.2rem; overflow-y: auto; }
+
+.onward { height: 3.4rem; border-radius: 0.9rem; font-size: 1.1rem; font-weight: 700; }
+
+.tone-exact { --tone: var(--exact); }
+.tone-late { --tone: var(--late); }
+.tone-folded { --tone: var(--folded); }

@@ -1,6 +1,7 @@
 // You Can Let Go Now: hold a wobbly frame while bars are added, and let go as soon as it's rigid.
 import ./manual/hold_button { take_hold_by_key }
 import ./manual/leaflet { Leaflet }
+import ./manual/progress { Progress }
 import ./scene/stage { Stage }
 import ./session
 
@@ -12,6 +13,6 @@ view Page() {
   >
     <header class="masthead"><h1>"You Can Let Go Now"</h1></header>
     <Stage/>
-    <div class="paper"><Leaflet/></div>
+    <div class="paper"><Progress/><Leaflet/></div>
   </main>
 }

@@ -2,6 +2,7 @@
 import math { pi }
 import router
 import ./game/catalogue { designs }
+import ./game/evening { Evening, Order, last_order }
 import ./game/round { Round, deal }
 import ./game/turn { Hand, Turn }
 import ./physics/fold { Sway, poses_a_second }
@@ -14,7 +15,9 @@ const suspense = 0.3
 const reaction_delay = 0.6
 const verdict_delay = 1.0
 
-var order = router.query("order")?.to_int() else 1
+pub var evening = Evening(order_in_address() else random_order())
+live order = @evening.order
+
 pub var piece: Size = 0
 pub live design = designs[@piece]
 pub live round: Round = deal(@order, @piece)
@@ -39,7 +42,7 @@ pub live reaction: Outcome? = if @seconds_alone >= reaction_delay and @replayed 
   none
 }
 
-pub live verdict: Outcome? = if @seconds_alone >= verdict_delay { @outcome } else { none }
+pub live verdict: Outcome? = @evening.finished.get(@piece)?.outcome
 
 // How far the frame is leaning along its hinges, from -1 to 1.
 var swing = 0.0
@@ -77,9 +80,14 @@ task keep_time {
 
 fn tick(elapsed: F64) {
   @seconds += elapsed
-  if @phase == :released { @seconds_alone += elapsed }
+  if @phase == :released { leave_alone(elapsed) }
   _ = @turn.advance(elapsed * 1000.0 / F64(@design.beat.ms()))
   @swing += (wanted_swing() - @swing) * min(16.0 * elapsed, 1.0)
+}
+
+fn leave_alone(elapsed: F64) {
+  @seconds_alone += elapsed
+  if @verdict is none and @seconds_alone >= verdict_delay { @evening.finish(@round, @added) }
 }
 
 // A key that's let go in another window is never reported.
@@ -95,6 +103,21 @@ pub fn take_hold(hand: Hand) { @turn.take_hold(hand) }
 pub fn interrupt() { @turn.interrupt() }
 
 pub fn let_go(hand: Hand) { _ = @turn.let_go(hand) }
+
+pub fn next_piece() {
+  if @verdict is not none and not @evening.is_complete() { unpack(@piece + 1) }
+}
+
+fn unpack(piece: Size) {
+  @piece = piece
+  @turn = Turn(@round.assembly.braces.size)
+  @replayed = none
+  @seconds_alone = 0.0
+}
+
+fn order_in_address() -> Order? { Order.of(try router.query("order")?.to_int()) }
+
+fn random_order() -> Order { 1 + Random.below(last_order) }
 
 // Choosing the same bar again goes back to how the frame was left.
 pub fn replay(number: Size) {

@@ -12,9 +12,7 @@ hgroup p { margin: 0; color: var(--muted-foreground); font-size: 1rem; }
 .counts dt { color: var(--muted-foreground); font-size: 0.8rem; white-space: nowrap; }
 .counts dd { margin: 0; font-size: 2.3rem; font-weight: 800; line-height: 1.1; }
 
-.verdict { --tone: var(--late); display: grid; grid-template-columns: 1fr auto; gap: 0.3rem; padding: 0.9rem 1rem; border-radius: 0.8rem; background: color-mix(in srgb, var(--tone) 11%, white); animation: arrive 0.35s ease-out; }
-.verdict.folded { --tone: var(--folded); }
-.verdict.exact { --tone: var(--exact); }
+.verdict { display: grid; grid-template-columns: 1fr auto; gap: 0.3rem; padding: 0.9rem 1rem; border-radius: 0.8rem; background: color-mix(in srgb, var(--tone) 11%, white); animation: arrive 0.35s ease-out; }
 .verdict h3, .points { color: var(--tone); font-size: 1.5rem; font-weight: 800; line-height: 1.2; }
 .verdict p { grid-column: 1 / -1; }
 

@@ -1,4 +1,5 @@
 // The instruction leaflet beside the room, which names the piece and says what to do next.
+import icons { Icon }
 import /site/src/rules/assembly { Outcome, points }
 import /site/src/session
 import ./hold_button { HoldButton }
@@ -29,6 +30,10 @@ pub view Leaflet() {
         >
           <Hint/>
         </p>
+      } else {
+        <button class="primary onward" autofocus on.click={session.next_piece()}>
+          "Next piece" <Icon name={icons.arrow_right}/>
+        </button>
       }
     </div>
   </section>
@@ -71,7 +76,7 @@ view Hint() {
 }
 
 view Verdict(outcome: Outcome) {
-  <div class="verdict" class.folded={outcome == :folded} class.exact={outcome == :stood(0)}>
+  <div class="verdict tone-{words.tone(outcome)}">
     <h3>{words.headline(outcome)}</h3>
     <strong class="points">"+{points(outcome)}"</strong>
     <p>{words.explanation(session.round, session.added)}</p>

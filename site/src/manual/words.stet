@@ -47,3 +47,10 @@ pub fn story_of_bar(round: Round, number: Size, added: Size) -> Text {
   remainder = if left > 0 { ", leaving {wobbles(left)}" } else { "" }
   "Bar {number} {deed(round.assembly.role_of(number), number <= added)}{remainder}."
 }
+
+// The end of a class that colors whatever tells of an outcome.
+pub table tone(outcome: Outcome) -> Literal {
+  :folded   => "folded"
+  :stood(0) => "exact"
+  :stood(_) => "late"
+}

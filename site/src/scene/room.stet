@@ -1,8 +1,8 @@
 // The living room. Its wall and floor run far past the view, so that they fill a window of any
 // shape.
 
-// `lateness` runs from 0 at dusk to 1 at midnight, and `tilt` is how crooked the photograph hangs.
-pub view Room(lateness: F64, tilt: F64) {
+// `lateness` runs from 0 at dusk to 1 at midnight.
+pub view Room(lateness: F64) {
   <defs>
     <pattern id="wallpaper" width="28" height="32" patternUnits="userSpaceOnUse">
       <path class="sprig" d="M 7 11 q -3 -3 0 -6 q 3 3 0 6 M 21 27 q -3 -3 0 -6 q 3 3 0 6"/>
@@ -21,7 +21,6 @@ pub view Room(lateness: F64, tilt: F64) {
   <ellipse class="rug-trim" cy="6" rx="173" ry="15"/>
   <rect fill="url(#lamplight)" x="-900" y="-900" width="1800" height="1300"/>
   <NightWindow lateness={lateness}/>
-  <Photograph tilt={tilt}/>
   <Lamp/>
 }
 
@@ -44,9 +43,10 @@ view NightWindow(lateness: F64) {
   </g>
 }
 
-view Photograph(tilt: F64) {
+// It hangs straighter as the evening goes better.
+pub view Photograph(warmth: F64) {
   <g transform="translate(-150 -250)">
-    <g class="photograph" style.rotate="{tilt}deg">
+    <g class="photograph" style.rotate="{16.0 * (1.0 - warmth)}deg">
       <path class="cord" d="M -12 12 L 0 0 L 12 12"/>
       <rect class="mount" x="-21" y="12" width="42" height="33" rx="1"/>
       <path class="you" d="M -14 42 q 0 -11 8 -11 t 8 11 Z"/>

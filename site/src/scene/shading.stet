@@ -35,7 +35,10 @@ fn patches(part: Part, panels: [Panel], frame: Frame) -> List<List<Size>> {
 }
 
 fn is_triangle(frame: Frame, a: Size, b: Size, c: Size) -> Bool {
-  are_joined(frame, a, b) and are_joined(frame, b, c) and are_joined(frame, a, c) and [a, b, c].any(joint => not frame.joints[joint].is_foot)
+  are_joined(frame, a, b)
+    and are_joined(frame, b, c)
+    and are_joined(frame, a, c)
+    and [a, b, c].any(joint => not frame.joints[joint].is_foot)
 }
 
 // The floor joins any two feet.

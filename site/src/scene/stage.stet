@@ -1,8 +1,9 @@
 // The whole picture of the game in progress.
+import /site/src/game/catalogue { designs }
 import /site/src/session
 import ./couple { NextBar, Partner, Remark, You }
 import ./piece { Piece }
-import ./room { Room }
+import ./room { Photograph, Room }
 
 pub view Stage() {
   live frame = session.frame
@@ -28,7 +29,10 @@ pub view Stage() {
     role="img"
     aria-label={@description}
   >
-    <Room lateness={0.0} tilt={12.0}/>
+    <Room lateness={F64(session.piece) / F64(designs.size)}/>
+    <Photograph warmth={session.evening.warmth()}/>
+    // The couple stand behind the frame, so that no hand hides a joint.
+    <You/>
     <Partner/>
     <Piece
       design={session.design}
@@ -38,7 +42,6 @@ pub view Stage() {
       roles={@roles}
       is_shaded={@is_shaded}
     />
-    <You/>
     <NextBar/>
     <Remark/>
   </svg>

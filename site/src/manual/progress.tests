@@ -1,0 +1,45 @@
+// In order 1, the decisive bars of the first three pieces are their seventh, sixth and sixth.
+import test_tabs { css, wait }
+import /site/src/playing { drawn_bars, hold_for, open_game, text_of, wait_for_bar }
+
+with test_tabs
+
+test "each piece's points go on the strip and into the score, and the aids fall away" {
+  tab = open_game(1)
+  hold_for(tab, 8)
+  tab.click("Bar 2, helped")
+  tab.click("Next piece")
+  expect text_of(tab, "h2") == "TYSTNAD" and text_of(tab, "#added") == "0"
+  expect tab.count(css(".brace, .firm, .tag")) == 0
+
+  // The count no longer goes down, since that would give the answer away.
+  tab.key_down("space")
+  wait_for_bar(tab, 6)
+  expect text_of(tab, "#wobbles") == "4"
+  tab.key_up("space")
+  wait(2s)
+  tab.click("Next piece")
+
+  // Nor does the third piece move in the hand, though it isn't rigid.
+  tab.key_down("space")
+  wait_for_bar(tab, 2)
+  held = drawn_bars(tab)
+  wait(900ms)
+  expect drawn_bars(tab) == held
+  tab.key_up("space")
+  wait(2s)
+  expect text_of(tab, ".done span") == "60 | 100 | 0" and text_of(tab, "#score") == "160"
+}
+
+test "pressing Next twice skips nothing, and the keyboard alone can play on" {
+  tab = open_game(1)
+  hold_for(tab, 7)
+  tab.press("enter")
+  tab.press("enter")
+  expect text_of(tab, "h2") == "TYSTNAD" and text_of(tab, "#score") == "100"
+  tab.key_down("enter")
+  wait_for_bar(tab, 6)
+  tab.key_up("enter")
+  wait(2s)
+  expect text_of(tab, "#score") == "200"
+}
