@@ -1,7 +1,10 @@
 // You Can Let Go Now: hold a wobbly frame while bars are added, and let go as soon as it's rigid.
+import widgets/toasts
 import ./manual/hold_button { take_hold_by_key }
 import ./manual/leaflet { Leaflet }
 import ./manual/progress { Progress }
+import ./manual/receipt { Receipt }
+import ./scene/epilogue { Epilogue }
 import ./scene/stage { Stage }
 import ./session
 
@@ -12,7 +15,13 @@ view Page() {
     on.keyup={session.let_go(:key(event.key))}
   >
     <header class="masthead"><h1>"You Can Let Go Now"</h1></header>
-    <Stage/>
-    <div class="paper"><Progress/><Leaflet/></div>
+    if session.is_over {
+      <Epilogue evening={session.evening}/>
+      <div class="paper"><Receipt evening={session.evening}/></div>
+    } else {
+      <Stage/>
+      <div class="paper"><Progress/><Leaflet/></div>
+    }
+    <toasts.ToastList/>
   </main>
 }

@@ -5,6 +5,7 @@ import ./game/catalogue { designs }
 import ./game/evening { Evening, Order, last_order }
 import ./game/round { Round, deal }
 import ./game/turn { Hand, Turn }
+import ./keepsakes
 import ./physics/fold { Sway, poses_a_second }
 import ./physics/film { Pose }
 import ./rules/assembly { Outcome }
@@ -16,6 +17,7 @@ const reaction_delay = 0.6
 const verdict_delay = 1.0
 
 pub var evening = Evening(order_in_address() else random_order())
+pub var is_over = false
 live order = @evening.order
 
 pub var piece: Size = 0
@@ -87,7 +89,9 @@ fn tick(elapsed: F64) {
 
 fn leave_alone(elapsed: F64) {
   @seconds_alone += elapsed
-  if @verdict is none and @seconds_alone >= verdict_delay { @evening.finish(@round, @added) }
+  if @verdict is not none or @seconds_alone < verdict_delay { return }
+  @evening.finish(@round, @added)
+  if @evening.is_complete() { keepsakes.note_score(@evening.score()) }
 }
 
 // A key that's let go in another window is never reported.
@@ -104,8 +108,18 @@ pub fn interrupt() { @turn.interrupt() }
 
 pub fn let_go(hand: Hand) { _ = @turn.let_go(hand) }
 
-pub fn next_piece() {
-  if @verdict is not none and not @evening.is_complete() { unpack(@piece + 1) }
+// Goes on from a verdict, to the next piece or to the end.
+pub fn move_on() {
+  if @verdict is none { return }
+  if @evening.is_complete() { @is_over = true } else { unpack(@piece + 1) }
+}
+
+// The old order leaves the address, so that a reload doesn't bring it back.
+pub fn start_again() {
+  if router.query("order") is not none { router.replace("?") }
+  @evening = Evening(random_order())
+  @is_over = false
+  unpack(0)
 }
 
 fn unpack(piece: Size) {

@@ -31,8 +31,9 @@ pub view Leaflet() {
           <Hint/>
         </p>
       } else {
-        <button class="primary onward" autofocus on.click={session.next_piece()}>
-          "Next piece" <Icon name={icons.arrow_right}/>
+        <button class="primary onward" autofocus on.click={session.move_on()}>
+          if session.evening.is_complete() { "Call it a night" } else { "Next piece" }
+          <Icon name={icons.arrow_right}/>
         </button>
       }
     </div>

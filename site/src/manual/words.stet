@@ -1,4 +1,6 @@
 // What the page says about a turn.
+import /site/src/game/ending { ending_for }
+import /site/src/game/evening { Evening, perfect_score }
 import /site/src/game/round { Round }
 import /site/src/rules/assembly { Outcome, Role }
 
@@ -53,4 +55,15 @@ pub table tone(outcome: Outcome) -> Literal {
   :folded   => "folded"
   :stood(0) => "exact"
   :stood(_) => "late"
+}
+
+table emoji(outcome: Outcome) -> Str {
+  :folded => "💥"
+  :stood(0) => "🟩"
+  :stood(_) => "🟧"
+}
+
+pub fn boast(evening: Evening) -> Text {
+  marks = evening.finished.map(piece => emoji(piece.outcome)).join("")
+  "You Can Let Go Now: {ending_for(evening.score()).title}\n{marks} {evening.score()} of {perfect_score}"
 }

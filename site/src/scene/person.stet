@@ -23,7 +23,7 @@ pub const folded_arms = Hands { near: reach(13.0, 103.0, -1.0), far: reach(-11.0
 pub const on_head = Hands { near: reach(-13.0, 154.0, 1.0), far: reach(17.0, 158.0, -1.0) }
 pub const cheering = Hands { near: reach(-30.0, 172.0, 1.0), far: reach(32.0, 172.0, -1.0) }
 
-fn reach(x: F64, y: F64, bend: F64) -> Reach { Reach { hand: Point { x, y }, bend } }
+pub fn reach(x: F64, y: F64, bend: F64) -> Reach { Reach { hand: Point { x, y }, bend } }
 
 const near_shoulder = Point { x: -12.0, y: 121.0 }
 const far_shoulder = Point { x: 12.0, y: 121.0 }

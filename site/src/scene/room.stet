@@ -20,11 +20,9 @@ pub view Room(lateness: F64) {
   <ellipse class="rug" cy="6" rx="182" ry="19"/>
   <ellipse class="rug-trim" cy="6" rx="173" ry="15"/>
   <rect fill="url(#lamplight)" x="-900" y="-900" width="1800" height="1300"/>
-  <NightWindow lateness={lateness}/>
-  <Lamp/>
 }
 
-view NightWindow(lateness: F64) {
+pub view NightWindow(lateness: F64) {
   <g transform="translate(150 -226)">
     <rect class="dusk" x="-28" y="-30" width="56" height="60"/>
     <rect class="night" x="-28" y="-30" width="56" height="60" opacity={0.25 + 0.75 * lateness}/>
@@ -58,7 +56,7 @@ pub view Photograph(warmth: F64) {
   </g>
 }
 
-view Lamp() {
+pub view Lamp() {
   <path class="cord" d="M 0 -900 V -284"/>
   <circle class="bulb" cy="-268" r="6"/>
   <path class="shade" d="M -24 -268 q 2 -18 24 -18 t 24 18 Z"/>

@@ -3,9 +3,13 @@ import /site/src/game/catalogue { designs }
 import /site/src/session
 import ./couple { NextBar, Partner, Remark, You }
 import ./piece { Piece }
-import ./room { Photograph, Room }
+import ./room { Lamp, NightWindow, Photograph, Room }
+
+// The middle of the floor is at the origin, and a unit is a centimeter.
+pub const view_box = "-190 -292 380 324"
 
 pub view Stage() {
+  live lateness = F64(session.piece) / F64(designs.size)
   live frame = session.frame
   live description =
     "A {session.design.kind} of {@frame.joints.size} joints and {@frame.bars.size} bars"
@@ -24,12 +28,14 @@ pub view Stage() {
 
   <svg
     class="stage"
-    viewBox="-190 -292 380 324"
+    viewBox={view_box}
     preserveAspectRatio="xMidYMax meet"
     role="img"
     aria-label={@description}
   >
-    <Room lateness={F64(session.piece) / F64(designs.size)}/>
+    <Room lateness={@lateness}/>
+    <Lamp/>
+    <NightWindow lateness={@lateness}/>
     <Photograph warmth={session.evening.warmth()}/>
     // The couple stand behind the frame, so that no hand hides a joint.
     <You/>

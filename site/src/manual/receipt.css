@@ -1,0 +1,14 @@
+.receipt { display: flex; flex: 1; flex-direction: column; gap: 0.8rem; }
+
+h2 { outline: none; font-size: 2.1rem; font-weight: 900; line-height: 1.1; }
+hgroup p { margin: 0; color: var(--muted-foreground); font-size: 1rem; }
+
+ol { margin: 0; padding: 0; border-top: 2px solid var(--ink); list-style: none; }
+li { display: grid; grid-template-columns: 6.5rem 1fr auto; margin: 0; padding: 0.55rem 0; border-bottom: 1px dashed #cfc6b8; font-size: 1rem; }
+.outcome { color: var(--tone); }
+.amount { font-variant-numeric: tabular-nums; }
+
+.total { display: flex; justify-content: space-between; font-size: 1.5rem; font-weight: 800; }
+
+.buttons { display: grid; gap: 0.6rem; margin-top: auto; }
+.buttons button { min-height: 2.8rem; border-radius: 0.9rem; }

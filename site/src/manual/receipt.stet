@@ -1,0 +1,52 @@
+// The evening's receipt, with a way to share it and to play again.
+import browser
+import icons { Icon }
+import widgets/toasts
+import /site/src/game/catalogue { designs }
+import /site/src/game/ending { ending_for }
+import /site/src/game/evening { Evening, perfect_score }
+import /site/src/keepsakes
+import /site/src/rules/assembly { points }
+import /site/src/session
+import ./words
+
+pub view Receipt(evening: Evening) {
+  <section class="receipt" aria-label="Receipt">
+    <hgroup>
+      <h2 tabindex="-1" autofocus>{ending_for(evening.score()).title}</h2>
+      <p>"Order no. {evening.order}"</p>
+    </hgroup>
+    <ol>
+      for at, piece in evening.finished key at {
+        <li class="tone-{words.tone(piece.outcome)}">
+          <strong lang="sv">{designs[at].name}</strong>
+          <span class="outcome">{words.headline(piece.outcome)}</span>
+          <span class="amount">{points(piece.outcome)}</span>
+        </li>
+      }
+    </ol>
+    <p class="total">
+      <span>"Total"</span><strong id="total">"{evening.score()} of {perfect_score}"</strong>
+    </p>
+    <p id="best" class="muted">"Your best evening so far: {keepsakes.best_score}"</p>
+    <div class="buttons">
+      <button on.click={share(evening)}>
+        <Icon name={icons.copy_icon}/>"Copy a challenge for a friend"
+      </button>
+      <button class="primary onward" on.click={session.start_again()}>
+        "Order more furniture"
+      </button>
+    </div>
+  </section>
+}
+
+action share(evening: Evening) {
+  skip if running
+
+  link = "{window.location.origin}{window.location.pathname}?order={evening.order}"
+  if await Clipboard.write("{words.boast(evening)}\n{link}") {
+    toasts.show("Copied. The link brings the same furniture.", kind: :success)
+  } else {
+    toasts.show("This browser wouldn't copy it. The link is {link}", kind: :error, duration: 0s)
+  }
+}
