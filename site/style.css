@@ -33,14 +33,31 @@
 }
 
 .masthead { grid-area: masthead; display: flex; align-items: center; padding: 1.1rem 1.6rem 0.4rem; }
-.masthead h1 { margin-right: auto; font: italic 700 1.35rem Georgia, "Times New Roman", serif; }
+.masthead h1 { margin: 0 auto 0 0; font: italic 700 1.35rem Georgia, "Times New Roman", serif; }
 
 .stage { grid-area: stage; display: block; width: 100%; height: 100%; user-select: none; }
 
-.paper { grid-area: paper; display: flex; flex-direction: column; gap: 1.2rem; padding: 0.6rem 1.6rem 1.2rem; overflow-y: auto; }
+.paper { grid-area: paper; display: flex; flex-direction: column; gap: 0.9rem; padding: 0.4rem 1.6rem 0; overflow-y: auto; }
 
 .onward { height: 3.4rem; border-radius: 0.9rem; font-size: 1.1rem; font-weight: 700; }
 
 .tone-exact { --tone: var(--exact); }
 .tone-late { --tone: var(--late); }
 .tone-folded { --tone: var(--folded); }
+
+/* On a screen that's held upright, the leaflet goes below the room. */
+@media (max-aspect-ratio: 1/1) {
+  .game { grid-template: "masthead" auto "stage" min(85vw, 44dvh) "paper" minmax(0, 1fr) / minmax(0, 1fr); }
+  .masthead { padding: 0.4rem 1rem; }
+  .paper { gap: 0.6rem; padding: 0.5rem max(1rem, 50vw - 16rem) 0; }
+}
+
+@media (max-height: 640px) and (min-aspect-ratio: 1/1) {
+  .game { grid-template-columns: minmax(0, 1fr) min(25rem, 48vw); }
+  .masthead { padding: 0.3rem 1rem 0; }
+  .paper { gap: 0.5rem; padding: 0.2rem 1rem 0; }
+}
+
+@media (min-width: 1600px) and (min-height: 900px) {
+  :root { font-size: 118%; }
+}

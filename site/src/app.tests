@@ -1,6 +1,6 @@
 // In order 1's wardrobe, bar 1 braces a top cupboard and bar 2 the drawers.
 // Bars 3 to 6 double up on those, bar 7 fixes the doors, and bars 8 to 10 are spare.
-import test_tabs { css, wait }
+import test_tabs { css, open_blank_tab, wait }
 import ./playing { drawn_bars, hold_for, open_game, text_of, wait_for_bar }
 
 with test_tabs
@@ -106,4 +106,26 @@ test "other keys and clicks during a hold don't let go" {
   tab.click(css("#hold"))
   tab.press("enter")
   wait_for_bar(tab, 3)
+}
+
+test "on a phone, the room and the button both fit the screen, and a finger can play" {
+  (width, height) = each((360, 640), (844, 390))
+  tab = open_blank_tab()
+  tab.add_touch_screen()
+  tab.resize(width, height)
+  tab.visit("/?order=1")
+  tab.set_frame_rate(10)
+  expect not tab.overflows_horizontally(css("html"))
+  for part in [".stage", "#hold"] {
+    box = tab.bounding_box(css(part))
+    expect box.y >= 0.0 and box.y + box.height <= F64(height)
+  }
+
+  tab.finger_down(css("#hold"), 30.0, 30.0)
+  wait_for_bar(tab, 1)
+  tab.finger_move(css("#hold"), 40.0, -60.0)
+  wait_for_bar(tab, 2)
+  tab.finger_up()
+  wait(1200ms)
+  expect text_of(tab, ".verdict p").starts_with("You let go after 2 bars")
 }

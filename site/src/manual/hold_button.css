@@ -18,3 +18,7 @@
 
 .held { translate: 0 5px; background: #f5b91e; box-shadow: 0 1px 0 var(--ink); }
 .hold :global(svg) { width: 1.6rem; height: 1.6rem; }
+
+@media (max-width: 760px), (max-height: 740px) {
+  .hold { height: 3.8rem; }
+}

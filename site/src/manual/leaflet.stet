@@ -4,6 +4,7 @@ import /site/src/rules/assembly { Outcome, points }
 import /site/src/session
 import ./hold_button { HoldButton }
 import ./replay { Replay, ShadingKey }
+import ./tips { Tips }
 import ./words
 
 pub view Leaflet() {
@@ -12,7 +13,7 @@ pub view Leaflet() {
       <h2 lang="sv">{session.design.name}</h2>
       <p>"“{session.design.meaning}” · {session.design.kind}"</p>
     </hgroup>
-    <div class="body" aria-live="polite">
+    <div class="body">
       if session.verdict is some(outcome) {
         <Verdict outcome={outcome}/>
         <Replay/>
@@ -57,27 +58,21 @@ view Instructions() {
       }
     </div>
   </dl>
-  <p class="advice">
-    match @help {
-      :everything => "Hold it steady while your partner adds bars, and let go the moment it can stand alone. A useful bar takes out one wobble. A bar across a part that's already firm does nothing."
-      :wobble => "No shading this time. Count the bars that help, and watch for the wobble to stop."
-      :count => "Your grip is too steady to give anything away. Count the bars that help, and ignore any that double up on a firm part."
-      :unaided => "The cat has eaten this page. You'll have to work out for yourself when nothing can move."
-    }
-  </p>
+  <p class="advice">{words.advice(@help)}</p>
   if @help.shades_firm_parts { <ShadingKey/> }
+  <Tips/>
 }
 
 view Hint() {
   match session.phase {
     :ready if session.turn.was_clicked => "Keep it pressed down. This takes a while."
     :paused => "Paused. Nothing has fallen."
-    else => { "Or hold " <kbd>"Space"</kbd> }
+    else => <span class="keyboard">"Or hold " <kbd>"Space"</kbd></span>
   }
 }
 
 view Verdict(outcome: Outcome) {
-  <div class="verdict tone-{words.tone(outcome)}">
+  <div class="verdict tone-{words.tone(outcome)}" role="alert">
     <h3>{words.headline(outcome)}</h3>
     <strong class="points">"+{points(outcome)}"</strong>
     <p>{words.explanation(session.round, session.added)}</p>

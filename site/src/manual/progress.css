@@ -10,3 +10,10 @@ svg { display: block; width: 100%; overflow: visible; fill: currentColor; fill-o
 .score { display: grid; min-width: 3.2rem; margin-left: auto; text-align: right; }
 .score strong { font-size: 1.6rem; font-weight: 800; line-height: 1; }
 .score span { color: var(--muted-foreground); font-size: 0.75rem; }
+
+@media (max-width: 760px), (max-height: 740px) {
+  .progress { padding-bottom: 0.3rem; }
+  li { padding-top: 0.15rem; font-size: 0.65rem; line-height: 1.2; }
+  svg { height: 1.4rem; }
+  .score strong { font-size: 1.3rem; }
+}

@@ -1,4 +1,4 @@
-.receipt { display: flex; flex: 1; flex-direction: column; gap: 0.8rem; }
+.receipt { display: flex; flex: 1; flex-direction: column; gap: 0.8rem; padding-bottom: 1rem; }
 
 h2 { outline: none; font-size: 2.1rem; font-weight: 900; line-height: 1.1; }
 hgroup p { margin: 0; color: var(--muted-foreground); font-size: 1rem; }
@@ -8,6 +8,7 @@ li { display: grid; grid-template-columns: 6.5rem 1fr auto; margin: 0; padding: 
 .outcome { color: var(--tone); }
 .amount { font-variant-numeric: tabular-nums; }
 
+p { margin: 0; }
 .total { display: flex; justify-content: space-between; font-size: 1.5rem; font-weight: 800; }
 
 .buttons { display: grid; gap: 0.6rem; margin-top: auto; }

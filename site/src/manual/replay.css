@@ -23,3 +23,5 @@
 .areas li::before { width: 1.2rem; border-radius: 2px; }
 .grounded { --role: var(--firm-grounded); }
 .loose { --role: var(--firm-loose); }
+
+.story { margin: 0; font-size: 0.95rem; }

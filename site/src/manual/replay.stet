@@ -25,18 +25,18 @@ pub view Replay() {
         </button>
       }
     </div>
-    <ul class="key">
-      for role in Role.all if @roles.has(role) {
-        <li class="role-{role.name}">{words.role_name(role)}</li>
-      }
-    </ul>
-    <p class="story">
+    <p class="story" aria-live="polite">
       if session.replayed is some(number) {
         {words.story_of_bar(session.round, number, session.added)}
       } else {
         "Pick a bar to see the frame just after it."
       }
     </p>
+    <ul class="key">
+      for role in Role.all if @roles.has(role) {
+        <li class="role-{role.name}">{words.role_name(role)}</li>
+      }
+    </ul>
     if session.replayed is not none or session.outcome == :folded { <ShadingKey/> }
   </div>
 }

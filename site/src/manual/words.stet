@@ -1,12 +1,20 @@
 // What the page says about a turn.
 import /site/src/game/ending { ending_for }
 import /site/src/game/evening { Evening, perfect_score }
+import /site/src/game/furniture { Help }
 import /site/src/game/round { Round }
 import /site/src/rules/assembly { Outcome, Role }
 
 pub fn bars(count: Int) -> Text { count.with_noun("bar", "bars") }
 
 pub fn wobbles(count: Int) -> Text { count.with_noun("wobble", "wobbles") }
+
+pub table advice(help: Help) -> Str {
+  :everything => "You two aren't speaking, so nobody will say when. Hold on while the bars go in. Each useful one takes out a wobble. Let go as soon as none are left."
+  :wobble => "No shading this time. Count the bars that help, and watch for the wobbling to stop."
+  :count => "Your grip is too steady to give anything away. Count the bars that help, and ignore those that double up."
+  :unaided => "The cat has eaten this page. You'll have to see for yourself when nothing can move."
+}
 
 pub fn headline(outcome: Outcome) -> Text {
   match outcome {

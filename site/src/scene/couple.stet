@@ -21,7 +21,8 @@ live in_flight: Flight? =
 
 fn your_manner() -> (Mood, Hands) {
   if session.phase != :released or session.replayed is not none {
-    feet = Point { x: @your_x }
+    // The hands are a little to the left of the bar, where they show.
+    feet = Point { x: @your_x + 5.5 }
     near = Reach { hand: handhold(@start, session.pose, 84.0) - feet }
     far = Reach { hand: handhold(@start, session.pose, 100.0) - feet }
     return (if session.phase is :holding(_) { :straining } else { :wary }, Hands { near, far })
