@@ -32,12 +32,16 @@
   color: var(--ink);
 }
 
-.masthead { grid-area: masthead; display: flex; align-items: center; padding: 1.1rem 1.6rem 0.4rem; }
+.masthead { grid-area: masthead; display: flex; align-items: center; gap: 0.2rem; padding: 1.1rem 1.6rem 0.4rem; }
 .masthead h1 { margin: 0 auto 0 0; font: italic 700 1.35rem Georgia, "Times New Roman", serif; }
+.masthead [aria-pressed="true"] { background: var(--ink); color: var(--paper); }
 
 .stage { grid-area: stage; display: block; width: 100%; height: 100%; user-select: none; }
 
 .paper { grid-area: paper; display: flex; flex-direction: column; gap: 0.9rem; padding: 0.4rem 1.6rem 0; overflow-y: auto; }
+
+/* A toast in its usual corner would cover the buttons. */
+.toasts { --toasts-inset: 1rem auto auto 1rem; }
 
 .onward { height: 3.4rem; border-radius: 0.9rem; font-size: 1.1rem; font-weight: 700; }
 

@@ -1,7 +1,8 @@
 // You Can Let Go Now: hold a wobbly frame while bars are added, and let go as soon as it's rigid.
 import widgets/toasts
-import ./manual/hold_button { take_hold_by_key }
+import ./manual/hold_button { let_go_by_key, take_hold_by_key }
 import ./manual/leaflet { Leaflet }
+import ./manual/masthead { Masthead }
 import ./manual/progress { Progress }
 import ./manual/receipt { Receipt }
 import ./scene/epilogue { Epilogue }
@@ -12,9 +13,9 @@ view Page() {
   <main
     class="game light"
     on.keydown={if event.key == " " and session.verdict is none { take_hold_by_key(event) }}
-    on.keyup={session.let_go(:key(event.key))}
+    on.keyup={let_go_by_key(event)}
   >
-    <header class="masthead"><h1>"You Can Let Go Now"</h1></header>
+    <Masthead/>
     if session.is_over {
       <Epilogue evening={session.evening}/>
       <div class="paper"><Receipt evening={session.evening}/></div>

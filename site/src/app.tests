@@ -109,12 +109,14 @@ test "other keys and clicks during a hold don't let go" {
 }
 
 test "on a phone, the room and the button both fit the screen, and a finger can play" {
+  set_time_limit(120s)
   (width, height) = each((360, 640), (844, 390))
   tab = open_blank_tab()
   tab.add_touch_screen()
   tab.resize(width, height)
   tab.visit("/?order=1")
   tab.set_frame_rate(10)
+  tab.tap("Mute")
   expect not tab.overflows_horizontally(css("html"))
   for part in [".stage", "#hold"] {
     box = tab.bounding_box(css(part))

@@ -2,9 +2,11 @@
 import test_tabs { BrowserTab, becomes_true, css, open_tab, wait }
 import ./physics/point { Point }
 
-pub fn open_game(order: Int) -> BrowserTab {
+// Sound needs a real browser, so most tests turn it off, and run in the quicker simulated one.
+pub fn open_game(order: Int, has_sound: Bool = false) -> BrowserTab {
   tab = open_tab("/?order={order}")
   tab.set_frame_rate(10)
+  if not has_sound { tab.click("Mute") }
   tab
 }
 

@@ -9,6 +9,7 @@ import ./keepsakes
 import ./physics/fold { Sway, poses_a_second }
 import ./physics/film { Pose }
 import ./rules/assembly { Outcome }
+import ./sounds
 
 // In seconds. A frame hangs for a moment before it falls, and the couple and the verdict wait to
 // see.
@@ -33,6 +34,8 @@ pub live frame = @round.assembly.stages[@bars_shown]
 pub live added = @turn.added
 pub live phase = @turn.phase
 pub live outcome: Outcome? = if @phase == :released { @round.assembly.let_go(@added) } else { none }
+
+live beat_seconds = F64(@design.beat.ms()) / 1000.0 * if keepsakes.is_slow { 2.0 } else { 1.0 }
 
 // Seconds since the page opened, and since the player let go.
 var seconds = 0.0
@@ -83,7 +86,7 @@ task keep_time {
 fn tick(elapsed: F64) {
   @seconds += elapsed
   if @phase == :released { leave_alone(elapsed) }
-  _ = @turn.advance(elapsed * 1000.0 / F64(@design.beat.ms()))
+  if @turn.advance(elapsed / @beat_seconds) { sounds.knock() }
   @swing += (wanted_swing() - @swing) * min(16.0 * elapsed, 1.0)
 }
 
@@ -102,11 +105,17 @@ task pause_when_away {
   }
 }
 
-pub fn take_hold(hand: Hand) { @turn.take_hold(hand) }
+pub fn take_hold(hand: Hand) {
+  sounds.wake()
+  @turn.take_hold(hand)
+}
 
 pub fn interrupt() { @turn.interrupt() }
 
-pub fn let_go(hand: Hand) { _ = @turn.let_go(hand) }
+pub fn let_go(hand: Hand) {
+  sounds.wake()
+  if @turn.let_go(hand) { sounds.react_to(@round.assembly.let_go(@added)) }
+}
 
 // Goes on from a verdict, to the next piece or to the end.
 pub fn move_on() {

@@ -35,3 +35,10 @@ pub fn take_hold_by_key(event: KeyEvent) {
   event.prevent_default()
   if not event.repeat { session.take_hold(:key(event.key)) }
 }
+
+// Some browsers click whichever button has the focus when Space comes up, unless that's prevented.
+pub fn let_go_by_key(event: KeyEvent) {
+  if session.phase != :holding(:key(event.key)) { return }
+  event.prevent_default()
+  session.let_go(:key(event.key))
+}

@@ -13,7 +13,7 @@ fn play_evening(tab: BrowserTab, holds: [Int]) {
 
 test "the receipt, the ending and the challenge tell of the whole evening" {
   set_time_limit(240s)
-  tab = open_game(1)
+  tab = open_game(1, has_sound: true)
   play_evening(tab, [7, 7, 1, 7, 8, 2, 8])
   expect text_of(tab, ".receipt .outcome")
     == "Right on time | 1 bar late | Too soon | 2 bars late | Right on time | Too soon | Right on time"

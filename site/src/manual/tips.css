@@ -4,7 +4,7 @@ strong { display: block; color: var(--ink); font-size: 0.85rem; }
 
 svg { display: block; width: 100%; max-width: 5.6rem; margin: 0 auto 0.3rem; fill: none; stroke-linecap: round; stroke-linejoin: round; }
 .outline { stroke: var(--ink); stroke-width: 2.4; }
-.firm { fill: var(--firm-grounded); }
+.filled { fill: var(--firm-grounded); }
 .ghost { stroke: #b9b0a4; stroke-width: 1.5; stroke-dasharray: 3 3; }
 .helped { stroke: var(--brace); stroke-width: 4; }
 .doubled { stroke: white; stroke-width: 4; filter: drop-shadow(0 0 0.6px var(--ink)); }

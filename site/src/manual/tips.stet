@@ -14,7 +14,7 @@ pub view Tips() {
     </li>
     <li>
       <svg viewBox="0 0 84 52" aria-hidden="true">
-        <path class="outline firm" d="M 23 46 V 8 H 61 V 46"/>
+        <path class="outline filled" d="M 23 46 V 8 H 61 V 46"/>
         <path class="outline" d="M 23 46 L 61 8"/>
         <path class="doubled" d="M 23 8 L 61 46"/>
         <Pins places="M 23 46 h 0 M 23 8 h 0 M 61 8 h 0 M 61 46 h 0"/>
@@ -24,7 +24,7 @@ pub view Tips() {
     </li>
     <li>
       <svg viewBox="0 0 84 52" aria-hidden="true">
-        <path class="outline firm" d="M 6 46 V 8 H 78 V 46"/>
+        <path class="outline filled" d="M 6 46 V 8 H 78 V 46"/>
         <path class="outline" d="M 6 46 L 42 8 V 46"/>
         <path class="doubled" d="M 42 8 L 78 46"/>
         <Pins places="M 6 46 h 0 M 6 8 h 0 M 42 8 h 0 M 42 46 h 0 M 78 8 h 0 M 78 46 h 0"/>

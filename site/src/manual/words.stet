@@ -11,9 +11,9 @@ pub fn wobbles(count: Int) -> Text { count.with_noun("wobble", "wobbles") }
 
 pub table advice(help: Help) -> Str {
   :everything => "You two aren't speaking, so nobody will say when. Hold on while the bars go in. Each useful one takes out a wobble. Let go as soon as none are left."
-  :wobble => "No shading this time. Count the bars that help, and watch for the wobbling to stop."
-  :count => "Your grip is too steady to give anything away. Count the bars that help, and ignore those that double up."
-  :unaided => "The cat has eaten this page. You'll have to see for yourself when nothing can move."
+  :wobble     => "No shading this time. Count the bars that help, and watch for the wobbling to stop."
+  :count      => "Your grip is too steady to give anything away. Count the bars that help, and ignore those that double up."
+  :unaided    => "The cat has eaten this page. You'll have to see for yourself when nothing can move."
 }
 
 pub fn headline(outcome: Outcome) -> Text {
@@ -66,7 +66,7 @@ pub table tone(outcome: Outcome) -> Literal {
 }
 
 table emoji(outcome: Outcome) -> Str {
-  :folded => "💥"
+  :folded   => "💥"
   :stood(0) => "🟩"
   :stood(_) => "🟧"
 }

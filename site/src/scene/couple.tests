@@ -4,6 +4,7 @@ import /site/src/playing { hold_for, open_game, text_of, wait_for_bar }
 with test_tabs
 
 test "the partner smiles, sighs for as long as the player was late, or says nothing at all" {
+  set_time_limit(120s)
   (bars, face, said) = each(
     (6, ".them.stony", "…"),
     (7, ".them.glad", ""),

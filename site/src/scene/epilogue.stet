@@ -13,23 +13,40 @@ pub view Epilogue(evening: Evening) {
   ending = ending_for(evening.score())
   x = ending.gap / 2.0
   (yours, theirs) = moods(ending)
-  hands = if ending.is_holding_hands() { Hands { ..at_sides, far: reach(x - 2.0, 74.0, -1.0) } } else { at_sides }
+  hands = if ending.is_holding_hands() {
+    Hands { ..at_sides, far: reach(x - 2.0, 74.0, -1.0) }
+  } else {
+    at_sides
+  }
 
-  <svg class="stage" viewBox={view_box} preserveAspectRatio="xMidYMax meet" role="img" aria-label="The couple at midnight. The partner says: {ending.last_word}">
+  <svg
+    class="stage"
+    viewBox={view_box}
+    preserveAspectRatio="xMidYMax meet"
+    role="img"
+    aria-label="The couple at midnight. The partner says: {ending.last_word}"
+  >
     <Room lateness={1.0}/>
     for at, piece in evening.finished key at {
-      <g transform="translate({51 * (at - 3)} -238)"><Portrait design={designs[at]} piece={piece}/></g>
+      <g transform="translate({51 * (at - 3)} -238)">
+        <Portrait design={designs[at]} piece={piece}/>
+      </g>
     }
     <Person who={:you} x={-x} mood={yours} hands={hands}/>
-    <Person who={:them} x={x} mood={theirs} hands={if theirs == :stony { folded_arms } else { hands }}/>
+    <Person
+      who={:them}
+      x={x}
+      mood={theirs}
+      hands={if theirs == :stony { folded_arms } else { hands }}
+    />
     <Bubble x={x} words={ending.last_word}/>
   </svg>
 }
 
 table moods(ending: Ending) -> (Mood, Mood) {
-  :frosty => (:sighing, :stony)
-  :civil => (:wary, :stony)
-  :thawing => (:glad, :wary)
+  :frosty                 => (:sighing, :stony)
+  :civil                  => (:wary, :stony)
+  :thawing                => (:glad, :wary)
   :reconciled or :devoted => (:glad, :glad)
 }
 
@@ -37,7 +54,12 @@ view Portrait(design: Design, piece: Finished) {
   <g class="portrait" class.crooked={piece.outcome == :folded}>
     <rect x="-22" y="-25" width="44" height="50" rx="1"/>
     <svg x="-21" y="-24" width="42" height="48" viewBox="-126 -256 252 288">
-      <Piece design={design} frame={piece.frame} pose={piece.pose} first_brace={piece.frame.bars.size - piece.added}/>
+      <Piece
+        design={design}
+        frame={piece.frame}
+        pose={piece.pose}
+        first_brace={piece.frame.bars.size - piece.added}
+      />
     </svg>
   </g>
 }
