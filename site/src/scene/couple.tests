@@ -38,3 +38,10 @@ test "a bar that's still on its way doesn't count" {
   wait(2s)
   expect text_of(tab, ".verdict h3") == "Too soon" and tab.count(css(".next-bar")) == 0
 }
+
+test "a collapse startles the cat" {
+  tab = open_game(1)
+  expect tab.count(css(".cat")) == 1 and tab.count(css(".startled")) == 0
+  hold_for(tab, 1)
+  expect tab.count(css(".cat.startled")) == 1
+}

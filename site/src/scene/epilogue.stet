@@ -3,6 +3,7 @@ import /site/src/game/catalogue { designs }
 import /site/src/game/ending { Ending, ending_for }
 import /site/src/game/evening { Evening, Finished }
 import /site/src/game/furniture { Design }
+import ./cat { Cat }
 import ./couple { Bubble }
 import ./person { Hands, Mood, Person, at_sides, folded_arms, reach }
 import ./piece { Piece }
@@ -39,6 +40,7 @@ pub view Epilogue(evening: Evening) {
       mood={theirs}
       hands={if theirs == :stony { folded_arms } else { hands }}
     />
+    <g transform="translate(0 2) scale(1.2)"><Cat/></g>
     <Bubble x={x} words={ending.last_word}/>
   </svg>
 }

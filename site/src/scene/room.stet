@@ -23,7 +23,7 @@ pub view Room(lateness: F64) {
 }
 
 pub view NightWindow(lateness: F64) {
-  <g transform="translate(150 -226)">
+  <g transform="translate(150 -242)">
     <rect class="dusk" x="-28" y="-30" width="56" height="60"/>
     <rect class="night" x="-28" y="-30" width="56" height="60" opacity={0.25 + 0.75 * lateness}/>
     <path

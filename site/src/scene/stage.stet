@@ -1,6 +1,7 @@
 // The whole picture of the game in progress.
 import /site/src/game/catalogue { designs }
 import /site/src/session
+import ./cat { Cat }
 import ./couple { NextBar, Partner, Remark, You }
 import ./piece { Piece }
 import ./room { Lamp, NightWindow, Photograph, Room }
@@ -36,6 +37,9 @@ pub view Stage() {
     <Room lateness={@lateness}/>
     <Lamp/>
     <NightWindow lateness={@lateness}/>
+    <g transform="translate(164 -212)">
+      <Cat is_startled={session.reaction == :folded} has_page={session.design.help == :unaided}/>
+    </g>
     <Photograph warmth={session.evening.warmth()}/>
     // The couple stand behind the frame, so that no hand hides a joint.
     <You/>
