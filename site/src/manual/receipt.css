@@ -1,4 +1,4 @@
-.receipt { display: flex; flex: 1; flex-direction: column; gap: 0.8rem; padding-bottom: 1rem; }
+.receipt { display: flex; flex: 1; flex-direction: column; gap: 0.8rem; }
 
 h2 { outline: none; font-size: 2.1rem; font-weight: 900; line-height: 1.1; }
 hgroup p { margin: 0; color: var(--muted-foreground); font-size: 1rem; }
@@ -11,5 +11,11 @@ li { display: grid; grid-template-columns: 6.5rem 1fr auto; margin: 0; padding: 
 p { margin: 0; }
 .total { display: flex; justify-content: space-between; font-size: 1.5rem; font-weight: 800; }
 
-.buttons { display: grid; gap: 0.6rem; margin-top: auto; }
+.buttons { position: sticky; bottom: 0; display: grid; gap: 0.6rem; margin-top: auto; padding: 0.8rem 0 1rem; background: linear-gradient(transparent, var(--paper) 0.8rem); }
 .buttons button { min-height: 2.8rem; border-radius: 0.9rem; }
+
+@media (max-width: 760px), (max-height: 740px) {
+  .receipt { gap: 0.4rem; }
+  h2 { margin: 0; font-size: 1.6rem; }
+  li { padding: 0.25rem 0; font-size: 0.9rem; }
+}

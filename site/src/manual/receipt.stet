@@ -16,6 +16,9 @@ pub view Receipt(evening: Evening) {
       <h2 tabindex="-1" autofocus>{ending_for(evening.score()).title}</h2>
       <p>"Order no. {evening.order}"</p>
     </hgroup>
+    <p class="total">
+      <span>"Total"</span><strong id="total">"{evening.score()} of {perfect_score}"</strong>
+    </p>
     <ol>
       for at, piece in evening.finished key at {
         <li class="tone-{words.tone(piece.outcome)}">
@@ -25,9 +28,6 @@ pub view Receipt(evening: Evening) {
         </li>
       }
     </ol>
-    <p class="total">
-      <span>"Total"</span><strong id="total">"{evening.score()} of {perfect_score}"</strong>
-    </p>
     <p id="best" class="muted">"Your best evening so far: {keepsakes.best_score}"</p>
     <div class="buttons">
       <button on.click={share(evening)}>
