@@ -1,7 +1,11 @@
 // In order 1's wardrobe, bar 1 braces a top cupboard and bar 2 the drawers.
 // Bars 3 to 6 double up on those, bar 7 fixes the doors, and bars 8 to 10 are spare.
-import test_tabs { css, open_blank_tab, wait }
+import test_tabs { css, becomes_true, open_blank_tab, open_tab, wait }
+import ./physics/point { Point }
 import ./playing { drawn_bars, hold_for, open_game, text_of, wait_for_bar }
+import ./rules/frame { Frame }
+import ./rules/rigidity { Joint }
+import ./rules/samples { built }
 
 with test_tabs
 
@@ -130,4 +134,50 @@ test "on a phone, the room and the button both fit the screen, and a finger can 
   tab.finger_up()
   wait(1200ms)
   expect text_of(tab, ".verdict p").starts_with("You let go after 2 bars")
+}
+
+test "the frame that's drawn is rigid just when the verdict says it became so" {
+  tab = open_game(each(2, 3))
+  tab.key_down("space")
+  expect becomes_true(60s, () => text_of(tab, "#wobbles") == "0")
+  tab.key_up("space")
+  wait(1200ms)
+  expect text_of(tab, ".verdict h3") == "Right on time"
+
+  bars = drawn_bars(tab)
+  expect rebuilt(bars).stands() and not rebuilt(bars[..bars.size - 1]).stands()
+}
+
+// A frame that's made from nothing but the lines in the picture.
+fn rebuilt(lines: [(Point, Point)]) -> Frame {
+  var places = List<Point>()
+  for (from, to) in lines {
+    for place in [from, to] {
+      if not places.has(place) { places.push(place) }
+    }
+  }
+
+  joints = places.map(place => Joint {
+    x: place.x.to_int_clamped(),
+    y: place.y.to_int_clamped(),
+    is_foot: place.y == 0.0,
+  })
+
+  built(joints, lines.map(((from, to)) => (position(places, from), position(places, to))))
+}
+
+fn position(places: [Point], place: Point) -> Int {
+  places.find(place) else panic("every end was listed")
+}
+
+test "an order number that makes no sense is replaced by one that does" {
+  tab = open_tab("/?order={each("", "wardrobe", "-4", "0", "100000", "99999999999999999999")}")
+  expect text_of(tab, "h2") == "VINGLA" and drawn_bars(tab).size == 15
+}
+
+test "random presses break nothing, before a verdict or after one" {
+  set_time_limit(120s)
+  tab = open_game(1)
+  if each(false, true) { hold_for(tab, 2) }
+  tab.run_random_steps(40)
 }

@@ -11,35 +11,36 @@ import ./physics/film { Pose }
 import ./rules/assembly { Outcome }
 import ./sounds
 
-// In seconds. A frame hangs for a moment before it falls, and the couple and the verdict wait to
-// see.
+// Seconds after letting go. A frame hangs for a moment, then the couple react, then it's scored.
 const suspense = 0.3
 const reaction_delay = 0.6
 const verdict_delay = 1.0
 
 pub var evening = Evening(order_in_address() else random_order())
-pub var is_over = false
-live order = @evening.order
-
 pub var piece: Size = 0
-pub live design = designs[@piece]
+pub var is_over = false
+
+// Dealing takes a moment, so it follows the order number alone, and not the whole evening.
+live order = @evening.order
 pub live round: Round = deal(@order, @piece)
+pub live design = designs[@piece]
+live beat_seconds = F64(@design.beat.ms()) / 1000.0 * if keepsakes.is_slow { 2.0 } else { 1.0 }
+
 pub var turn = Turn(@round.assembly.braces.size)
+pub live added = @turn.added
+pub live phase = @turn.phase
 
 // After the verdict, the player can look at the frame as it was after any bar.
 pub var replayed: Size? = none
-
 pub live bars_shown = @replayed else @added
 pub live frame = @round.assembly.stages[@bars_shown]
-pub live added = @turn.added
-pub live phase = @turn.phase
-pub live outcome: Outcome? = if @phase == :released { @round.assembly.let_go(@added) } else { none }
-
-live beat_seconds = F64(@design.beat.ms()) / 1000.0 * if keepsakes.is_slow { 2.0 } else { 1.0 }
 
 // Seconds since the page opened, and since the player let go.
 var seconds = 0.0
 var seconds_alone = 0.0
+
+// These are all the same outcome, as the frame, the couple and the leaflet each come to show it.
+live outcome: Outcome? = if @phase == :released { @round.assembly.let_go(@added) } else { none }
 
 pub live reaction: Outcome? = if @seconds_alone >= reaction_delay and @replayed is none {
   @outcome
@@ -53,7 +54,7 @@ pub live verdict: Outcome? = @evening.finished.get(@piece)?.outcome
 var swing = 0.0
 live sway = Sway(@frame)
 
-pub live is_falling = @outcome == :folded and @seconds_alone >= suspense and @replayed is none
+live is_falling = @outcome == :folded and @seconds_alone >= suspense and @replayed is none
 
 pub live pose: Pose = if @is_falling {
   steps = (@seconds_alone - suspense) * F64(poses_a_second)
@@ -114,7 +115,12 @@ pub fn interrupt() { @turn.interrupt() }
 
 pub fn let_go(hand: Hand) {
   sounds.wake()
-  if @turn.let_go(hand) { sounds.react_to(@round.assembly.let_go(@added)) }
+  if @turn.let_go(hand) and @outcome is some(outcome) { sounds.react_to(outcome) }
+}
+
+// Choosing the same bar again goes back to how the frame was left.
+pub fn replay(number: Size) {
+  @replayed = if @replayed == number { none } else { number }
 }
 
 // Goes on from a verdict, to the next piece or to the end.
@@ -141,8 +147,3 @@ fn unpack(piece: Size) {
 fn order_in_address() -> Order? { Order.of(try router.query("order")?.to_int()) }
 
 fn random_order() -> Order { 1 + Random.below(last_order) }
-
-// Choosing the same bar again goes back to how the frame was left.
-pub fn replay(number: Size) {
-  @replayed = if @replayed == number { none } else { number }
-}

@@ -37,7 +37,7 @@ pub view Replay() {
         <li class="role-{role.name}">{words.role_name(role)}</li>
       }
     </ul>
-    if session.replayed is not none or session.outcome == :folded { <ShadingKey/> }
+    if session.replayed is not none or session.verdict == :folded { <ShadingKey/> }
   </div>
 }
 

@@ -11,7 +11,9 @@ pub view Cat(is_startled: Bool = false, has_page: Bool = false) {
     } else {
       <path class="eyes" d="M -6.5 -22 h 3 M 1.5 -22 h 3"/>
     }
-    if has_page { <path class="page" d="M -3 -18.5 l -11 4 l 2 3 l -1 3 l 3 1 l 0 3 l 11 -5 Z"/> }
+    if has_page {
+      <path class="page" d="M -3 -18.5 l -11 4 l 2 3 l -1 3 l 3 1 l 0 3 l 11 -5 Z"/>
+    }
     <circle class="nose" cx="-1" cy="-19.3" r="0.9"/>
   </g>
 }

@@ -22,7 +22,7 @@ pub view Stage() {
     at => session.round.assembly.role_of(at + 1),
   )
   live is_shaded = if @is_judged {
-    session.replayed is not none or session.outcome == :folded
+    session.replayed is not none or session.verdict == :folded
   } else {
     session.design.help.shades_firm_parts
   }
