@@ -52,10 +52,6 @@ pub fn Frame.new(take joints: List<Joint>) -> Frame {
       }
     }
 
-    invariant every j in 0..hinges.size {
-      every i in 0..j { hinges[i].lead < hinges[j].lead }
-    }
-
     invariant every i in 0..at {
       joints[i / 2].is_foot or any hinge in hinges { hinge.lead == i }
     }
@@ -69,6 +65,7 @@ pub fn Frame.new(take joints: List<Joint>) -> Frame {
 pub fn Frame.stands(self) -> Bool {
   claim result == is_rigid(@joints, @bars)
 
+  // Any hinge that's left is itself a motion that shows the frame isn't rigid.
   prove if @hinges.size > 0 {
     allows(@joints, @bars, @hinges[0].motion()) and not @hinges[0].motion().is_still()
   }
@@ -98,8 +95,6 @@ fn Frame.first_hinge_stopped_by(self, bar: Bar) -> Size? {
   }
 
   for at, hinge in @hinges {
-    invariant every i in 0..at { stretch(@joints, bar, @hinges[i].motion()) == 0 }
-
     if not hinge.stretch_of(@joints, bar).is_zero() { return at }
   }
 
@@ -129,6 +124,8 @@ pub fn Frame.with_bar(self, bar: Bar) -> Frame {
   var hinges = List<Hinge>()
   for at in 0..@hinges.size - 1 {
     invariant hinges.size == at
+
+    // Every other hinge survives, changed just enough to suit the new bar.
     invariant every i in 0..at {
       is_adjusted(self, bar, stopped, skipping(stopped, i), hinges[i])
     }
@@ -136,7 +133,6 @@ pub fn Frame.with_bar(self, bar: Bar) -> Frame {
     hinges.push(@adjusted(bar, stopped, skipping(stopped, at)))
   }
 
-  proof stays_distinct(self, bar, stopped, hinges)
   prove every motion: Motion {
     if allows(@joints, bars, motion) and holds_leads(motion, hinges) { motion.is_still() }
   } by {

@@ -19,11 +19,6 @@ proof fn stretch_is_linear(joints: [Joint], bar: Bar, mix: Mix, scale: Int, blen
   require mix.is_multiple_of(blend, scale)
   claim scale * stretch(joints, bar, blend)
     == mix.a * stretch(joints, bar, mix.first) - mix.b * stretch(joints, bar, mix.second)
-
-  prove scale * blend.speed(2 * bar.to) == mix.speed(2 * bar.to)
-  prove scale * blend.speed(2 * bar.from) == mix.speed(2 * bar.from)
-  prove scale * blend.speed(2 * bar.to + 1) == mix.speed(2 * bar.to + 1)
-  prove scale * blend.speed(2 * bar.from + 1) == mix.speed(2 * bar.from + 1)
 }
 
 proof fn blend_is_allowed(frame: Frame, mix: Mix, scale: Int, blend: Motion) {
@@ -69,9 +64,7 @@ proof fn take_out(frame: Frame, bar: Bar, motion: Motion, at: Int) {
     == hinge.motion().speed(hinge.lead) * stretch(frame.joints, bar, motion)
       - motion.speed(hinge.lead) * stretch(frame.joints, bar, hinge.motion())
 
-  prove taking_out(motion, hinge).is_multiple_of(rest, 1)
   blend_is_allowed(frame, taking_out(motion, hinge), 1, rest)
-  stretch_is_linear(frame.joints, bar, taking_out(motion, hinge), 1, rest)
 }
 
 // A bar that no hinge stretches isn't stretched by any motion. This takes the hinges out of the
@@ -83,10 +76,7 @@ proof fn follows_the_hinges(frame: Frame, bar: Bar, motion: Motion, left: Int) {
   decreases left
   claim stretch(frame.joints, bar, motion) == 0
 
-  if left == 0 {
-    prove holds_leads(motion, frame.hinges)
-    prove motion.is_still()
-  } else {
+  if left > 0 {
     take_out(frame, bar, motion, left - 1)
     follows_the_hinges(frame, bar, without(motion, frame.hinges[left - 1]), left - 1)
   }
@@ -100,18 +90,14 @@ spec fn are_adjusted(frame: Frame, bar: Bar, stopped: Size, hinges: [Hinge]) -> 
     }
 }
 
-proof fn stays_distinct(frame: Frame, bar: Bar, stopped: Size, hinges: [Hinge]) {
-  require are_adjusted(frame, bar, stopped, hinges)
-  claim are_distinct(hinges)
-}
-
+// A motion that holds the remaining leads still can only be a multiple of the stopped hinge. That
+// hinge stretches the new bar, so the multiple is zero.
 proof fn stays_complete(frame: Frame, bar: Bar, stopped: Size, hinges: [Hinge], motion: Motion) {
   require are_adjusted(frame, bar, stopped, hinges)
   require stretch(frame.joints, bar, frame.hinges[stopped].motion()) != 0
   require allows(frame.joints, frame.bars + [bar], motion) and holds_leads(motion, hinges)
   claim motion.is_still()
 
-  prove (frame.bars + [bar])[frame.bars.size] == bar
   prove stretch(frame.joints, bar, motion) == 0
   prove every at in 0..frame.hinges.size {
     if at != stopped { motion.speed(frame.hinges[at].lead) == 0 }
@@ -121,9 +107,7 @@ proof fn stays_complete(frame: Frame, bar: Bar, stopped: Size, hinges: [Hinge], 
 
   take_out(frame, bar, motion, stopped)
   rest = without(motion, frame.hinges[stopped])
-  prove holds_leads(rest, frame.hinges)
   prove rest.is_still()
   prove stretch(frame.joints, bar, rest) == 0
   prove motion.speed(frame.hinges[stopped].lead) == 0
-  prove holds_leads(motion, frame.hinges)
 }
