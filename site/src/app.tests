@@ -46,9 +46,11 @@ test "lateness is the number of bars after the decisive one" {
 }
 
 test "letting go early folds the storey that has no brace, and no bar changes length" {
+  // Bar 2 has only just helped, and bar 6 is the last before the decisive one.
+  bars = each(2, 6)
   tab = open_game(1)
   tab.key_down("space")
-  wait_for_bar(tab, 6)
+  wait_for_bar(tab, bars)
   upright = drawn_bars(tab)
   tab.key_up("space")
   for _ in 0..8 {
@@ -65,7 +67,7 @@ test "letting go early folds the storey that has no brace, and no bar changes le
   expect fallen[16].1.distance_to(upright[16].1) < 1.0
   expect fallen[15].1.y < upright[15].1.y - 40.0
   expect text_of(tab, ".verdict > *")
-    == "Too soon | +0 | You let go after 6 bars, with 1 wobble left. Bar 7 would have made it rigid."
+    == "Too soon | +0 | You let go after {bars} bars, with 1 wobble left. Bar 7 would have made it rigid."
 }
 
 test "the pointer can slide off the button without letting go" {

@@ -34,3 +34,15 @@ pub fn drawn_bars(tab: BrowserTab) -> List<(Point, Point)> {
     (Point { x: numbers[0], y: -numbers[1] }, Point { x: numbers[2], y: -numbers[3] })
   })
 }
+
+// Where an element's transform, which is "translate(x y)", puts it.
+pub fn place_of(tab: BrowserTab, selector: Str) -> Point {
+  transform = tab.attribute(css(selector), "transform") else panic("it has no transform")
+  numbers = transform
+    .replace("translate(", "")
+    .replace(")", "")
+    .words()
+    .list()
+    .filter_map(word => word.to_float())
+  Point { x: numbers[0], y: -numbers[1] }
+}

@@ -1,10 +1,15 @@
 // In order 1, the decisive bars of the first three pieces are their seventh, sixth and sixth.
-import test_tabs { css, wait }
+import test_tabs { BrowserTab, css, wait }
 import /site/src/playing { drawn_bars, hold_for, open_game, text_of, wait_for_bar }
 
 with test_tabs
 
+fn silhouette(tab: BrowserTab) -> Text {
+  tab.attribute(css("[aria-current=true] path:last-child"), "d") else panic("a piece has panels")
+}
+
 test "each piece's points go on the strip and into the score, and the aids fall away" {
+  set_time_limit(120s)
   tab = open_game(1)
   hold_for(tab, 8)
   tab.click("Bar 2, helped")
@@ -26,8 +31,14 @@ test "each piece's points go on the strip and into the score, and the aids fall 
   held = drawn_bars(tab)
   wait(900ms)
   expect drawn_bars(tab) == held
+
+  // The strip waits for the fall, and then shows the heap.
+  upright = silhouette(tab)
   tab.key_up("space")
-  wait(2s)
+  wait(500ms)
+  expect text_of(tab, ".done span") == "60 | 100" and silhouette(tab) == upright
+  wait(1s)
+  expect silhouette(tab) != upright
   expect text_of(tab, ".done span") == "60 | 100 | 0" and text_of(tab, "#score") == "160"
 }
 

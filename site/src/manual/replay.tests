@@ -1,6 +1,6 @@
 // The top of app.tests says what each bar does in order 1's wardrobe.
 import test_tabs { css, wait }
-import /site/src/playing { drawn_bars, hold_for, open_game, text_of, wait_for_bar }
+import /site/src/playing { drawn_bars, hold_for, open_game, place_of, text_of, wait_for_bar }
 
 with test_tabs
 
@@ -13,6 +13,9 @@ test "the verdict says what each bar did, in the leaflet and in the picture" {
     expect text_of(tab, ".chip.role-{role}") == numbers
       and text_of(tab, ".tag.role-{role}") == numbers
   }
+
+  (from, to) = drawn_bars(tab)[15 + 6]
+  expect place_of(tab, ".tag.role-decisive").distance_to(from.toward(to, 0.3)) < 0.1
 }
 
 test "no bar's role is given away during the hold" {

@@ -1,5 +1,5 @@
 import test_tabs { css, wait }
-import /site/src/playing { hold_for, open_game, text_of, wait_for_bar }
+import /site/src/playing { drawn_bars, hold_for, open_game, place_of, text_of, wait_for_bar }
 
 with test_tabs
 
@@ -44,4 +44,17 @@ test "a collapse startles the cat" {
   expect tab.count(css(".cat")) == 1 and tab.count(css(".startled")) == 0
   hold_for(tab, 1)
   expect tab.count(css(".cat.startled")) == 1
+}
+
+test "a bar lands between the joints that were ringed for it" {
+  tab = open_game(1)
+  tab.key_down("space")
+  wait_for_bar(tab, 1)
+  wait(2600ms)
+  rings = (place_of(tab, ".target:nth-child(1)"), place_of(tab, ".target:nth-child(2)"))
+  wait_for_bar(tab, 2)
+
+  // The frame is still wobbling a little, but no two joints are anywhere near this close.
+  (from, to) = drawn_bars(tab)[16]
+  expect from.distance_to(rings.0) < 8.0 and to.distance_to(rings.1) < 8.0
 }
