@@ -23,10 +23,14 @@ pub type Turn {
     if (old @phase) == :released { identical(self, old self) }
   }
 
+  // Nothing but letting go ends a turn.
+  claim every method except [let_go] { (@phase == :released) == ((old @phase) == :released) }
+
 pub fn Turn.new(bar_count: Size) -> Turn { Turn { bar_count } }
 
 pub fn Turn.take_hold(edit self, take hand: Hand) {
   claim @added == old @added
+  claim if (old @phase) is :holding(_) { identical(self, old self) }
 
   if @phase is :ready | :paused { @phase = :holding(hand) }
 }
@@ -49,6 +53,7 @@ pub fn Turn.advance(edit self, beats: F64) -> Bool {
 pub fn Turn.let_go(edit self, hand: Hand) -> Bool {
   claim @added == old @added
   claim result == (@phase == :released and (old @phase) == :holding(hand))
+  claim if (old @phase) != :holding(hand) { identical(self, old self) }
 
   if @phase != :holding(hand) { return false }
   if @added == 0 and @progress < click_beats {
@@ -62,7 +67,7 @@ pub fn Turn.let_go(edit self, hand: Hand) -> Bool {
 
 // For when the browser takes the press away. That's no choice of the player's, so it isn't judged.
 pub fn Turn.interrupt(edit self) {
-  claim @added == old @added and (@phase == :released) == ((old @phase) == :released)
+  claim @added == old @added
 
   if @phase is :holding(_) { @phase = :paused }
 }
