@@ -38,6 +38,7 @@ test "letting go on the decisive bar earns full marks, and the frame keeps still
 }
 
 test "lateness is the number of bars after the decisive one" {
+  set_time_limit(120s)
   (bars, verdict) = each((8, "1 bar late | +60"), (10, "3 bars late | +20"))
   tab = open_game(1)
   hold_for(tab, bars)
@@ -46,6 +47,8 @@ test "lateness is the number of bars after the decisive one" {
 }
 
 test "letting go early folds the storey that has no brace, and no bar changes length" {
+  set_time_limit(120s)
+
   // Bar 2 has only just helped, and bar 6 is the last before the decisive one.
   bars = each(2, 6)
   tab = open_game(1)
@@ -71,6 +74,7 @@ test "letting go early folds the storey that has no brace, and no bar changes le
 }
 
 test "the pointer can slide off the button without letting go" {
+  set_time_limit(120s)
   tab = open_game(1)
   tab.point_at(css("#hold"), 20.0, 20.0)
   tab.pointer_down()

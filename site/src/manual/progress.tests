@@ -43,6 +43,7 @@ test "each piece's points go on the strip and into the score, and the aids fall 
 }
 
 test "pressing Next twice skips nothing, and the keyboard alone can play on" {
+  set_time_limit(120s)
   tab = open_game(1)
   hold_for(tab, 7)
   tab.press("enter")

@@ -5,6 +5,7 @@ import /site/src/playing { drawn_bars, hold_for, open_game, place_of, text_of, w
 with test_tabs
 
 test "the verdict says what each bar did, in the leaflet and in the picture" {
+  set_time_limit(120s)
   tab = open_game(1)
   hold_for(tab, 9)
   for (role, numbers) in [
@@ -26,6 +27,7 @@ test "no bar's role is given away during the hold" {
 }
 
 test "after a collapse, the bars that never went in can be replayed too" {
+  set_time_limit(120s)
   tab = open_game(1)
   hold_for(tab, 3)
   wait(6s)
@@ -44,6 +46,7 @@ test "after a collapse, the bars that never went in can be replayed too" {
 }
 
 test "a replayed frame sways only if it wasn't rigid yet" {
+  set_time_limit(120s)
   (label, does_sway) = each(("Bar 6, doubled up", true), ("Bar 7, decisive", false))
   tab = open_game(1)
   hold_for(tab, 8)

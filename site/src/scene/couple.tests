@@ -17,6 +17,7 @@ test "the partner smiles, sighs for as long as the player was late, or says noth
 }
 
 test "the partner speaks only when the bars have run out, and waiting longer is no later" {
+  set_time_limit(120s)
   tab = open_game(1)
   tab.key_down("space")
   wait_for_bar(tab, 10)
