@@ -82,7 +82,7 @@ const dresser = Design {
   name: "NÄHÄ",
   meaning: "fine, then",
   kind: "dressing table",
-  paint: "#b79ad1",
+  paint: "#93a3b3",
   help: :count,
   beat: 2400ms,
   places: [
@@ -105,7 +105,7 @@ const bookcase = Design {
   name: "SURA",
   meaning: "to sulk",
   kind: "top-heavy bookcase",
-  paint: "#8fb58a",
+  paint: "#b58a66",
   help: :count,
   beat: 2300ms,
   places: [

@@ -31,6 +31,7 @@ pub table Help | shades_firm_parts: Bool | wobbles_in_hand: Bool | tells_count: 
   unaided      | false                   | false                 | false
 }
 
+// `paint` should be neither green nor lilac, which are the colors of firm parts.
 // `places` are in centimeters, and those on the floor are feet. The partner takes `beat` over a
 // bar.
 pub data Design {
