@@ -9,12 +9,14 @@ pub type Phase = ready | holding(Hand) | paused | released
 // A press that's over this soon was a click, by someone who didn't know to hold.
 const click_beats = 0.15
 
-// `progress` is how far the partner has got with the next bar, from 0 to 1.
+// `progress` is how far the partner has got with the next bar, from 0 to 1. `press_length`
+// is how long the latest press has lasted.
 pub type Turn {
   bar_count: Size,
   pub readonly phase: Phase = :ready,
   pub readonly added: Size = 0,
   pub readonly progress: F64 = 0.0,
+  press_length: F64 = 0.0,
   pub readonly was_clicked: Bool = false,
 }
   claim @added <= @bar_count
@@ -32,7 +34,9 @@ pub fn Turn.take_hold(edit self, take hand: Hand) {
   claim @added == old @added
   claim if (old @phase) is :holding(_) { identical(self, old self) }
 
-  if @phase is :ready | :paused { @phase = :holding(hand) }
+  if @phase is not :ready | :paused { return }
+  @phase = :holding(hand)
+  @press_length = 0.0
 }
 
 // Returns true if a bar went in.
@@ -42,6 +46,7 @@ pub fn Turn.advance(edit self, beats: F64) -> Bool {
   claim if result { @phase is :holding(_) }
 
   if @phase is not :holding(_) { return false }
+  @press_length += beats
   @progress = min(@progress + beats, 1.0)
   if @progress < 1.0 or @added == @bar_count { return false }
   @added += 1
@@ -56,7 +61,7 @@ pub fn Turn.let_go(edit self, hand: Hand) -> Bool {
   claim if (old @phase) != :holding(hand) { identical(self, old self) }
 
   if @phase != :holding(hand) { return false }
-  if @added == 0 and @progress < click_beats {
+  if @added == 0 and @press_length < click_beats {
     self = Turn { bar_count: @bar_count, was_clicked: true }
     return false
   }

@@ -38,3 +38,13 @@ test "an interrupted hold waits, and goes on from where it was" {
   turn.take_hold(:key(" "))
   expect turn.advance(1.0) and turn.added == 2
 }
+
+test "a quick click before the first bar isn't judged after a pause either" {
+  var turn = held(0)
+  _ = turn.advance(0.5)
+  turn.interrupt()
+  turn.take_hold(thumb)
+  _ = turn.advance(0.05)
+  expect not turn.let_go(thumb)
+  expect turn.phase == :ready and turn.was_clicked
+}
