@@ -12,27 +12,40 @@ const click_beats = 0.15
 // `progress` is how far the partner has got with the next bar, from 0 to 1. `press_length`
 // is how long the latest press has lasted.
 pub type Turn {
-  bar_count: Size,
+  pub readonly bar_count: Size,
   pub readonly phase: Phase = :ready,
   pub readonly added: Size = 0,
   pub readonly progress: F64 = 0.0,
-  press_length: F64 = 0.0,
+  pub readonly press_length: F64 = 0.0,
   pub readonly was_clicked: Bool = false,
 }
   claim @added <= @bar_count
+  claim if @phase == :ready { @added == 0 }
+  claim every method { @bar_count == old @bar_count }
   // Letting go is final, so no bar can slip in afterward and change the verdict.
   claim every method {
     if (old @phase) == :released { identical(self, old self) }
   }
 
-  // Nothing but letting go ends a turn.
+  // Nothing but letting go ends a turn, and nothing but time adds a bar.
   claim every method except [let_go] { (@phase == :released) == ((old @phase) == :released) }
+  claim every method except [advance] { @added == old @added }
 
-pub fn Turn.new(bar_count: Size) -> Turn { Turn { bar_count } }
+pub fn Turn.new(bar_count: Size) -> Turn {
+  claim result.is_fresh() and result.bar_count == bar_count
+
+  Turn { bar_count }
+}
+
+// Nobody has hold, and the partner hasn't begun.
+pub spec fn Turn.is_fresh(self) -> Bool { @phase == :ready and @added == 0 and @progress == 0.0 }
 
 pub fn Turn.take_hold(edit self, take hand: Hand) {
-  claim @added == old @added
-  claim if (old @phase) is :holding(_) { identical(self, old self) }
+  claim if (old @phase) is :ready | :paused {
+    identical(self, Turn { ..old self, phase: :holding(hand), press_length: 0.0 })
+  } else {
+    identical(self, old self)
+  }
 
   if @phase is not :ready | :paused { return }
   @phase = :holding(hand)
@@ -43,22 +56,39 @@ pub fn Turn.take_hold(edit self, take hand: Hand) {
 pub fn Turn.advance(edit self, beats: F64) -> Bool {
   // However long the page stalls, the player sees each bar before the next.
   claim @added == old @added + if result { 1 } else { 0 }
-  claim if result { @phase is :holding(_) }
+  claim @phase == old @phase
+  claim if @phase is not :holding(_) { not result and identical(self, old self) }
+
+  // During a hold, a bar goes in just when its beat is over, and the next has a whole beat too.
+  claim if @phase is :holding(_) and old @added < @bar_count {
+    result == (old @progress + beats >= 1.0)
+      and identical(@progress, if result { 0.0 } else { old @progress + beats })
+  }
+
+  claim if @phase is :holding(_) { identical(@press_length, old @press_length + beats) }
 
   if @phase is not :holding(_) { return false }
   @press_length += beats
   @progress = min(@progress + beats, 1.0)
-  if @progress < 1.0 or @added == @bar_count { return false }
+  is_due = @progress >= 1.0 and @added < @bar_count
+  if not is_due { return false }
   @added += 1
   @progress = 0.0
   true
 }
 
+// Whether letting go now would be a quick click before the first bar.
+pub spec fn Turn.is_mere_click(self) -> Bool { @added == 0 and @press_length < 0.15 }
+
 // Returns true if that ended the turn.
 pub fn Turn.let_go(edit self, hand: Hand) -> Bool {
-  claim @added == old @added
   claim result == (@phase == :released and (old @phase) == :holding(hand))
   claim if (old @phase) != :holding(hand) { identical(self, old self) }
+
+  // The hand that has hold is always heard. A click starts over, and any other press is judged.
+  claim if (old @phase) == :holding(hand) {
+    if (old self).is_mere_click() { @is_fresh() and @was_clicked } else { @phase == :released }
+  }
 
   if @phase != :holding(hand) { return false }
   if @added == 0 and @press_length < click_beats {
@@ -72,10 +102,33 @@ pub fn Turn.let_go(edit self, hand: Hand) -> Bool {
 
 // For when the browser takes the press away. That's no choice of the player's, so it isn't judged.
 pub fn Turn.interrupt(edit self) {
-  claim @added == old @added
+  claim if (old @phase) is :holding(_) {
+    identical(self, Turn { ..old self, phase: :paused })
+  } else {
+    identical(self, old self)
+  }
 
   if @phase is :holding(_) { @phase = :paused }
 }
 
 // The bars have run out, and the partner has waited a whole beat since.
 pub fn Turn.has_outstayed(self) -> Bool { @added == @bar_count and @progress >= 1.0 }
+
+// A player can stop at whichever bar they choose, even if they're interrupted before every one.
+pub fn can_stop_at(bar: Size, bar_count: Size, hand: Hand) -> Bool {
+  require 1 <= bar <= bar_count
+  claim result
+
+  var turn = Turn(bar_count)
+  turn.take_hold(hand)
+  for at in 0..bar {
+    invariant turn.bar_count == bar_count and turn.phase == :holding(hand)
+    invariant turn.added == at and turn.progress == 0.0
+
+    turn.interrupt()
+    turn.take_hold(hand)
+    _ = turn.advance(1.0)
+  }
+
+  turn.let_go(hand) and turn.added == bar
+}
