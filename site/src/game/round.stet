@@ -2,12 +2,10 @@
 import random
 import /site/src/physics/film { Film }
 import /site/src/physics/fold { collapse }
+import /site/src/physics/lawful { has_fallen }
 import /site/src/rules/assembly { Assembly }
 import ./catalogue { designs }
 import ./partner
-
-// In centimeters, how far some joint has to go for a collapse to count as one.
-const least_fall = 40.0
 
 // `collapses[n]` is what's shown to a player who lets go after n braces.
 pub type Round {
@@ -20,9 +18,9 @@ pub type Round {
   claim every n in 0..=@assembly.braces.size { @assembly.is_rigid_after(n) == (n >= @decisive) }
   // Until it's rigid, it has a real and sizable motion, and not just the start of one.
   claim @collapses.size == @decisive
-  claim every n, film in @collapses { film.is_of(@assembly.stages[n]) and falls_far(film) }
-
-fn falls_far(film: Film) -> Bool { film.travel() >= least_fall }
+  claim every n, film in @collapses {
+    film.is_of(@assembly.stages[n]) and has_fallen(@assembly.stages[n].joints, film.ending())
+  }
 
 // The same order number always brings the same furniture, with the same bars.
 pub fn deal(order: Int, piece: Size) -> Round {
@@ -40,7 +38,7 @@ fn playable(take assembly: Assembly) -> Round? {
   var collapses = List<Film>()
   for added in 0..decisive {
     film = try collapse(assembly.stages[added])
-    if not falls_far(film) { return none }
+    if not film.falls_far() { return none }
     collapses.push(film)
   }
 

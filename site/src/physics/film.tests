@@ -32,3 +32,13 @@ test "a film stops at the floor" {
   for degrees in 1..=89 { expect film.record(leaning(F64(degrees))) }
   expect not film.record(leaning(91.0))
 }
+
+test "a fall counts from 40 centimeters" {
+  // The top corners have gone 39.9 cm at 23 degrees, and 41.6 cm at 24.
+  var film = Film(square())
+  for degrees in 1..=23 {
+    expect film.record(leaning(F64(degrees))) and not film.falls_far()
+  }
+
+  expect film.record(leaning(24.0)) and film.falls_far()
+}
