@@ -1,8 +1,10 @@
 import /site/src/physics/film { rest_pose }
+import /site/src/physics/fold { Sway }
 import /site/src/physics/point { Point }
 import /site/src/rules/firm { Part, firm_parts }
 import /site/src/rules/frame { Frame }
 import /site/src/rules/rigidity { Bar, Joint }
+import ./evening { Order }
 
 test "an order number always deals the same bars, and another deals others" {
   expect deal(7, 1).assembly.braces == deal(7, 1).assembly.braces
@@ -59,4 +61,19 @@ test "a collapse keeps every bar's length, and carries each firm part as one pie
 
 fn change_in_length(bar: Bar, start: [Point], end: [Point]) -> F64 {
   (start[bar.from].distance_to(start[bar.to]) - end[bar.from].distance_to(end[bar.to])).abs()
+}
+
+// The second piece's advice is to watch for the wobbling to stop, so a faint sway would mislead.
+test "every frame that isn't rigid yet sways enough to see, each way" (order: Order) {
+  set_time_limit(120s)
+  for piece in 0..designs.size {
+    round = deal(order, piece)
+    for frame in round.assembly.stages[..round.decisive] {
+      (sway, rest) = (Sway(frame), rest_pose(frame.joints))
+      for swing in [-0.5, 0.5] {
+        pose = sway.pose_at(swing)
+        expect any joint in 0..rest.size { pose[joint].distance_to(rest[joint]) > 3.0 }
+      }
+    }
+  }
 }

@@ -3,6 +3,7 @@
 // Each small step lets the joints coast, and then nudges them until every bar has its length again.
 import /site/src/rules/frame { Frame }
 import ./film { Film, Pose, rest_pose }
+import ./lawful { is_at_rest, is_pose_of }
 import ./slack { Flow, Slack, plus, scaled }
 
 pub const poses_a_second = 60
@@ -60,13 +61,29 @@ fn has_stopped(film: Film) -> Bool {
 
 pub type Sway { forward: Film, backward: Film }
 
+// A frame that stands has no sway at all.
+pub spec fn Sway.is_of(self, frame: Frame) -> Bool {
+  @forward.is_of(frame)
+    and @backward.is_of(frame)
+    and if frame.stands() { @forward.poses.is_empty() and @backward.poses.is_empty() }
+}
+
 pub fn Sway.new(frame: Frame) -> Sway {
+  claim result.is_of(frame)
+
+  if frame.stands() { return Sway { forward: Film(frame), backward: Film(frame) } }
   lean = Slack(frame).lean()
   Sway { forward: drift(frame, lean), backward: drift(frame, scaled(lean, -1.0)) }
 }
 
 // `swing` runs from -1 to 1, and the frame is at rest at 0.
 pub fn Sway.pose_at(self, swing: F64) -> Pose {
+  claim every frame: Frame {
+    if @is_of(frame) {
+      is_pose_of(frame, result) and if frame.stands() { is_at_rest(frame.joints, result) }
+    }
+  }
+
   steps = (swing.abs() * F64(sway_poses)).round().to_int_clamped(0, sway_poses)
   if swing < 0.0 { @backward.pose_at(steps) } else { @forward.pose_at(steps) }
 }

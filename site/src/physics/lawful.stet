@@ -1,6 +1,7 @@
 // What it means for a pose to be one that a frame allows, and for a fall to be a real one. This
 // file only defines the words, and film.stet does the checking. The two share no constant and no
 // helper, so that a slip in one can't pass for the rule. Lengths are in centimeters.
+import /site/src/rules/frame { Frame }
 import /site/src/rules/rigidity { Bar, Joint }
 import ./point { Point }
 
@@ -27,6 +28,11 @@ pub spec fn is_lawful(joints: [Joint], bars: [Bar], pose: [Point]) -> Bool {
         and gap(pose[bar.from], pose[bar.to])
           .is_near(gap(home(joints[bar.from]), home(joints[bar.to])), 0.05)
     }
+}
+
+// The frame is at rest, or somewhere that its bars let it go.
+pub spec fn is_pose_of(frame: Frame, pose: [Point]) -> Bool {
+  is_at_rest(frame.joints, pose) or is_lawful(frame.joints, frame.bars, pose)
 }
 
 // No joint jumps more than 15 centimeters.
