@@ -9,7 +9,7 @@ import /site/src/rules/frame { Frame }
 import ./catalogue { designs }
 import ./evening { Evening, Order }
 import ./round { Round, deal }
-import ./turn { Hand, Turn }
+import ./turn { Hand, Phase, Turn }
 
 // Seconds after letting go. A frame hangs for a moment, then the couple react, then it's scored.
 const suspense = 0.3
@@ -25,11 +25,11 @@ pub type Game {
   pub readonly replayed: Size? = none,
   pub readonly is_over: Bool = false,
   // `swing` is how far the frame is leaning along its hinges, from -1 to 1.
-  pub readonly sway: Sway,
-  pub readonly swing: F64 = 0.0,
+  sway: Sway,
+  swing: F64 = 0.0,
   // Seconds since the evening began, and since the player let go.
   seconds: F64 = 0.0,
-  pub readonly seconds_alone: F64 = 0.0,
+  seconds_alone: F64 = 0.0,
 }
   // The piece in hand is the one that the order number brings.
   claim @piece < designs.size and identical(@round, deal(@evening.order, @piece))
@@ -37,19 +37,34 @@ pub type Game {
   // Each piece is scored once and in its place, and only after it's been let go.
   claim @evening.finished.size == @piece or @evening.finished.size == @piece + 1
   claim every at, finished in @evening.finished { finished.is_of(deal(@evening.order, at)) }
-  claim if @evening.finished.size > @piece {
-    @turn.phase == :released and @evening.finished[@piece].added == @turn.added
+  claim if @is_judged() {
+    @is_let_go() and @evening.finished[@piece].added == @turn.added
   }
+  claim if not @is_let_go() { @seconds_alone == 0.0 }
   // Nothing is replayed before the verdict, when it would give the answer away.
-  claim if @replayed is some(number) {
-    @evening.finished.size > @piece and number <= @round.assembly.braces.size
-  }
+  claim if @replayed is some(number) { @is_judged() and number <= @round.assembly.braces.size }
   claim @sway.is_of(@round.assembly.stages[@replayed else @turn.added])
   claim if @is_over { @evening.finished.size == designs.size }
 
+  // Only time scores a piece or adds a bar, and only the player lets go or moves on.
+  claim every method except [tick] { identical(@evening, old @evening) }
+  claim every method except [tick, move_on] { @turn.added == old @turn.added }
+  claim every method except [move_on] { @piece == old @piece and @is_over == old @is_over }
+  claim every method except [let_go, move_on] { @is_let_go() == old @is_let_go() }
+  claim every method except [replay, move_on] { @replayed == old @replayed }
+
+  // No bar goes in after the release, so the bars that are scored are the ones that were in then.
+  claim every method except [move_on] {
+    if old @is_let_go() { identical(@turn, old @turn) }
+  }
+
+spec fn Game.is_let_go(self) -> Bool { @turn.phase == :released }
+
+spec fn Game.is_judged(self) -> Bool { @evening.finished.size > @piece }
+
 pub fn Game.new(order: Order) -> Game {
   claim result.evening.order == order and result.evening.finished.is_empty()
-  claim result.piece == 0 and result.turn.is_fresh()
+  claim result.piece == 0 and result.turn.is_fresh() and not result.is_over
 
   unpacked(Evening(order), 0)
 }
@@ -65,18 +80,32 @@ fn unpacked(take evening: Evening, piece: Size) -> Game {
 
 pub fn Game.bars_shown(self) -> Size { @replayed else @turn.added }
 
-pub fn Game.frame(self) -> read Frame { @round.assembly.stages[@bars_shown()] }
+// The frame that's drawn has just the bars that have gone in, or those up to the one that's
+// replayed.
+pub fn Game.frame(self) -> read Frame {
+  spec start = @round.assembly.stages[0]
+  claim result.joints == start.joints
+  claim result.bars == start.bars + @round.assembly.braces[..(@replayed else @turn.added)]
 
+  @round.assembly.stages[@bars_shown()]
+}
+
+// These are all the same outcome, as the frame, the couple and the leaflet each come to show it.
 pub fn Game.outcome(self) -> Outcome? {
+  claim (result is not none) == @is_let_go()
+  claim if result is some(outcome) { outcome == @round.assembly.let_go(@turn.added) }
+
   if @turn.phase == :released { @round.assembly.let_go(@turn.added) } else { none }
 }
 
 pub fn Game.reaction(self) -> Outcome? {
+  claim result is none or result == @outcome()
+
   if @seconds_alone >= reaction_delay and @replayed is none { @outcome() } else { none }
 }
 
 pub fn Game.verdict(self) -> Outcome? {
-  claim if result is not none { result == @outcome() }
+  claim result == if @is_judged() { @outcome() } else { none }
 
   @evening.finished.get(@piece)?.outcome
 }
@@ -85,32 +114,82 @@ pub fn Game.pose(self) -> Pose {
   claim is_pose_of(@frame(), result)
   claim if @frame().stands() { is_at_rest(@frame().joints, result) }
 
+  // A frame that's let go too soon does fall, and plays the film of its own collapse.
+  claim if @outcome() == :folded and @replayed is none and @seconds_alone >= suspense {
+    identical(result, @round.collapses[@turn.added].pose_at(@steps_fallen()))
+  }
+
   is_falling = @outcome() == :folded and @seconds_alone >= suspense and @replayed is none
   if not is_falling { return @sway.pose_at(@swing) }
-  steps = (@seconds_alone - suspense) * F64(poses_a_second)
-  @round.collapses[@turn.added].pose_at(steps.to_int_clamped())
+  @round.collapses[@turn.added].pose_at(@steps_fallen())
 }
 
-pub fn Game.take_hold(edit self, take hand: Hand) { @turn.take_hold(hand) }
-pub fn Game.interrupt(edit self) { @turn.interrupt() }
-pub fn Game.let_go(edit self, hand: Hand) -> Bool { @turn.let_go(hand) }
+fn Game.steps_fallen(self) -> Int {
+  ((@seconds_alone - suspense) * F64(poses_a_second)).to_int_clamped()
+}
+
+pub fn Game.take_hold(edit self, take hand: Hand) {
+  claim @turn.phase == match old @turn.phase {
+    :ready | :paused => Phase.holding(hand)
+    else => old @turn.phase
+  }
+
+  @turn.take_hold(hand)
+}
+
+pub fn Game.interrupt(edit self) {
+  claim @turn.phase == if (old @turn.phase) is :holding(_) { Phase.paused } else { old @turn.phase }
+
+  @turn.interrupt()
+}
+
+// Returns true if that ended the turn.
+pub fn Game.let_go(edit self, hand: Hand) -> Bool {
+  claim result == ((old @turn.phase) == :holding(hand) and not (old @turn).is_mere_click())
+  claim @is_let_go() == (result or old @is_let_go())
+
+  @turn.let_go(hand)
+}
 
 // Returns true if a bar went in.
 pub fn Game.tick(edit self, elapsed: F64, is_slow: Bool) -> Bool {
+  claim @turn.phase == old @turn.phase
+  claim @turn.added == old @turn.added + if result { 1 } else { 0 }
+  claim result
+    == (@turn.phase is :holding(_)
+      and old @turn.added < @turn.bar_count
+      and old @turn.progress + beats_in(elapsed, @piece, is_slow) >= 1.0)
+
+  // The verdict comes a second after the release, and only then does the score change.
+  claim if @is_let_go() { identical(@seconds_alone, old @seconds_alone + elapsed) }
+  claim @is_judged() == (old @is_judged() or @seconds_alone >= 1.0)
+  claim @evening.score()
+    == old @evening.score()
+      + if @is_judged() and not old @is_judged() {
+        points(@round.assembly.let_go(@turn.added))
+      } else {
+        0
+      }
+
+  claim @evening.order == old @evening.order
+
   if @turn.phase == :released {
     @seconds_alone += elapsed
-    if @evening.finished.size == @piece and @seconds_alone >= verdict_delay {
+    if @verdict() is none and @seconds_alone >= verdict_delay {
       @evening.finish(@round, @turn.added)
     }
   }
 
-  beat_seconds = F64(designs[@piece].beat.ms()) / 1000.0 * if is_slow { 2.0 } else { 1.0 }
-  has_landed = @turn.advance(elapsed / beat_seconds)
+  has_landed = @turn.advance(beats_in(elapsed, @piece, is_slow))
   if has_landed { @sway = Sway(@round.assembly.stages[@turn.added]) }
   @seconds += elapsed
   wanted = @wanted_swing()
   @swing += (wanted - @swing) * min(16.0 * elapsed, 1.0)
   has_landed
+}
+
+fn beats_in(seconds: F64, piece: Size, is_slow: Bool) -> F64 {
+  seconds / (F64(designs[piece].beat.ms()) / 1000.0 * if is_slow { 2.0 } else { 1.0 })
 }
 
 // In hand, a wobble dies down as each bar lands, so that the bar meets its joints.
@@ -126,6 +205,7 @@ fn Game.wanted_swing(self) -> F64 {
 // Choosing the same bar again goes back to how the frame was left.
 pub fn Game.replay(edit self, number: Size) {
   require number <= @round.assembly.braces.size
+  claim @replayed == if @is_judged() and (old @replayed) != number { some(number) } else { none }
 
   if @verdict() is none { return }
   @replayed = if @replayed == number { none } else { number }
@@ -134,6 +214,14 @@ pub fn Game.replay(edit self, number: Size) {
 
 // Goes on from a verdict, to the next piece or to the end.
 pub fn Game.move_on(edit self) {
+  claim if not old @is_judged() {
+    identical(self, old self)
+  } else if old @piece + 1 < designs.size {
+    @piece == old @piece + 1 and @turn.is_fresh() and not @is_over
+  } else {
+    identical(self, Game { ..old self, is_over: true })
+  }
+
   if @verdict() is none { return }
   if @evening.is_complete() { @is_over = true } else { self = unpacked(@evening, @piece + 1) }
 }
