@@ -108,6 +108,69 @@ test "leaving the tab pauses the hold, and it can be taken up again" {
   expect text_of(tab, ".verdict h3") == "Right on time"
 }
 
+test "a touch that the browser takes away pauses the hold, and isn't judged" {
+  set_time_limit(120s)
+  tab = open_game(1)
+  tab.finger_down(css("#hold"), 30.0, 30.0)
+  wait_for_bar(tab, 1)
+  tab.cancel_touch()
+  wait(6s)
+  expect text_of(tab, ".hint") == "Paused. Nothing has fallen." and text_of(tab, "#added") == "1"
+
+  tab.finger_down(css("#hold"), 30.0, 30.0)
+  wait_for_bar(tab, 2)
+  tab.finger_up()
+  wait(1200ms)
+  expect text_of(tab, ".verdict p").starts_with("You let go after 2 bars")
+}
+
+test "a stray touch neither lets go nor pauses, whether it lifts or is taken away" {
+  set_time_limit(120s)
+  tab = open_game(1)
+  tab.finger_down(css("#hold"), 30.0, 30.0)
+  wait_for_bar(tab, 1)
+  tab.finger_down(css("#hold"), 90.0, 30.0, finger: 2)
+  tab.finger_up(finger: 2)
+  wait_for_bar(tab, 2)
+  tab.cancel_touch()
+
+  tab.key_down("space")
+  tab.finger_down(css("#hold"), 30.0, 30.0)
+  tab.cancel_touch()
+  wait_for_bar(tab, 3)
+}
+
+test "moving the mouse or the focus doesn't end a hold by the keyboard" {
+  tab = open_game(1)
+  tab.focus(css("#hold"))
+  tab.key_down("enter")
+  wait_for_bar(tab, 1)
+  tab.hover(css("#hold"))
+  tab.hover(css("h1"))
+  tab.focus("Slower")
+  wait_for_bar(tab, 2)
+  tab.key_up("enter")
+  wait(1200ms)
+  expect text_of(tab, ".verdict p").starts_with("You let go after 2 bars")
+}
+
+test "a key that's still down after a pause doesn't take hold again by repeating" {
+  tab = open_game(1)
+  tab.key_down("space")
+  for bars in 1..=2 {
+    wait_for_bar(tab, bars)
+    tab.hide()
+    tab.show()
+    tab.key_repeat("space")
+    wait(4s)
+    tab.key_up("space")
+    wait(2s)
+    expect text_of(tab, ".hint") == "Paused. Nothing has fallen."
+    expect text_of(tab, "#added") == "{bars}"
+    tab.key_down("space")
+  }
+}
+
 test "other keys and clicks during a hold don't let go" {
   tab = open_game(1)
   tab.key_down("space")

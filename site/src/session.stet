@@ -44,12 +44,19 @@ fn tick(elapsed: F64) {
   }
 }
 
-// A key that's let go in another window is never reported.
 task pause_when_away {
-  loop {
-    await Window.wait_for(["blur", "visibilitychange"])
-    interrupt()
-  }
+  loop { await pause_on_leaving() }
+}
+
+// A key that's let go in another window is never reported. A test can only hide the tab, which
+// sends both events, so it takes a claim to say that either is enough.
+fn pause_on_leaving() {
+  claim before Window.wait_for(events) { events.has("blur") and events.has("visibilitychange") }
+  claim after Window.wait_for(_) returned _ { Game.interrupt called }
+  claim Game.let_go never called
+
+  await Window.wait_for(["blur", "visibilitychange"])
+  interrupt()
 }
 
 pub fn take_hold(hand: Hand) {
