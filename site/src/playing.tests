@@ -25,14 +25,27 @@ pub fn hold_for(tab: BrowserTab, bars: Int) {
   wait(1200ms)
 }
 
-// The two ends of each bar, read back from the drawing, whose paths are "M x y L x y".
-pub fn drawn_bars(tab: BrowserTab) -> List<(Point, Point)> {
-  List.filled_by(tab.count(css(".piece .bar")), at => {
-    path =
-      tab.attribute(css(".bars > :nth-child({at + 1}) .wood"), "d") else panic("a bar has a path")
-    numbers = path.words().list().filter_map(word => word.to_float())
-    (Point { x: numbers[0], y: -numbers[1] }, Point { x: numbers[2], y: -numbers[3] })
+// The two ends of each bar, read back from the drawing.
+pub fn drawn_bars(tab: BrowserTab, within: Str = ".stage") -> List<(Point, Point)> {
+  List.filled_by(tab.count(css("{within} .piece .bar")), at => {
+    ends = corners_of(tab, "{within} .bars > :nth-child({at + 1}) .wood")
+    (ends[0], ends[1])
   })
+}
+
+// The corners of each panel. They're the first children of their element.
+pub fn drawn_panels(tab: BrowserTab, parent: Str) -> List<List<Point>> {
+  List.filled_by(
+    tab.count(css("{parent} > path")),
+    at => corners_of(tab, "{parent} > :nth-child({at + 1})"),
+  )
+}
+
+// The points of a path such as "M x y L x y".
+fn corners_of(tab: BrowserTab, selector: Str) -> List<Point> {
+  path = tab.attribute(css(selector), "d") else panic("it isn't a path")
+  numbers = path.words().list().filter_map(word => word.to_float())
+  numbers.chunks(2).map(pair => Point { x: pair[0], y: -pair[1] })
 }
 
 // Where an element's transform, which is "translate(x y)", puts it.
