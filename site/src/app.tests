@@ -1,6 +1,8 @@
 // In order 1's wardrobe, bar 1 braces a top cupboard and bar 2 the drawers.
 // Bars 3 to 6 double up on those, bar 7 fixes the doors, and bars 8 to 10 are spare.
 import test_tabs { css, becomes_true, open_blank_tab, open_tab, wait }
+import ./game/round { deal }
+import ./physics/film { rest_pose }
 import ./physics/point { Point }
 import ./playing { drawn_bars, hold_for, open_game, text_of, wait_for_bar }
 import ./rules/frame { Frame }
@@ -237,6 +239,28 @@ fn rebuilt(lines: [(Point, Point)]) -> Frame {
 
 fn position(places: [Point], place: Point) -> Int {
   places.find(place) else panic("every end was listed")
+}
+
+test "the last order number brings its own furniture" {
+  tab = open_game(99999)
+  round = deal(99999, 0)
+  hold_for(tab, round.decisive)
+  frame = round.assembly.stages[round.decisive]
+  rest = rest_pose(frame.joints)
+  expect drawn_bars(tab) == frame.bars.map(bar => (rest[bar.from], rest[bar.to]))
+}
+
+test "a page that stalls doesn't bring the next bar any sooner" {
+  tab = open_game(1)
+  tab.key_down("space")
+  wait_for_bar(tab, 1)
+
+  // Each of these frames counts for a tenth of a second, and a bar takes 2.8 seconds.
+  tab.set_frame_rate(1)
+  wait(20s)
+  expect text_of(tab, "#added") == "1"
+  wait(12s)
+  expect text_of(tab, "#added") == "2"
 }
 
 test "an order number that makes no sense is replaced by one that does" {

@@ -61,7 +61,12 @@ pub fn Evening.finish(edit self, round: Round, added: Size) {
   @finished.push(Finished { outcome, frame, added, pose })
 }
 
-pub fn Evening.score(self) -> Int { @finished.sum(piece => points(piece.outcome)) }
+pub fn Evening.score(self) -> Int {
+  claim 0 <= result <= 100 * @finished.size
+  claim (result == 100 * @finished.size) == every piece in @finished { piece.outcome == :stood(0) }
+
+  @finished.sum(piece => points(piece.outcome))
+}
 
 pub fn Evening.is_complete(self) -> Bool { @finished.size == designs.size }
 

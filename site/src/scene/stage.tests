@@ -80,6 +80,8 @@ test "every piece falls as its bars allow, and the strip and its portrait keep t
     // The portraits are the first groups in the room, and each has a group of its own.
     expect drawn_bars(tab, within: ".stage > g:nth-of-type({piece + 1})") == heap
   }
+
+  expect text_of(tab, ".receipt hgroup p") == "Order no. 2"
 }
 
 fn at_rest(frame: Frame) -> Drawing {
