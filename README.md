@@ -37,8 +37,8 @@ A frame is flat, its feet are pinned to the floor, and its bars can slide past e
 bar's length. Engineers call that first-order rigidity, and
 [rigidity.stet](site/src/rules/rigidity.stet) states it in a few lines.
 
-**Proved,** for any joints and bars, in exact whole numbers. As with any claim, this covers the calls
-that return.
+**Proved,** for any joints and bars, and whatever the player does. Rigidity is worked out in exact
+whole numbers. As with any claim, this covers the calls that return.
 
 - A frame is judged to stand if it's rigid, and to fold if it isn't.
 - A redundant brace, which stops no motion that the frame allowed, never helps: it leaves the wobbles
@@ -47,23 +47,43 @@ that return.
 - The replay's labels are right: helped, doubled up (redundant), decisive, or one too many.
 - Every round starts out wobbly, has a decisive bar, and has more bars after it.
 - Only the decisive bar earns full marks, waiting longer never earns more, and a collapse earns
-  least. Each piece adds its points to the score.
-- Bars go in one at a time, and only during a hold. Only the key or finger that took hold can let go,
-  an interruption is never a release, and nothing changes a turn once it's been let go.
+  least.
+- A press takes hold unless something else has it, or the piece has been let go. Bars go in only
+  during a hold, one at a time, each when its beat is over.
+- The key or finger that took hold ends the turn by letting go, unless that was a quick click before
+  the first bar. Nothing else ends a turn, and nothing changes it afterward.
+- An interruption pauses the hold, and is never a release. The window's losing the focus is one, and
+  so is hiding the tab. That last part trusts Stet's model of a page, which is experimental.
+- Each piece is the one that its order number deals. It's scored once, a second after the release,
+  for the bars that were in then. Nothing can be replayed or skipped before that.
+- The pose that the game gives the page is always one that the bars it gives allow, in the hand, in a
+  fall and in a replay. A rigid frame is always at rest.
+- A frame that's let go too soon plays its own collapse, and the end of that collapse is the heap
+  that's kept for the strip and the portrait.
 
 **Checked each time, as it runs.** The physics uses floats and isn't proved. Instead, every pose of a
 collapse or a sway is checked before it's kept: the feet haven't moved, nothing is below the floor,
-every bar is within half a millimeter of its length, and no joint has jumped more than 15 cm. A round
-is dealt only if each too-early release has such a collapse, in which some joint ends up at least
-40 cm away. It's proved that no film or round can be made without passing those checks.
+every bar is within half a millimeter of its length, and no joint has jumped more than 15 cm. That's
+what it means above for the bars to allow a pose. A round is dealt only if each too-early release has
+such a collapse, in which some joint ends up at least 40 cm away.
 
-**Only tested.**
+It's proved that no film or round can be made without passing those checks, and that a film plays
+its poses in order. The claims take their figures from [lawful.stet](site/src/physics/lawful.stet),
+which shares no constant or helper with the code that does the checking.
 
-- That the page shows what the rules decided: the bars, the collapse, the counts, the verdict, the
-  score and the receipt. Page tests read them back, and one rebuilds a frame from the drawing.
+**Only tested.** The proofs stop at the `Game` in [game.stet](site/src/game/game.stet). No claim says
+what a view draws, or which step a key or a finger leads to.
+
+- That the page shows what the rules decided: the bars, the counts, the verdict, the score and the
+  receipt. Page tests read them back, and one rebuilds a frame from the drawing. Another measures a
+  collapse of each of the seven pieces, and finds the same heap on the strip and in the portrait.
+- Which aids each piece has, and that a frame that isn't rigid sways enough to see.
+- How long a beat is, what Slower does to it, and how fast a collapse plays.
+- The points for being late, the ending that a score brings, and the best score.
 - That the shaded parts are really firm, and that each redundant bar lies within one of them.
-- That dealing ends. It tries again until a round passes its checks.
-- The mouse, touch, the keyboard, leaving the tab, and fitting a phone.
+- That dealing ends. It tries again until a round passes its checks, and the proofs about the game
+  assume that it does.
+- The mouse, touch, a canceled touch, the keyboard, leaving the tab, and fitting a phone.
 
 Tests run the code that makes the sounds, but nobody has listened to them. The game depends on seeing
 the frame, so it can't be played with a screen reader alone.
@@ -74,8 +94,8 @@ the frame, so it can't be played with a screen reader alone.
 |-|-|
 | rules/ | Rigidity, hinges, firm parts, lateness and points, with the lemmas in proofs/ |
 | physics/ | Collapses and sways, and the films that check them |
-| game/ | The furniture, the partner's choice of bars, a round, a turn and an evening |
-| session.stet | The game in progress, and its clock |
+| game/ | The furniture, the partner's choice of bars, a round, a turn, an evening, and the game in progress |
+| session.stet | The var that holds the game, and its clock |
 | scene/ | The room, in SVG |
 | manual/ | The leaflet beside it, in HTML |
 
