@@ -53,23 +53,25 @@ whole numbers. As with any claim, this covers the calls that return.
 - The key or finger that took hold ends the turn by letting go, unless that was a quick click before
   the first bar. Nothing else ends a turn, and nothing changes it afterward.
 - An interruption pauses the hold, and is never a release. The window's losing the focus is one, and
-  so is hiding the tab. That last part trusts Stet's model of a page, which is experimental.
+  so is hiding the tab. That part trusts Stet's model of a page, which is experimental, and it's only
+  tested that the page keeps listening for them.
 - Each piece is the one that its order number deals. It's scored once, a second after the release,
-  for the bars that were in then. Nothing can be replayed or skipped before that.
-- The pose that the game gives the page is always one that the bars it gives allow, in the hand, in a
-  fall and in a replay. A rigid frame is always at rest.
-- A frame that's let go too soon plays its own collapse, and the end of that collapse is the heap
+  for the bars that were in then, and its points go into the score. Nothing can be replayed or
+  skipped before that.
+- In the hand, in a fall and in a replay, the frame that the game gives the page is either at rest
+  or in a pose that its own bars allow. A rigid frame is always at rest.
+- A falling frame takes its poses from its own collapse, and the end of that collapse is the heap
   that's kept for the strip and the portrait.
 
 **Checked each time, as it runs.** The physics uses floats and isn't proved. Instead, every pose of a
 collapse or a sway is checked before it's kept: the feet haven't moved, nothing is below the floor,
-every bar is within half a millimeter of its length, and no joint has jumped more than 15 cm. That's
-what it means above for the bars to allow a pose. A round is dealt only if each too-early release has
-such a collapse, in which some joint ends up at least 40 cm away.
+and every bar is within half a millimeter of its length. That's what it means for the bars to allow a
+pose. Nor may a joint jump more than 15 cm from the pose before. A round is dealt only if each
+too-early release has such a collapse, in which some joint ends up at least 40 cm away.
 
-It's proved that no film or round can be made without passing those checks, and that a film plays
-its poses in order. The claims take their figures from [lawful.stet](site/src/physics/lawful.stet),
-which shares no constant or helper with the code that does the checking.
+It's proved that no film or round can be made without passing those checks, and that a film gives
+its poses in order. The claims use [lawful.stet](site/src/physics/lawful.stet), which has its own
+figures and its own geometry, apart from the code that does the checking.
 
 **Only tested.** The proofs stop at the `Game` in [game.stet](site/src/game/game.stet). No claim says
 what a view draws, or which step a key or a finger leads to.
@@ -78,7 +80,7 @@ what a view draws, or which step a key or a finger leads to.
   receipt. Page tests read them back, and one rebuilds a frame from the drawing. Another measures a
   collapse of each of the seven pieces, and finds the same heap on the strip and in the portrait.
 - Which aids each piece has, and that a frame that isn't rigid sways enough to see.
-- How long a beat is, what Slower does to it, and how fast a collapse plays.
+- How long a beat is, what Slower does to it, and that a collapse plays to its end at the right speed.
 - The points for being late, the ending that a score brings, and the best score.
 - That the shaded parts are really firm, and that each redundant bar lies within one of them.
 - That dealing ends. It tries again until a round passes its checks, and the proofs about the game

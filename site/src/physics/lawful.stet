@@ -1,6 +1,6 @@
 // What it means for a pose to be one that a frame allows, and for a fall to be a real one. This
-// file only defines the words, and film.stet does the checking. The two share no constant and no
-// helper, so that a slip in one can't pass for the rule. Lengths are in centimeters.
+// file only defines the words, and film.stet does the checking. Each has its own figures and its
+// own geometry, so that a slip in one can't pass for the rule. Lengths are in centimeters.
 import /site/src/rules/frame { Frame }
 import /site/src/rules/rigidity { Bar, Joint }
 import ./point { Point }
