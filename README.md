@@ -87,6 +87,10 @@ what a view draws, or which step a key or a finger leads to.
   assume that it does.
 - The mouse, touch, a canceled touch, the keyboard, leaving the tab, and fitting a phone.
 
+[slow/every_order.stet](slow/every_order.stet) deals all seven pieces of all 99,999 orders. In every
+one, dealing ended, each frame that wasn't rigid swayed enough to see, and up to the decisive bar, a
+bar lay within a shaded part just when it was redundant. It takes about an hour, so it's run by hand.
+
 Tests run the code that makes the sounds, but nobody has listened to them. The game depends on seeing
 the frame, so it can't be played with a screen reader alone.
 
