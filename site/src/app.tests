@@ -110,6 +110,36 @@ test "leaving the tab pauses the hold, and it can be taken up again" {
   expect text_of(tab, ".verdict h3") == "Right on time"
 }
 
+test "a click on coming back from a pause isn't taken for letting go" {
+  tab = open_game(1)
+  tab.key_down("space")
+  wait_for_bar(tab, 2)
+  tab.hide()
+  tab.show()
+  tab.key_up("space")
+  tab.click("Hold to carry on")
+  wait(3s)
+  expect text_of(tab, ".verdict h3") == "" and text_of(tab, "#added") == "2"
+  hold_for(tab, 7)
+  expect text_of(tab, ".verdict h3") == "Right on time"
+}
+
+test "someone who's interrupted just before a spare bar lands can still let go on time" {
+  tab = open_game(1)
+  tab.key_down("space")
+  wait_for_bar(tab, 7)
+  wait(2500ms)
+  tab.hide()
+  tab.show()
+  tab.key_up("space")
+
+  tab.key_down("space")
+  wait(1s)
+  tab.key_up("space")
+  wait(1200ms)
+  expect text_of(tab, ".verdict h3") == "Right on time"
+}
+
 test "a touch that the browser takes away pauses the hold, and isn't judged" {
   set_time_limit(120s)
   tab = open_game(1)
