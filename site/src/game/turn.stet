@@ -132,3 +132,17 @@ pub fn can_stop_at(bar: Size, bar_count: Size, hand: Hand) -> Bool {
 
   turn.let_go(hand) and turn.added == bar
 }
+
+// Wherever in a beat an interruption comes, it costs the player nothing. On coming back, a click
+// isn't taken for letting go, and there's a whole beat in which to let go with the same bars in.
+pub fn loses_nothing_to_a_pause(take turn: Turn, hand: Hand, beats_held: F64) -> Bool {
+  require turn.phase is :holding(_) and 0.0 <= beats_held < 1.0
+  claim result
+
+  added = turn.added
+  turn.interrupt()
+  turn.take_hold(hand)
+  _ = turn.advance(beats_held)
+  is_judged = turn.let_go(hand)
+  turn.added == added and is_judged == (beats_held >= 0.15)
+}
