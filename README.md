@@ -28,7 +28,8 @@ has landed and turned dark blue.
   number, which brings a friend the same furniture and the same bars.
 - **Slower** doubles the time for each bar, at no cost in points. That setting, Mute and your best
   score are kept in the browser. An unfinished evening isn't.
-- A quick click before the first bar isn't judged. Leaving the window pauses the hold.
+- Leaving the window pauses the hold, and the bar that was on its way starts over. A quick click isn't
+  judged, at the start or after a pause.
 
 ## The rules that it keeps
 
@@ -50,11 +51,12 @@ whole numbers. As with any claim, this covers the calls that return.
   least.
 - A press takes hold unless something else has it, or the piece has been let go. Bars go in only
   during a hold, one at a time, each when its beat is over.
-- The key or finger that took hold ends the turn by letting go, unless that was a quick click before
-  the first bar. Nothing else ends a turn, and nothing changes it afterward.
+- The key or finger that took hold ends the turn by letting go, unless that was a quick click.
+  Nothing else ends a turn, and nothing changes it afterward.
 - An interruption pauses the hold, and is never a release. The window's losing the focus is one, and
   so is hiding the tab. That part trusts Stet's model of a page, which is experimental, and it's only
   tested that the page keeps listening for them.
+- After a pause, there's a whole beat in which to let go with the same bars in.
 - Each piece is the one that its order number deals. It's scored once, a second after the release,
   for the bars that were in then, and its points go into the score. Nothing can be replayed or
   skipped before that.

@@ -120,6 +120,7 @@ test "a click on coming back from a pause isn't taken for letting go" {
   tab.click("Hold to carry on")
   wait(3s)
   expect text_of(tab, ".verdict h3") == "" and text_of(tab, "#added") == "2"
+  expect text_of(tab, ".hint.urgent") == "Still paused. Keep it pressed down."
   hold_for(tab, 7)
   expect text_of(tab, ".verdict h3") == "Right on time"
 }

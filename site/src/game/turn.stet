@@ -10,7 +10,7 @@ pub type Phase = ready | holding(Hand) | paused | released
 const click_beats = 0.15
 
 // `progress` is how far the partner has got with the next bar, from 0 to 1. `press_length`
-// is how long the latest press has lasted.
+// is how long the latest press has lasted, and `was_clicked` says that it was only a click.
 pub type Turn {
   pub readonly bar_count: Size,
   pub readonly phase: Phase = :ready,
@@ -42,7 +42,12 @@ pub spec fn Turn.is_fresh(self) -> Bool { @phase == :ready and @added == 0 and @
 
 pub fn Turn.take_hold(edit self, take hand: Hand) {
   claim if (old @phase) is :ready | :paused {
-    identical(self, Turn { ..old self, phase: :holding(hand), press_length: 0.0 })
+    identical(self, Turn {
+      ..old self,
+      phase: :holding(hand),
+      press_length: 0.0,
+      was_clicked: false,
+    })
   } else {
     identical(self, old self)
   }
@@ -50,6 +55,7 @@ pub fn Turn.take_hold(edit self, take hand: Hand) {
   if @phase is not :ready | :paused { return }
   @phase = :holding(hand)
   @press_length = 0.0
+  @was_clicked = false
 }
 
 // Returns true if a bar went in.
@@ -77,22 +83,30 @@ pub fn Turn.advance(edit self, beats: F64) -> Bool {
   true
 }
 
-// Whether letting go now would be a quick click before the first bar.
-pub spec fn Turn.is_mere_click(self) -> Bool { @added == 0 and @press_length < 0.15 }
+// Whether letting go now would make the press a quick click.
+pub spec fn Turn.is_mere_click(self) -> Bool { @press_length < 0.15 }
 
 // Returns true if that ended the turn.
 pub fn Turn.let_go(edit self, hand: Hand) -> Bool {
   claim result == (@phase == :released and (old @phase) == :holding(hand))
   claim if (old @phase) != :holding(hand) { identical(self, old self) }
 
-  // The hand that has hold is always heard. A click starts over, and any other press is judged.
+  // The hand that has hold is always heard. After a click the partner goes back to waiting, and
+  // any other press is judged.
   claim if (old @phase) == :holding(hand) {
-    if (old self).is_mere_click() { @is_fresh() and @was_clicked } else { @phase == :released }
+    if (old self).is_mere_click() {
+      @was_clicked
+        and if @added == 0 { @is_fresh() } else { @phase == :paused and @progress == 0.0 }
+    } else {
+      @phase == :released
+    }
   }
 
   if @phase != :holding(hand) { return false }
-  if @added == 0 and @press_length < click_beats {
-    self = Turn { bar_count: @bar_count, was_clicked: true }
+  if @press_length < click_beats {
+    @phase = if @added == 0 { :ready } else { :paused }
+    @progress = 0.0
+    @was_clicked = true
     return false
   }
 
@@ -101,14 +115,17 @@ pub fn Turn.let_go(edit self, hand: Hand) -> Bool {
 }
 
 // For when the browser takes the press away. That's no choice of the player's, so it isn't judged.
+// The partner puts down the bar that was on its way, so that it can't land the moment they're back.
 pub fn Turn.interrupt(edit self) {
   claim if (old @phase) is :holding(_) {
-    identical(self, Turn { ..old self, phase: :paused })
+    identical(self, Turn { ..old self, phase: :paused, progress: 0.0 })
   } else {
     identical(self, old self)
   }
 
-  if @phase is :holding(_) { @phase = :paused }
+  if @phase is not :holding(_) { return }
+  @phase = :paused
+  @progress = 0.0
 }
 
 // The bars have run out, and the partner has waited a whole beat since.
@@ -123,7 +140,7 @@ pub fn can_stop_at(bar: Size, bar_count: Size, hand: Hand) -> Bool {
   turn.take_hold(hand)
   for at in 0..bar {
     invariant turn.bar_count == bar_count and turn.phase == :holding(hand)
-    invariant turn.added == at and turn.progress == 0.0
+    invariant turn.added == at and if at > 0 { not turn.is_mere_click() }
 
     turn.interrupt()
     turn.take_hold(hand)

@@ -31,7 +31,7 @@ test "a click starts over, but a longer hold counts even before the first bar" {
   expect turn.let_go(thumb)
 }
 
-test "an interrupted hold waits, and goes on from where it was" {
+test "an interrupted hold waits, and goes on from the bars that were in" {
   var turn = held(1)
   turn.interrupt()
   expect not turn.advance(5.0) and not turn.let_go(thumb)

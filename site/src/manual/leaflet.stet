@@ -24,11 +24,7 @@ pub view Leaflet() {
     <div class="controls">
       if session.verdict is none {
         <HoldButton/>
-        <p
-          class="hint"
-          class.urgent={session.turn.was_clicked and session.phase == :ready}
-          role="status"
-        >
+        <p class="hint" class.urgent={session.turn.was_clicked} role="status">
           <Hint/>
         </p>
       } else {
@@ -66,6 +62,7 @@ view Instructions() {
 view Hint() {
   match session.phase {
     :ready if session.turn.was_clicked => "Keep it pressed down. This takes a while."
+    :paused if session.turn.was_clicked => "Still paused. Keep it pressed down."
     :paused => "Paused. Nothing has fallen."
     else => <span class="keyboard">"Or hold " <kbd>"Space"</kbd></span>
   }
