@@ -55,3 +55,19 @@ test "pressing Next twice skips nothing, and the keyboard alone can play on" {
   wait(2s)
   expect text_of(tab, "#score") == "200"
 }
+
+test "grabbing for a falling frame with Space doesn't skip its verdict" {
+  tab = open_game(1)
+  tab.key_down("space")
+  wait_for_bar(tab, 1)
+  tab.key_up("space")
+  wait(400ms)
+  tab.key_down("space")
+  for _ in 0..12 {
+    wait(100ms)
+    tab.key_repeat("space")
+  }
+
+  tab.key_up("space")
+  expect text_of(tab, "h2") == "VINGLA" and text_of(tab, ".verdict h3") == "Too soon"
+}
