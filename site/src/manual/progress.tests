@@ -71,3 +71,52 @@ test "grabbing for a falling frame with Space doesn't skip its verdict" {
   tab.key_up("space")
   expect text_of(tab, "h2") == "VINGLA" and text_of(tab, ".verdict h3") == "Too soon"
 }
+
+type Press = key(Text) | mouse | finger
+
+fn press_down(tab: BrowserTab, press: Press) {
+  match press {
+    :key(name) => tab.key_down(name)
+    :mouse => {
+      tab.point_at(css("#hold"), 30.0, 50.0)
+      tab.pointer_down()
+    }
+    :finger => tab.finger_down(css("#hold"), 30.0, 50.0)
+  }
+}
+
+fn lift_after(tab: BrowserTab, press: Press, time: Duration) {
+  for _ in 0..time.ms() / 100 {
+    wait(100ms)
+    if press is :key(name) { tab.key_repeat(name) }
+  }
+
+  match press {
+    :key(name) => tab.key_up(name)
+    :mouse => tab.pointer_up()
+    :finger => tab.finger_up()
+  }
+}
+
+test "a verdict is left only by a press that begins once it's there" {
+  set_time_limit(120s)
+  press = each(Press.key("space"), Press.key("enter"), Press.mouse, Press.finger)
+  (delay, length) = each((0ms, 2s), (800ms, 400ms))
+  tab = open_game(1)
+  tab.focus(css("#hold"))
+  press_down(tab, press)
+  lift_after(tab, press, 1s)
+
+  wait(delay)
+  press_down(tab, press)
+  lift_after(tab, press, length)
+  wait(1s)
+  expect text_of(tab, "h2") == "VINGLA" and text_of(tab, ".verdict h3") == "Too soon"
+
+  // A fresh key does move on, however long it's held, and doesn't take hold of the next piece.
+  if press is not :key(_) { return }
+  press_down(tab, press)
+  lift_after(tab, press, length)
+  wait(1200ms)
+  expect text_of(tab, "h2") == "TYSTNAD" and text_of(tab, "#hold") == "Press and hold"
+}
