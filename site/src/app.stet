@@ -12,7 +12,7 @@ import ./session
 view Page() {
   <main
     class="game light"
-    on.keydown={if event.key == " " and session.verdict is none { take_hold_by_key(event) }}
+    on.keydown={if event.key == " " { hear_space(event) }}
     on.keyup={let_go_by_key(event)}
   >
     <Masthead/>
@@ -25,4 +25,14 @@ view Page() {
     }
     <toasts.ToastList/>
   </main>
+}
+
+// After the verdict, Space presses buttons as it usually does. One that's still down from grabbing
+// at the frame mustn't, or its repeats would press "Next piece" as soon as that appeared.
+fn hear_space(event: KeyEvent) {
+  if session.verdict is none {
+    take_hold_by_key(event)
+  } else if event.repeat {
+    event.prevent_default()
+  }
 }
