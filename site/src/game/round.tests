@@ -59,6 +59,42 @@ test "a collapse keeps every bar's length, and carries each firm part as one pie
   }
 }
 
+// These orders once drilled a piece so that a loose part happened to keep its shape for the first
+// instant of a fall. Moving each joint by a fraction of a millimeter takes such a fluke away.
+test "a frame has as many wobbles as it would with its joints a hair's breadth away" {
+  (order, piece) = each((34199, 1), (91791, 1), (32517, 1), (61590, 4))
+  for frame in deal(order, piece).assembly.stages {
+    expect frame.hinges.size == jiggled(frame).hinges.size
+  }
+}
+
+fn jiggled(frame: Frame) -> Frame {
+  var rng = random.new(1)
+  var moved = Frame(frame.joints.map(joint => Joint {
+    ..joint,
+    x: 10_000 * joint.x + rng.below(100),
+    y: 10_000 * joint.y + rng.below(100),
+  }))
+
+  for bar in frame.bars { moved = moved.with_bar(bar) }
+  moved
+}
+
+test "a part that keeps its shape only for an instant isn't shown as firm" {
+  (order, piece) = each((34090, 0), (7653, 1), (77069, 5))
+  round = deal(order, piece)
+  for added, film in round.collapses {
+    frame = round.assembly.stages[added]
+    for part in firm_parts(frame) {
+      for from in part.joints {
+        for to in part.joints {
+          expect change_in_length(Bar { from, to }, rest_pose(frame.joints), film.ending()) < 1.0
+        }
+      }
+    }
+  }
+}
+
 fn change_in_length(bar: Bar, start: [Point], end: [Point]) -> F64 {
   (start[bar.from].distance_to(start[bar.to]) - end[bar.from].distance_to(end[bar.to])).abs()
 }
