@@ -4,13 +4,15 @@
 //
 //     stet build slow/every_order.stet && tmp/every_order
 import parallel
+import random
 import /site/src/game/catalogue { designs }
 import /site/src/game/evening { last_order }
 import /site/src/game/round { deal }
-import /site/src/physics/film { rest_pose }
+import /site/src/physics/film { Film, rest_pose }
 import /site/src/physics/fold { Sway }
-import /site/src/rules/firm { firm_parts }
+import /site/src/rules/firm { Part, firm_parts }
 import /site/src/rules/frame { Frame }
+import /site/src/rules/rigidity { Joint }
 
 // A deal that never ended would show as a batch that's never reported.
 fn main() -> u8 {
@@ -30,19 +32,51 @@ fn main() -> u8 {
 fn faults_in(order: Int) -> List<Text> {
   var faults = List<Text>()
   for piece in 0..designs.size {
-    assembly = deal(order, piece).assembly
-    for added, brace in assembly.braces {
-      frame = assembly.stages[added]
-      if frame.stands() { break }
+    round = deal(order, piece)
+    var anywhere = scattered(round.assembly.stages[0])
+    for added, film in round.collapses {
+      (frame, brace) = (round.assembly.stages[added], round.assembly.braces[added])
       place = "Order {order}, piece {piece + 1}, after {added} bars"
       if not sways_visibly(frame) { faults.push("{place}: it hardly sways.") }
-      if firm_parts(frame).any(part => part.holds(brace)) == frame.is_stiffened_by(brace) {
+      parts = firm_parts(frame)
+      if parts.any(part => part.holds(brace)) == frame.is_stiffened_by(brace) {
         faults.push("{place}: the shading misleads about the next bar.")
       }
+
+      if parts.any(part => bends(part, film)) { faults.push("{place}: a firm part bends.") }
+      if anywhere.hinges.size != frame.hinges.size {
+        faults.push("{place}: one of its wobbles is a fluke of where the joints are.")
+      }
+
+      anywhere = anywhere.with_bar(brace)
     }
   }
 
   faults
+}
+
+// The same bars, between joints that are too far apart and too random to line up in any way.
+fn scattered(frame: Frame) -> Frame {
+  var rng = random.new(1)
+  var moved = Frame(frame.joints.map(joint => Joint {
+    ..joint,
+    x: rng.below(100_000),
+    y: rng.below(100_000),
+  }))
+
+  for bar in frame.bars { moved = moved.with_bar(bar) }
+  moved
+}
+
+fn bends(part: Part, film: Film) -> Bool {
+  rest = film.pose_at(0)
+  film.poses.any(pose => {
+    any at, from in part.joints {
+      part.joints[..at].any(to => {
+        not pose[from].distance_to(pose[to]).is_near(rest[from].distance_to(rest[to]), 1.0)
+      })
+    }
+  })
 }
 
 fn sways_visibly(frame: Frame) -> Bool {

@@ -4,6 +4,7 @@ import /site/src/physics/film { Film }
 import /site/src/physics/fold { collapse }
 import /site/src/physics/lawful { has_fallen }
 import /site/src/rules/assembly { Assembly }
+import /site/src/rules/firm { has_no_flukes }
 import ./catalogue { designs }
 import ./partner
 
@@ -16,6 +17,8 @@ pub type Round {
   // It starts out wobbly, and it can be won and can be overshot.
   claim 0 < @decisive < @assembly.braces.size
   claim every n in 0..=@assembly.braces.size { @assembly.is_rigid_after(n) == (n >= @decisive) }
+  // Every part that counts as firm, for the shading and for the partner, is rigid by its own bars.
+  claim every n in 0..@decisive { has_no_flukes(@assembly.stages[n]) }
   // Until it's rigid, it has a real and sizable motion, and not just the start of one.
   claim @collapses.size == @decisive
   claim every n, film in @collapses {
