@@ -71,6 +71,10 @@ and every bar is within half a millimeter of its length. That's what it means fo
 pose. Nor may a joint jump more than 15 cm from the pose before. A round is dealt only if each
 too-early release has such a collapse, in which some joint ends up at least 40 cm away.
 
+First-order rigidity can be fooled by a fluke, in which a loose part keeps its shape for just the
+first instant of a motion. So a round is also dealt only if every part that counts as firm is rigid
+by its own bars.
+
 It's proved that no film or round can be made without passing those checks, and that a film gives
 its poses in order. The claims use [lawful.stet](site/src/physics/lawful.stet), which has its own
 figures and its own geometry, apart from the code that does the checking.
@@ -84,7 +88,8 @@ what a view draws, or which step a key or a finger leads to.
 - Which aids each piece has, and that a frame that isn't rigid sways enough to see.
 - How long a beat is, what Slower does to it, and that a collapse plays to its end at the right speed.
 - The points for being late, the ending that a score brings, and the best score.
-- That the shaded parts are really firm, and that each redundant bar lies within one of them.
+- That every firm part is found, that each redundant bar lies within one, and that none bends in a
+  collapse.
 - That dealing ends. It tries again until a round passes its checks, and the proofs about the game
   assume that it does.
 - The mouse, touch, a canceled touch, the keyboard, leaving the tab, and fitting a phone.

@@ -37,6 +37,7 @@ pub fn deal(order: Int, piece: Size) -> Round {
 fn playable(take assembly: Assembly) -> Round? {
   decisive = try assembly.decisive()
   if not (0 < decisive < assembly.braces.size) { return none }
+  if not assembly.stages[..decisive].all(has_no_flukes) { return none }
 
   var collapses = List<Film>()
   for added in 0..decisive {
