@@ -31,6 +31,16 @@ fn patches(part: Part, panels: [Panel], frame: Frame) -> List<List<Size>> {
     }
   }
 
+  // A joint that's in neither is still held by two bars, so shade as if a third joined their ends.
+  for joint in part.joints {
+    if frame.joints[joint].is_foot or found.any(corners => corners.has(joint)) { continue }
+    [a, b, ..] = part.joints.filter(end => are_joined(frame, joint, end))
+      else panic("a part is rigid by its own bars")
+    for c in part.joints {
+      if are_joined(frame, a, c) and are_joined(frame, b, c) { found.push([a, b, c]) }
+    }
+  }
+
   found
 }
 
@@ -42,6 +52,7 @@ fn is_triangle(frame: Frame, a: Size, b: Size, c: Size) -> Bool {
 }
 
 // The floor joins any two feet.
-fn are_joined(frame: Frame, from: Size, to: Size) -> Bool {
-  frame.bars.has(Bar { from, to }) or (frame.joints[from].is_foot and frame.joints[to].is_foot)
+fn are_joined(frame: Frame, a: Size, b: Size) -> Bool {
+  frame.bars.has(Bar { from: min(a, b), to: max(a, b) })
+    or (frame.joints[a].is_foot and frame.joints[b].is_foot)
 }
