@@ -1,0 +1,56 @@
+#!/usr/bin/env node
+// What a page test has no step for, tried on the built site in a real Chromium.
+import assert from "node:assert/strict";
+import { after, test } from "node:test";
+import { openTab } from "./support/chromium.mjs";
+
+const tab = await openTab();
+after(tab.close);
+
+// Each test has a fresh page with nothing saved, which counts the notes that it starts.
+await tab.send("Page.addScriptToEvaluateOnNewDocument", {
+  source: `
+    window.notes = 0;
+    const start = OscillatorNode.prototype.start;
+    OscillatorNode.prototype.start = function (when) { notes += 1; start.call(this, when); };`,
+});
+
+async function openGame() {
+  await tab.send("Storage.clearDataForOrigin", { origin: process.env.URL, storageTypes: "all" });
+  await tab.evaluate("window.isOld = true");
+  await tab.send("Page.navigate", { url: `${process.env.URL}/?order=1` });
+  await tab.until(`!window.isOld && !!document.querySelector("#hold")`);
+}
+
+async function textOf(selector) {
+  await tab.evaluate("new Promise(done => requestAnimationFrame(() => requestAnimationFrame(done)))");
+  return tab.evaluate(`document.querySelector("${selector}")?.textContent`);
+}
+
+const waitForBar = number => tab.until(`document.querySelector("#added").textContent >= ${number}`);
+const click = selector => tab.evaluate(`document.querySelector("${selector}").click()`);
+
+const space = { key: " ", code: "Space" };
+const keyDown = key => tab.send("Input.dispatchKeyEvent", { type: "keyDown", ...key });
+const keyUp = key => tab.send("Input.dispatchKeyEvent", { type: "keyUp", ...key });
+
+test("losing the focus pauses the hold, though the tab is still in sight", async () => {
+  await openGame();
+  await keyDown(space);
+  await tab.evaluate(`document.body.appendChild(document.createElement("iframe")).contentWindow.focus()`);
+  assert.equal(await textOf("#hold"), "Hold to carry on");
+  assert.equal(await tab.evaluate("document.visibilityState"), "visible");
+});
+
+for (const isMuted of [false, true]) {
+  test(`a bar and a collapse are ${isMuted ? "silent with Mute on" : "heard"}`, async () => {
+    await openGame();
+    await keyDown(space);
+    if (isMuted) await click("[aria-label=Mute]");
+    await waitForBar(1);
+    const knocks = await tab.evaluate("notes");
+    await keyUp(space);
+    assert.equal(knocks > 0, !isMuted);
+    assert.equal((await tab.evaluate("notes")) > knocks, !isMuted);
+  });
+}
