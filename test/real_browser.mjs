@@ -30,6 +30,8 @@ async function textOf(selector) {
 const waitForBar = number => tab.until(`document.querySelector("#added").textContent >= ${number}`);
 const click = selector => tab.evaluate(`document.querySelector("${selector}").click()`);
 
+const holding = "Let go when it's rigid";
+
 const space = { key: " ", code: "Space" };
 const keyDown = key => tab.send("Input.dispatchKeyEvent", { type: "keyDown", ...key });
 const keyUp = key => tab.send("Input.dispatchKeyEvent", { type: "keyUp", ...key });
@@ -54,3 +56,24 @@ for (const isMuted of [false, true]) {
     assert.equal((await tab.evaluate("notes")) > knocks, !isMuted);
   });
 }
+
+// On a Mac, Space is called a no-break space while Option is down.
+test("a key lets go even if its name has changed since it took hold", async () => {
+  await openGame();
+  await keyDown(space);
+  assert.equal(await textOf("#hold"), holding);
+  await keyUp({ ...space, key: "\u00a0" });
+  assert.notEqual(await textOf("#hold"), holding);
+});
+
+test("one Enter key can't let go for the other", async () => {
+  const [enter, keypadEnter] = ["Enter", "NumpadEnter"].map(code => ({ key: "Enter", code }));
+  await openGame();
+  await tab.evaluate(`document.querySelector("#hold").focus()`);
+  await keyDown(enter);
+  await keyDown(keypadEnter);
+  await keyUp(keypadEnter);
+  assert.equal(await textOf("#hold"), holding);
+  await keyUp(enter);
+  assert.notEqual(await textOf("#hold"), holding);
+});
