@@ -1,7 +1,8 @@
 // The player's hold on one piece of furniture, from taking it to letting it go. Time is counted in
 // beats, and the partner adds a bar at the end of each.
 
-// What's holding the button down. Only that key or finger can let go.
+// What's holding the button down. Only that key or finger can let go. A key goes by its code, since
+// its name can change while it's down, and two keys can share one.
 pub type Hand = key(Text) | pointer(Int)
 
 pub type Phase = ready | holding(Hand) | paused | released

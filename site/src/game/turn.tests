@@ -15,7 +15,7 @@ test "a bar goes in at each beat until they run out" {
 test "a second finger can't take over, or let go for the first" {
   var turn = held(1)
   turn.take_hold(:pointer(2))
-  expect not turn.let_go(:pointer(2)) and not turn.let_go(:key(" "))
+  expect not turn.let_go(:pointer(2)) and not turn.let_go(:key("Space"))
   expect turn.let_go(thumb)
   expect not turn.let_go(thumb)
 }
@@ -35,7 +35,7 @@ test "an interrupted hold waits, and goes on from the bars that were in" {
   var turn = held(1)
   turn.interrupt()
   expect not turn.advance(5.0) and not turn.let_go(thumb)
-  turn.take_hold(:key(" "))
+  turn.take_hold(:key("Space"))
   expect turn.advance(1.0) and turn.added == 2
 }
 

@@ -33,12 +33,12 @@ pub view HoldButton() {
 // A key that's still down from pressing another button only repeats, and doesn't take hold.
 pub fn take_hold_by_key(event: KeyEvent) {
   event.prevent_default()
-  if not event.repeat { session.take_hold(:key(event.key)) }
+  if not event.repeat { session.take_hold(:key(event.code)) }
 }
 
 // Some browsers click whichever button has the focus when Space comes up, unless that's prevented.
 pub fn let_go_by_key(event: KeyEvent) {
-  if session.phase != :holding(:key(event.key)) { return }
+  if session.phase != :holding(:key(event.code)) { return }
   event.prevent_default()
-  session.let_go(:key(event.key))
+  session.let_go(:key(event.code))
 }
