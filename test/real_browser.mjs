@@ -77,3 +77,34 @@ test("one Enter key can't let go for the other", async () => {
   await keyUp(enter);
   assert.notEqual(await textOf("#hold"), holding);
 });
+
+const buttonBits = { left: 1, right: 2, middle: 4 };
+
+// A mouse that's over the hold button, and remembers which of its own buttons are down.
+async function mouseOverHold() {
+  const box = await tab.evaluate(`document.querySelector("#hold").getBoundingClientRect().toJSON()`);
+  let buttons = 0;
+  let x = box.x + 30;
+  const send = (type, button) =>
+    tab.send("Input.dispatchMouseEvent", { type, button, buttons, x, y: box.y + 30, clickCount: 1 });
+
+  return {
+    toggle(button) {
+      buttons ^= buttonBits[button];
+      return send(buttons & buttonBits[button] ? "mousePressed" : "mouseReleased", button);
+    },
+    move() {
+      x += 5;
+      return send("mouseMoved", buttons & buttonBits.left ? "left" : "none");
+    },
+  };
+}
+
+test("lifting the mouse's button lets go, even with the right one down", async () => {
+  await openGame();
+  const mouse = await mouseOverHold();
+  for (const button of ["left", "right", "left"]) await mouse.toggle(button);
+  const label = await textOf("#hold");
+  await mouse.toggle("right");
+  assert.notEqual(label, holding);
+});
