@@ -108,3 +108,23 @@ test("lifting the mouse's button lets go, even with the right one down", async (
   await mouse.toggle("right");
   assert.notEqual(label, holding);
 });
+
+test("a hold lasts just as long as the left button is down, whatever the others do", async () => {
+  for (const other of ["right", "middle"]) {
+    for (const liftedAt of [0, 1, 2]) {
+      const toggles = ["left", ...[other, other].toSpliced(liftedAt, 0, "left")];
+      await openGame();
+      const mouse = await mouseOverHold();
+      const seen = [];
+      for (const button of toggles) {
+        await mouse.toggle(button);
+        seen.push((await textOf("#hold")) === holding);
+        await mouse.move();
+        seen.push((await textOf("#hold")) === holding);
+      }
+
+      const wanted = toggles.flatMap((_, at) => [at <= liftedAt, at <= liftedAt]);
+      assert.deepEqual(seen, wanted, toggles.join(", "));
+    }
+  }
+});
