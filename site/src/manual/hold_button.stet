@@ -1,4 +1,5 @@
 // The one control that the game is played with.
+import browser
 import icons { Icon }
 import /site/src/game/turn { Phase }
 import /site/src/session
@@ -10,7 +11,7 @@ table label(phase: Phase) -> Str {
   :released   => "Hands off"
 }
 
-// The empty pointermove handler makes the button follow a pointer that slides off it.
+// Having a pointermove handler also makes the button follow a pointer that slides off it.
 pub view HoldButton() {
   <button
     id="hold"
@@ -19,7 +20,7 @@ pub view HoldButton() {
     autofocus={session.piece > 0}
     aria-disabled={session.phase == :released}
     on.pointerdown={if event.button == 0 { session.take_hold(:pointer(event.id)) }}
-    on.pointermove={}
+    on.pointermove={let_go_if_lifted(event)}
     on.pointerup={session.let_go(:pointer(event.id))}
     on.pointercancel={if session.phase == :holding(:pointer(event.id)) { session.interrupt() }}
     on.contextmenu.prevent={}
@@ -28,6 +29,13 @@ pub view HoldButton() {
     <Icon name={if session.phase is :holding(_) { icons.hand_grab } else { icons.hand }}/>
     {label(session.phase)}
   </button>
+}
+
+// A mouse sends pointerup only for its last button. If another is still down, it sends a move.
+fn let_go_if_lifted(event: PointerEvent) {
+  if event.touch or event.button != 0 or session.phase != :holding(:pointer(event.id)) { return }
+  mouse = browser.event_of(event.handle)?.as<MouseEvent>() else return
+  if mouse.buttons & 1 == 0 { session.let_go(:pointer(event.id)) }
 }
 
 // A key that's still down from pressing another button only repeats, and doesn't take hold.
