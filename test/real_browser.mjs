@@ -57,6 +57,15 @@ for (const isMuted of [false, true]) {
   });
 }
 
+test("turning Mute off during a hold brings back the knocks", async () => {
+  await openGame();
+  await click("[aria-label=Mute]");
+  await keyDown(space);
+  await click("[aria-label=Mute]");
+  await waitForBar(1);
+  assert.ok((await tab.evaluate("notes")) > 0);
+});
+
 // On a Mac, Space is called a no-break space while Option is down.
 test("a key lets go even if its name has changed since it took hold", async () => {
   await openGame();
