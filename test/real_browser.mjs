@@ -44,27 +44,21 @@ test("losing the focus pauses the hold, though the tab is still in sight", async
   assert.equal(await tab.evaluate("document.visibilityState"), "visible");
 });
 
-for (const isMuted of [false, true]) {
-  test(`a bar and a collapse are ${isMuted ? "silent with Mute on" : "heard"}`, async () => {
-    await openGame();
-    await keyDown(space);
-    if (isMuted) await click("[aria-label=Mute]");
-    await waitForBar(1);
-    const knocks = await tab.evaluate("notes");
-    await keyUp(space);
-    assert.equal(knocks > 0, !isMuted);
-    assert.equal((await tab.evaluate("notes")) > knocks, !isMuted);
-  });
+for (const wasMuted of [false, true]) {
+  for (const isMuted of [false, true]) {
+    test(`sounds follow Mute as it is now (was ${wasMuted} on taking hold, is ${isMuted})`, async () => {
+      await openGame();
+      if (wasMuted) await click("[aria-label=Mute]");
+      await keyDown(space);
+      if (isMuted !== wasMuted) await click("[aria-label=Mute]");
+      await waitForBar(1);
+      const knocks = await tab.evaluate("notes");
+      await keyUp(space);
+      assert.equal(knocks > 0, !isMuted);
+      assert.equal((await tab.evaluate("notes")) > knocks, !isMuted);
+    });
+  }
 }
-
-test("turning Mute off during a hold brings back the knocks", async () => {
-  await openGame();
-  await click("[aria-label=Mute]");
-  await keyDown(space);
-  await click("[aria-label=Mute]");
-  await waitForBar(1);
-  assert.ok((await tab.evaluate("notes")) > 0);
-});
 
 // On a Mac, Space is called a no-break space while Option is down.
 test("a key lets go even if its name has changed since it took hold", async () => {
