@@ -1,6 +1,7 @@
 // The title, and the two settings.
 import icons { Icon }
 import /site/src/keepsakes
+import /site/src/sounds
 
 pub view Masthead() {
   <header class="masthead">
@@ -13,7 +14,10 @@ pub view Masthead() {
       class="ghost small icon"
       aria-label="Mute"
       aria-pressed={keepsakes.is_muted}
-      on.click={keepsakes.toggle_muted()}
+      on.click={
+        keepsakes.toggle_muted()
+        sounds.wake()
+      }
     >
       <Icon name={if keepsakes.is_muted { icons.volume_x } else { icons.volume_2 }}/>
     </button>
