@@ -12,6 +12,17 @@ been tried only in Chromium.
     stet test --thorough --scripts    # needs Node 22.15 or later, and Chromium
     stet release                      # writes the site to site/dist
 
+## Open questions
+
+The spec doesn't settle these.
+
+- **Should a pause hide the frame?** It stays in view, so leaving the window buys as long to think as
+  you like. That would matter if scores were ever ranked.
+- **Should a reload keep the evening?** It loses the pieces so far, and the receipt with its order
+  number. Only the best score is kept.
+- **Should the view follow a heap?** About one fall in a hundred ends partly outside the room, and
+  the portraits crop wide heaps. The view could zoom out, or such rounds could be left undealt.
+
 ## How to play
 
 Press and hold the yellow button, or Space, and let go when the frame is rigid. A bar counts once it
@@ -28,8 +39,8 @@ has landed and turned dark blue.
   number, which brings a friend the same furniture and the same bars.
 - **Slower** doubles the time for each bar, at no cost in points. That setting, Mute and your best
   score are kept in the browser. An unfinished evening isn't.
-- Leaving the window pauses the hold, and the bar that was on its way starts over. A quick click isn't
-  judged, at the start or after a pause.
+- Leaving the window pauses the hold, and the bar that was on its way starts over. A quick click
+  isn't judged, at the start or after a pause, so to let go after a pause, hold for a moment first.
 
 ## The rules that it keeps
 
@@ -45,7 +56,8 @@ whole numbers. As with any claim, this covers the calls that return.
 - A redundant brace, which stops no motion that the frame allowed, never helps: it leaves the wobbles
   as they were. Any other brace takes away exactly one.
 - Lateness is the exact number of bars that were added after the frame became rigid.
-- The replay's labels are right: helped, doubled up (redundant), decisive, or one too many.
+- The replay's labels are right by that definition: helped, doubled up (redundant), decisive, or one
+  too many.
 - Every round starts out wobbly, has a decisive bar, and has more bars after it.
 - Only the decisive bar earns full marks, waiting longer never earns more, and a collapse earns
   least.
@@ -56,7 +68,7 @@ whole numbers. As with any claim, this covers the calls that return.
 - An interruption pauses the hold, and is never a release. The window's losing the focus is one, and
   so is hiding the tab. That part trusts Stet's model of a page, which is experimental, and it's only
   tested that the page keeps listening for them.
-- After a pause, there's a whole beat in which to let go with the same bars in.
+- After a pause, the next bar takes a whole beat again, so the player can still let go before it.
 - Each piece is the one that its order number deals. It's scored once, a second after the release,
   for the bars that were in then, and its points go into the score. Nothing can be replayed or
   skipped before that.
@@ -72,12 +84,14 @@ pose. Nor may a joint jump more than 15 cm from the pose before. A round is deal
 too-early release has such a collapse, in which some joint ends up at least 40 cm away.
 
 First-order rigidity can be fooled by a fluke, in which a loose part keeps its shape for just the
-first instant of a motion. So a round is also dealt only if every part that counts as firm is rigid
-by its own bars.
+first instant of a motion. A bar across that part would count as redundant though it helped, and half
+a millimeter can be enough for the frame that it locked to fall anyway. So a round is also dealt only
+if every part that counts as firm is rigid by its own bars.
 
 It's proved that no film or round can be made without passing those checks, and that a film gives
-its poses in order. The claims use [lawful.stet](site/src/physics/lawful.stet), which has its own
-figures and its own geometry, apart from the code that does the checking.
+its poses in order. The claims about poses use [lawful.stet](site/src/physics/lawful.stet), which has
+its own figures and its own geometry, apart from the code that does the checking. The claim about
+flukes shares the code that finds each firm part and sets it apart, and that code is only tested.
 
 **Only tested.** The proofs stop at the `Game` in [game.stet](site/src/game/game.stet). No claim says
 what a view draws, or which step a key or a finger leads to.
@@ -88,18 +102,21 @@ what a view draws, or which step a key or a finger leads to.
 - Which aids each piece has, and that a frame that isn't rigid sways enough to see.
 - How long a beat is, what Slower does to it, and that a collapse plays to its end at the right speed.
 - The points for being late, the ending that a score brings, and the best score.
-- That every firm part is found, that each redundant bar lies within one, and that none bends in a
-  collapse.
+- That every firm part is found, that each redundant bar lies within one, that none bends in a
+  collapse, and that its shading reaches all of its joints.
 - That dealing ends. It tries again until a round passes its checks, and the proofs about the game
   assume that it does.
-- The mouse, touch, a canceled touch, the keyboard, leaving the tab, and fitting a phone.
+- The mouse, touch, a canceled touch, the keyboard, leaving the tab, and fitting a phone. A press
+  that began before a verdict doesn't skip it.
+- In [test/real_browser.mjs](test/real_browser.mjs), what a page test has no step for: losing just
+  the focus, two mouse buttons at once, keys that share or change a name, and Mute.
 
 [slow/every_order.stet](slow/every_order.stet) deals all seven pieces of all 99,999 orders. In every
 one, dealing ended, each frame that wasn't rigid swayed enough to see, and up to the decisive bar, a
 bar lay within a shaded part just when it was redundant. It takes about an hour, so it's run by hand.
 
-Tests run the code that makes the sounds, but nobody has listened to them. The game depends on seeing
-the frame, so it can't be played with a screen reader alone.
+Tests see that the sounds start, but nobody has listened to them. The game depends on seeing the
+frame, so it can't be played with a screen reader alone.
 
 ## The code
 
