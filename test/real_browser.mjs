@@ -16,9 +16,9 @@ await tab.send("Page.addScriptToEvaluateOnNewDocument", {
 });
 
 async function openGame() {
-  await tab.send("Storage.clearDataForOrigin", { origin: process.env.URL, storageTypes: "all" });
+  await tab.send("Storage.clearDataForOrigin", { origin: tab.origin, storageTypes: "all" });
   await tab.evaluate("window.isOld = true");
-  await tab.send("Page.navigate", { url: `${process.env.URL}/?order=1` });
+  await tab.send("Page.navigate", { url: `${tab.origin}/?order=1` });
   await tab.until(`!window.isOld && !!document.querySelector("#hold")`);
 }
 

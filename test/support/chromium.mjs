@@ -9,7 +9,9 @@ import { extname, join } from "node:path";
 const types = { ".html": "text/html", ".js": "text/javascript", ".css": "text/css" };
 
 export async function openTab() {
-  const server = createServer(serve).listen(process.env.PORT, "127.0.0.1");
+  const server = createServer(serve).listen(0, "127.0.0.1");
+  await once(server, "listening");
+  const origin = `http://127.0.0.1:${server.address().port}`;
   const profile = mkdtempSync(join(tmpdir(), "let-go-"));
   const flags = ["--headless", "--remote-debugging-pipe", `--user-data-dir=${profile}`];
 
@@ -46,11 +48,11 @@ export async function openTab() {
     rmSync(profile, { recursive: true, force: true, maxRetries: 10 });
   }
 
-  return { send, evaluate, until, close };
+  return { origin, send, evaluate, until, close };
 }
 
 function serve(request, response) {
-  const { pathname } = new URL(request.url, process.env.URL);
+  const { pathname } = new URL(request.url, "http://127.0.0.1");
   const file = join(process.env.SITE, pathname === "/" ? "index.html" : pathname);
   response.setHeader("content-type", types[extname(file)] ?? "application/octet-stream");
   try {
