@@ -12,17 +12,6 @@ been tried only in Chromium.
     stet test --thorough --scripts    # needs Node 22.15 or later, and Chromium
     stet release                      # writes the site to site/dist
 
-## Open questions
-
-The spec doesn't settle these.
-
-- **Should a pause hide the frame?** It stays in view, so leaving the window buys as long to think as
-  you like. That would matter if scores were ever ranked.
-- **Should a reload keep the evening?** It loses the pieces so far, and the receipt with its order
-  number. Only the best score is kept.
-- **Should the view follow a heap?** About one fall in a hundred ends partly outside the room, and
-  the portraits crop wide heaps. The view could zoom out, or such rounds could be left undealt.
-
 ## How to play
 
 Press and hold the yellow button, or Space, and let go when the frame is rigid. A bar counts once it
@@ -38,9 +27,35 @@ has landed and turned dark blue.
 - The score decides what your partner finally says. The receipt copies a link with your order
   number, which brings a friend the same furniture and the same bars.
 - **Slower** doubles the time for each bar, at no cost in points. That setting, Mute and your best
-  score are kept in the browser. An unfinished evening isn't.
+  score are kept in the browser. An unfinished evening never counts toward the best score.
 - Leaving the window pauses the hold, and the bar that was on its way starts over. A quick click
   isn't judged, at the start or after a pause, so to let go after a pause, hold for a moment first.
+  The frame stays in view meanwhile, since nobody is ranked and time to think does no harm.
+- All of a fall shows. The view widens smoothly for one that would leave it, stays still for one
+  that fits, and is back as usual for the next piece. Each portrait shows its whole piece,
+  undistorted, and each silhouette stays within its own place on the strip.
+- **Start over** asks first, and then orders new furniture. It can't be used while you have hold,
+  but it can during a pause.
+
+### Coming back
+
+A reload, or a later visit in the same browser, brings back the order number, the finished pieces
+and the score. It never undoes a release, makes one, or scores a piece twice.
+
+| You left | You come back to |
+|-|-|
+| A piece with no bar added, and not let go | That piece, waiting to be picked up |
+| A hold with bars in | A pause, with just the bars that had landed |
+| A piece that was let go, even a moment ago | Its verdict, with any fall already over |
+| The receipt | The receipt |
+
+- One evening is kept, the one last played. An address with no order number, or with that
+  evening's, brings it back.
+- A link to another order opens that order fresh, and replaces the kept evening only when you take
+  hold. "Order more furniture" and "Start over" replace it at once.
+- Play in one tab never changes the evening that's open in another.
+- If the kept evening is damaged, or couldn't have been played, a fresh one starts. If the browser
+  won't store anything, the game still plays.
 
 ## The rules that it keeps
 
