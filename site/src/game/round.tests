@@ -113,3 +113,29 @@ test "every frame that isn't rigid yet sways enough to see, each way" (order: Or
     }
   }
 }
+
+// A shared link holds only an order number, so what that brings must never change.
+test "an order brings the furniture, the bars and the falls that it always has" {
+  set_time_limit(120s)
+  expect [1, 2, 7, 60, 99_999].map(fingerprint)
+    == [772597746, 269479896, 254506589, 264243291, 434957364]
+}
+
+fn fingerprint(order: Int) -> Int {
+  var numbers = List<Int>()
+  for piece in 0..designs.size {
+    round = deal(order, piece)
+    for joint in round.assembly.latest().joints { numbers.extend([joint.x, joint.y]) }
+    for bar in round.assembly.latest().bars { numbers.extend([Int(bar.from), Int(bar.to)]) }
+    for film in round.collapses {
+      numbers.push(film.poses.size)
+      for place in film.ending() {
+        numbers.extend([place.x.to_int_clamped(), place.y.to_int_clamped()])
+      }
+    }
+  }
+
+  var total = 0
+  for number in numbers { total = (31 * total + number).floor_mod(1_000_000_007) }
+  total
+}
