@@ -1,5 +1,5 @@
 // Steps that the page tests share.
-import test_tabs { BrowserTab, becomes_true, css, open_tab, wait }
+import test_tabs { BoundingBox, BrowserTab, becomes_true, css, open_tab, wait }
 import ./physics/point { Point }
 
 // Sound needs a real browser, so most tests turn it off, and run in the quicker simulated one.
@@ -58,4 +58,15 @@ pub fn place_of(tab: BrowserTab, selector: Str) -> Point {
     .list()
     .filter_map(word => word.to_float())
   Point { x: numbers[0], y: -numbers[1] }
+}
+
+pub fn go_on(tab: BrowserTab, piece: Int) {
+  tab.click(if piece < 6 { "Next piece" } else { "Call it a night" })
+}
+
+pub fn encloses(outer: BoundingBox, inner: BoundingBox) -> Bool {
+  outer.x <= inner.x
+    and outer.y <= inner.y
+    and inner.x + inner.width <= outer.x + outer.width
+    and inner.y + inner.height <= outer.y + outer.height
 }

@@ -1,17 +1,13 @@
 // What's drawn for each of the evening's seven pieces.
-import test_tabs { BrowserTab, css, wait }
+import test_tabs { css, wait }
 import /site/src/game/round { deal }
 import /site/src/physics/point { Point }
-import /site/src/playing { drawn_bars, drawn_panels, open_game, text_of, wait_for_bar }
+import /site/src/playing { drawn_bars, drawn_panels, go_on, open_game, text_of, wait_for_bar }
 import /site/src/rules/frame { Frame }
 
 with test_tabs
 
 type Drawing = List<(Point, Point)>
-
-fn go_on(tab: BrowserTab, piece: Int) {
-  tab.click(if piece < 6 { "Next piece" } else { "Call it a night" })
-}
 
 test "each piece has just the aids that it should" {
   set_time_limit(120s)
