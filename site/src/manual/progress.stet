@@ -4,6 +4,7 @@ import /site/src/game/furniture { Design }
 import /site/src/physics/film { Pose }
 import /site/src/physics/point { Point }
 import /site/src/rules/assembly { points }
+import /site/src/scene/framing { silhouette_bounds }
 import /site/src/scene/shapes { polygon }
 import /site/src/session
 import ./words
@@ -34,7 +35,7 @@ fn as_designed(design: Design) -> Pose {
 }
 
 view Silhouette(design: Design, pose: Pose) {
-  <svg viewBox="-125 -235 250 245" role="img" aria-label={design.kind}>
+  <svg viewBox={silhouette_bounds(pose).view_box()} role="img" aria-label={design.kind}>
     for at, panel in design.panels key at {
       <path d={polygon(panel.corners.map(joint => pose[joint]))}/>
     }

@@ -5,10 +5,10 @@ import /site/src/game/evening { Evening, Finished }
 import /site/src/game/furniture { Design }
 import ./cat { Cat }
 import ./couple { Bubble }
+import ./framing { portrait_bounds, usual_room }
 import ./person { Hands, Mood, Person, at_sides, folded_arms, reach }
 import ./piece { Piece }
 import ./room { Room }
-import ./stage { view_box }
 
 pub view Epilogue(evening: Evening) {
   ending = ending_for(evening.score())
@@ -22,7 +22,7 @@ pub view Epilogue(evening: Evening) {
 
   <svg
     class="stage"
-    viewBox={view_box}
+    viewBox={usual_room.view_box()}
     preserveAspectRatio="xMidYMax meet"
     role="img"
     aria-label="The couple at midnight. The partner says: {ending.last_word}"
@@ -55,7 +55,7 @@ table moods(ending: Ending) -> (Mood, Mood) {
 view Portrait(design: Design, piece: Finished) {
   <g class="portrait" class.crooked={piece.outcome == :folded}>
     <rect x="-22" y="-25" width="44" height="50" rx="1"/>
-    <svg x="-21" y="-24" width="42" height="48" viewBox="-126 -256 252 288">
+    <svg x="-21" y="-24" width="42" height="48" viewBox={portrait_bounds(piece.pose).view_box()}>
       <Piece
         design={design}
         frame={piece.frame}

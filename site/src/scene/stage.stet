@@ -3,11 +3,9 @@ import /site/src/game/catalogue { designs }
 import /site/src/session
 import ./cat { Cat }
 import ./couple { NextBar, Partner, Remark, You }
+import ./framing { room_bounds }
 import ./piece { Piece }
 import ./room { Lamp, NightWindow, Photograph, Room }
-
-// The middle of the floor is at the origin, and a unit is a centimeter.
-pub const view_box = "-190 -292 380 324"
 
 pub view Stage() {
   live lateness = F64(session.piece) / F64(designs.size)
@@ -29,7 +27,7 @@ pub view Stage() {
 
   <svg
     class="stage"
-    viewBox={view_box}
+    viewBox={room_bounds(session.pose).view_box()}
     preserveAspectRatio="xMidYMax meet"
     role="img"
     aria-label={@description}
