@@ -13,6 +13,7 @@ import /site/src/physics/fold { Sway }
 import /site/src/rules/firm { Part, firm_parts }
 import /site/src/rules/frame { Frame }
 import /site/src/rules/rigidity { Joint }
+import /site/src/scene/framing { room_bounds, usual_room, widening_for }
 
 // A deal that never ended would show as a batch that's never reported.
 fn main() -> u8 {
@@ -38,6 +39,7 @@ fn faults_in(order: Int) -> List<Text> {
       (frame, brace) = (round.assembly.stages[added], round.assembly.braces[added])
       place = "Order {order}, piece {piece + 1}, after {added} bars"
       if not sways_visibly(frame) { faults.push("{place}: it hardly sways.") }
+      if jolts_the_view(film) { faults.push("{place}: the view jumps as it falls.") }
       parts = firm_parts(frame)
       if parts.any(part => part.holds(brace)) == frame.is_stiffened_by(brace) {
         faults.push("{place}: the shading misleads about the next bar.")
@@ -77,6 +79,19 @@ fn bends(part: Part, film: Film) -> Bool {
       })
     }
   })
+}
+
+fn jolts_the_view(film: Film) -> Bool {
+  widening = widening_for(film)
+  var before = usual_room
+  for steps in 0..=film.poses.size {
+    now = room_bounds(film.pose_at(steps), widening, steps)
+    moves = [now.left - before.left, now.right - before.right, now.top - before.top]
+    if moves.any(distance => distance.abs() >= 3.0) { return true }
+    before = now
+  }
+
+  false
 }
 
 fn sways_visibly(frame: Frame) -> Bool {

@@ -22,6 +22,7 @@ pub live replayed = @game.replayed
 pub live bars_shown = @game.bars_shown()
 pub live frame = @game.frame()
 pub live pose = @game.pose()
+pub live steps_fallen = @game.steps_fallen()
 pub live reaction = @game.reaction()
 pub live verdict = @game.verdict()
 

@@ -124,7 +124,7 @@ pub fn Game.pose(self) -> Pose {
   @round.collapses[@turn.added].pose_at(@steps_fallen())
 }
 
-fn Game.steps_fallen(self) -> Int {
+pub fn Game.steps_fallen(self) -> Int {
   ((@seconds_alone - suspense) * F64(poses_a_second)).to_int_clamped()
 }
 

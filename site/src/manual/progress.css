@@ -5,7 +5,7 @@ li { flex: 1; margin: 0; padding: 0.25rem 0.15rem 0; border-radius: 0.4rem; colo
 li[aria-current="true"] { background: #f3ecdf; color: var(--ink); }
 li.done { color: var(--tone); }
 
-svg { display: block; width: 100%; overflow: visible; fill: currentColor; fill-opacity: 0.25; stroke: currentColor; stroke-width: 9; stroke-linejoin: round; }
+svg { display: block; width: 100%; aspect-ratio: 250 / 245; overflow: visible; fill: currentColor; fill-opacity: 0.25; stroke: currentColor; stroke-width: 9; stroke-linejoin: round; }
 
 .score { display: grid; min-width: 3.2rem; margin-left: auto; text-align: right; }
 .score strong { font-size: 1.6rem; font-weight: 800; line-height: 1; }

@@ -35,7 +35,12 @@ fn as_designed(design: Design) -> Pose {
 }
 
 view Silhouette(design: Design, pose: Pose) {
-  <svg viewBox={silhouette_bounds(pose).view_box()} role="img" aria-label={design.kind}>
+  <svg
+    viewBox={silhouette_bounds(pose).view_box()}
+    preserveAspectRatio="xMidYMax meet"
+    role="img"
+    aria-label={design.kind}
+  >
     for at, panel in design.panels key at {
       <path d={polygon(panel.corners.map(joint => pose[joint]))}/>
     }

@@ -55,7 +55,14 @@ table moods(ending: Ending) -> (Mood, Mood) {
 view Portrait(design: Design, piece: Finished) {
   <g class="portrait" class.crooked={piece.outcome == :folded}>
     <rect x="-22" y="-25" width="44" height="50" rx="1"/>
-    <svg x="-21" y="-24" width="42" height="48" viewBox={portrait_bounds(piece.pose).view_box()}>
+    <svg
+      x="-21"
+      y="-24"
+      width="42"
+      height="48"
+      viewBox={portrait_bounds(piece.pose).view_box()}
+      preserveAspectRatio="xMidYMax meet"
+    >
       <Piece
         design={design}
         frame={piece.frame}

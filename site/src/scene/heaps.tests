@@ -62,3 +62,28 @@ test "order 7's last heap shows whole in the room, on the strip and in its portr
   go_on(tab, 6)
   for piece in 0..7 { expect_whole_portrait(tab, piece) }
 }
+
+fn edge_of_view(tab: BrowserTab) -> F64 { corners_of_view(tab, ".stage").1.x }
+
+// Order 2's wardrobe falls 196 cm from the middle after bar 1, and stays in the room after bar 2.
+test "the view widens only for a fall that needs it, stays for the replay, and then goes back" {
+  set_time_limit(120s)
+  (bars, edge) = each((1, 212.0), (2, 190.0))
+  tab = open_game(2)
+  tab.key_down("space")
+  wait_for_bar(tab, bars)
+  tab.key_up("space")
+  var before = 190.0
+  for _ in 0..30 {
+    wait(100ms)
+    expect before <= edge_of_view(tab) < before + 5.0
+    before = edge_of_view(tab)
+  }
+
+  expect before.round() == edge
+  tab.click("Bar 1, helped")
+  wait(1s)
+  expect edge_of_view(tab) == before
+  tab.click("Next piece")
+  expect tab.attribute(css(".stage"), "viewBox") == "-190 -292 380 324"
+}

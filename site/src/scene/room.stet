@@ -12,14 +12,14 @@ pub view Room(lateness: F64) {
       <stop offset="1" stop-color="#3b2a4a" stop-opacity={0.16 + 0.3 * lateness}/>
     </radialGradient>
   </defs>
-  <rect class="wall" x="-900" y="-900" width="1800" height="880"/>
-  <rect fill="url(#wallpaper)" x="-900" y="-900" width="1800" height="880"/>
+  <rect class="wall" x="-900" y="-1300" width="1800" height="1280"/>
+  <rect fill="url(#wallpaper)" x="-900" y="-1300" width="1800" height="1280"/>
   <rect class="floor" x="-900" y="-20" width="1800" height="400"/>
   <path class="boards" d="M -900 -8 h 1800 M -900 8 h 1800 M -900 28 h 1800 M -900 54 h 1800"/>
   <rect class="skirting" x="-900" y="-30" width="1800" height="10"/>
   <ellipse class="rug" cy="6" rx="182" ry="19"/>
   <ellipse class="rug-trim" cy="6" rx="173" ry="15"/>
-  <rect fill="url(#lamplight)" x="-900" y="-900" width="1800" height="1300"/>
+  <rect fill="url(#lamplight)" x="-900" y="-1300" width="1800" height="1700"/>
 }
 
 pub view NightWindow(lateness: F64) {
@@ -57,7 +57,7 @@ pub view Photograph(warmth: F64) {
 }
 
 pub view Lamp() {
-  <path class="cord" d="M 0 -900 V -284"/>
+  <path class="cord" d="M 0 -1300 V -284"/>
   <circle class="bulb" cy="-268" r="6"/>
   <path class="shade" d="M -24 -268 q 2 -18 24 -18 t 24 18 Z"/>
 }

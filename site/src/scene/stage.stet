@@ -3,7 +3,7 @@ import /site/src/game/catalogue { designs }
 import /site/src/session
 import ./cat { Cat }
 import ./couple { NextBar, Partner, Remark, You }
-import ./framing { room_bounds }
+import ./framing { room_bounds, widening_for }
 import ./piece { Piece }
 import ./room { Lamp, NightWindow, Photograph, Room }
 
@@ -25,9 +25,18 @@ pub view Stage() {
     session.design.help.shades_firm_parts
   }
 
+  // The view stays wide through a replay, since the heap can come back at any moment.
+  live widening = if session.phase == :released {
+    session.round.collapses.get(session.added).map(widening_for) else 0.0
+  } else {
+    0.0
+  }
+
+  live bounds = room_bounds(session.pose, @widening, session.steps_fallen)
+
   <svg
     class="stage"
-    viewBox={room_bounds(session.pose).view_box()}
+    viewBox={@bounds.view_box()}
     preserveAspectRatio="xMidYMax meet"
     role="img"
     aria-label={@description}
@@ -42,6 +51,8 @@ pub view Stage() {
     // The couple stand behind the frame, so that no hand hides a joint.
     <You/>
     <Partner/>
+    // So does what the partner says of a fall, which may pass that way.
+    if session.reaction == :folded { <Remark/> }
     <Piece
       design={session.design}
       frame={@frame}
@@ -51,6 +62,6 @@ pub view Stage() {
       is_shaded={@is_shaded}
     />
     <NextBar/>
-    <Remark/>
+    if session.reaction != :folded { <Remark/> }
   </svg>
 }

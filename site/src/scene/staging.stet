@@ -48,7 +48,7 @@ pub fn flight(bar: Bar, pose: Pose, partner: F64, progress: F64) -> Flight {
 }
 
 // Goes smoothly from 0 to 1 as `progress` goes from `start` to `end`.
-fn eased(progress: F64, start: F64, end: F64) -> F64 {
+pub fn eased(progress: F64, start: F64, end: F64) -> F64 {
   share = ((progress - start) / (end - start)).clamp(0.0, 1.0)
   share * share * (3.0 - 2.0 * share)
 }
