@@ -1,0 +1,22 @@
+// That the first lesson can be read without scrolling.
+import test_tabs { BoundingBox, css }
+import /site/src/playing { encloses, open_game, text_of }
+
+with test_tabs
+
+fn expect_whole_lesson(width: Int, height: Int) {
+  tab = open_game(7)
+  tab.resize(width, height)
+  screen = BoundingBox { x: 0.0, y: 0.0, width: F64(width), height: F64(height) }
+  (room, controls) = (tab.bounding_box(css(".stage")), tab.bounding_box(css(".controls")))
+  expect encloses(screen, room) and encloses(room, tab.bounding_box(css(".piece")))
+  expect encloses(screen, tab.bounding_box(css("#hold")))
+
+  // The controls stick to the foot of the screen, over whatever doesn't fit above them.
+  expect text_of(tab, ".tips li").ends_with("An empty panel can be held by its neighbors.")
+  for tip in tab.bounding_boxes(css(".tips li")) {
+    expect encloses(screen, tip) and not tip.overlaps(controls)
+  }
+}
+
+test "a phone shows the frame, the button and all three captions" { expect_whole_lesson(390, 800) }
