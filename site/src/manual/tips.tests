@@ -20,3 +20,22 @@ fn expect_whole_lesson(width: Int, height: Int) {
 }
 
 test "a phone shows the frame, the button and all three captions" { expect_whole_lesson(390, 800) }
+
+test "so does any screen that has the height for it, held either way" {
+  set_time_limit(120s)
+  (width, height) = each(
+    (360, 780),
+    (375, 812),
+    (412, 780),
+    (430, 932),
+    (600, 800),
+    (761, 800),
+    (768, 1024),
+    (1024, 1366),
+    (1024, 741),
+    (1280, 641),
+    (1280, 800),
+    (1600, 900),
+  )
+  expect_whole_lesson(width, height)
+}
