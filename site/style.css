@@ -56,6 +56,11 @@
   .paper { gap: 0.6rem; padding: 0.5rem max(1rem, 50vw - 16rem) 0; }
 }
 
+/* The room leaves the height that the first lesson needs, unless the frame would be too small to read. */
+@media (max-aspect-ratio: 1/1) and (min-height: 760px) {
+  .game { grid-template-rows: auto min(85vw, 44dvh, 100dvh - 32rem) minmax(0, 1fr); }
+}
+
 @media (max-height: 640px) and (min-aspect-ratio: 1/1) {
   .game { grid-template-columns: minmax(0, 1fr) min(25rem, 48vw); }
   .masthead { padding: 0.3rem 1rem 0; }

@@ -23,11 +23,12 @@ hgroup p { margin: 0; color: var(--muted-foreground); font-size: 1rem; }
 
 @keyframes arrive { from { opacity: 0; translate: 0 0.5rem; } }
 
-@media (max-width: 760px), (max-height: 740px) {
+@media (max-width: 760px), (max-height: 740px), (max-aspect-ratio: 1/1) and (max-height: 1240px) {
   .leaflet { gap: 0.6rem; }
   hgroup { display: flex; flex-wrap: wrap; align-items: baseline; gap: 0 0.6rem; }
   h2 { font-size: 1.6rem; }
   hgroup p, .advice { font-size: 0.9rem; }
+  .advice { line-height: 1.35; }
   .body { gap: 0.6rem; }
   .counts { grid-template-columns: auto auto; }
   .counts div { display: flex; align-items: center; justify-content: space-between; gap: 0.4rem; padding: 0.3rem 0.7rem; }

@@ -1,11 +1,10 @@
 // That the first lesson can be read without scrolling.
-import test_tabs { BoundingBox, css }
+import test_tabs { BoundingBox, BrowserTab, css }
 import /site/src/playing { encloses, open_game, text_of }
 
 with test_tabs
 
-fn expect_whole_lesson(width: Int, height: Int) {
-  tab = open_game(7)
+fn expect_whole_lesson(tab: BrowserTab, width: Int, height: Int) {
   tab.resize(width, height)
   screen = BoundingBox { x: 0.0, y: 0.0, width: F64(width), height: F64(height) }
   (room, controls) = (tab.bounding_box(css(".stage")), tab.bounding_box(css(".controls")))
@@ -19,23 +18,17 @@ fn expect_whole_lesson(width: Int, height: Int) {
   }
 }
 
-test "a phone shows the frame, the button and all three captions" { expect_whole_lesson(390, 800) }
+test "a phone shows the frame, the button and all three captions" {
+  expect_whole_lesson(open_game(7), 390, 800)
+}
 
 test "so does any screen that has the height for it, held either way" {
   set_time_limit(120s)
-  (width, height) = each(
-    (360, 780),
-    (375, 812),
-    (412, 780),
-    (430, 932),
-    (600, 800),
-    (761, 800),
-    (768, 1024),
-    (1024, 1366),
-    (1024, 741),
-    (1280, 641),
-    (1280, 800),
-    (1600, 900),
-  )
-  expect_whole_lesson(width, height)
+  tab = open_game(7)
+  for (width, height) in [
+    (360, 780), (375, 812), (412, 780), (430, 932), (600, 800), (761, 800),
+    (768, 1024), (1024, 1366), (1024, 741), (1280, 641), (1280, 800), (1600, 900),
+  ] {
+    expect_whole_lesson(tab, width, height)
+  }
 }
