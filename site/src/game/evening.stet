@@ -68,6 +68,17 @@ pub fn Evening.score(self) -> Int {
   @finished.sum(piece => points(piece.outcome))
 }
 
+// The same verdicts add up to the same score.
+pub proof fn scores_alike(these: [Finished], those: [Finished]) {
+  require these.size == those.size
+  require every at in 0..these.size { these[at].outcome == those[at].outcome }
+  claim these.sum(piece => points(piece.outcome)) == those.sum(piece => points(piece.outcome))
+
+  if these.size > 0 {
+    scores_alike(these[..these.size - 1], those[..those.size - 1])
+  }
+}
+
 pub fn Evening.is_complete(self) -> Bool { @finished.size == designs.size }
 
 // How far the couple have come toward making up, from 0 to 1.

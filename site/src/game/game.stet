@@ -6,8 +6,9 @@ import /site/src/physics/fold { Sway, poses_a_second }
 import /site/src/physics/lawful { is_at_rest, is_pose_of }
 import /site/src/rules/assembly { Outcome, points }
 import /site/src/rules/frame { Frame }
+import ./bookmark { Bookmark, Place }
 import ./catalogue { designs }
-import ./evening { Evening, Order }
+import ./evening { Evening, Order, scores_alike }
 import ./round { Round, deal }
 import ./turn { Hand, Phase, Turn }
 
@@ -15,6 +16,9 @@ import ./turn { Hand, Phase, Turn }
 const suspense = 0.3
 const reaction_delay = 0.6
 const verdict_delay = 1.0
+
+// By then, any fall is over.
+const long_after = 60.0
 
 pub type Game {
   pub readonly evening: Evening,
@@ -76,6 +80,108 @@ fn unpacked(take evening: Evening, piece: Size) -> Game {
   round = deal(evening.order, piece)
   (turn, sway) = (Turn(round.assembly.braces.size), Sway(round.assembly.stages[0]))
   Game { evening, piece, round, turn, sway }
+}
+
+spec fn Game.is_marked_by(self, bookmark: Bookmark) -> Bool {
+  bookmark.order == @evening.order
+    and bookmark.releases.size == @piece + (if @is_let_go() { 1 } else { 0 })
+    and (every at in 0..@piece { bookmark.releases[at] == @evening.finished[at].added })
+    and match bookmark.place {
+      :in_hand(bars) => not @is_let_go() and bars == @turn.added
+      :verdict | :receipt => @is_let_go() and bookmark.releases[@piece] == @turn.added
+    }
+    and @is_over == (bookmark.place == :receipt)
+}
+
+// A release is in the bookmark at once, though its verdict takes a second to come.
+pub fn Game.bookmark(self) -> Bookmark {
+  claim result.could_be_played() and @is_marked_by(result)
+
+  var releases = @evening.finished[..@piece].map(piece => piece.added)
+  if @turn.phase != :released {
+    return Bookmark { order: @evening.order, releases, place: :in_hand(@turn.added) }
+  }
+
+  releases.push(@turn.added)
+  Bookmark { order: @evening.order, releases, place: if @is_over { :receipt } else { :verdict } }
+}
+
+pub fn Game.resume(bookmark: Bookmark) -> Game? {
+  claim (result is not none) == bookmark.could_be_played()
+  claim if result is some(game) {
+    game.is_marked_by(bookmark)
+      and game.is_judged() == game.is_let_go()
+      and game.turn.progress == 0.0
+      and if not game.is_let_go() {
+        game.turn.phase == if game.turn.added > 0 { Phase.paused } else { Phase.ready }
+      }
+  }
+
+  (piece, added, is_let_go) = match bookmark.place {
+    :in_hand(bars) => (bookmark.releases.size, bars, false)
+    :verdict | :receipt => {
+      bars = try bookmark.releases.last()
+      (bookmark.releases.size - 1, bars, true)
+    }
+  }
+
+  is_over = bookmark.place == :receipt
+  if piece >= designs.size or (is_over and piece + 1 < designs.size) { return none }
+
+  var evening = Evening(bookmark.order)
+  for at, bars in bookmark.releases[..piece] {
+    earlier = deal(bookmark.order, at)
+    if bars > earlier.assembly.braces.size { return none }
+    evening.finish(earlier, bars)
+  }
+
+  round = deal(bookmark.order, piece)
+  if added > round.assembly.braces.size { return none }
+  if is_let_go { evening.finish(round, added) }
+  turn = Turn.resumed(round.assembly.braces.size, added, is_let_go)
+  sway = Sway(round.assembly.stages[added])
+  seconds_alone = if is_let_go { long_after } else { 0.0 }
+  Game { evening, piece, round, turn, is_over, sway, seconds_alone }
+}
+
+// Whenever a reload comes, the player is back at the same piece with the same bars in. It's been
+// let go only if it was before, and then it's scored once. Every earlier piece is as it was left.
+pub fn after_a_reload(before: Game) -> Game {
+  claim result.evening.order == before.evening.order and result.piece == before.piece
+  claim result.turn.added == before.turn.added and result.is_over == before.is_over
+  claim result.turn.phase == match before.turn.phase {
+    :released => Phase.released
+    else => if before.turn.added > 0 { Phase.paused } else { Phase.ready }
+  }
+
+  claim result.verdict() == before.outcome()
+  claim every at, piece in before.evening.finished {
+    result.evening.finished.get(at) is some(same)
+      and same.added == piece.added
+      and same.outcome == piece.outcome
+      and if piece.outcome == :folded { identical(same.pose, piece.pose) }
+  }
+
+  claim result.evening.score()
+    == before.evening.score()
+      + if before.verdict() is none and before.outcome() is some(outcome) {
+        points(outcome)
+      } else {
+        0
+      }
+
+  back = Game.resume(before.bookmark())
+  prove back is not none
+  after = back else panic("a game's own bookmark could be played")
+  prove every at, piece in before.evening.finished {
+    if piece.outcome == :folded { piece.added < deal(before.evening.order, at).decisive }
+  }
+
+  proof scores_alike(
+    before.evening.finished,
+    after.evening.finished[..before.evening.finished.size],
+  )
+  after
 }
 
 pub fn Game.bars_shown(self) -> Size { @replayed else @turn.added }

@@ -1,4 +1,6 @@
 // The claims say what each step does. These tests cover the floats, which say when and how far.
+import json
+import random
 import /site/src/physics/film { rest_pose }
 
 const thumb = Hand.pointer(1)
@@ -85,4 +87,70 @@ test "a frame that's let go too soon hangs, falls, and ends as the heap that's k
   expect game.reaction() == :folded and game.verdict() is none
   pass(edit game, 6s)
   expect game.verdict() == :folded and game.pose() == game.evening.finished[game.piece].pose
+}
+
+// What a reload does, from the text that's kept to the game that comes back.
+fn reloaded(game: Game) -> Game {
+  bookmark = json.decode<Bookmark>(json.encode(game.bookmark())) catch _ {
+    panic("it's unreadable")
+  }
+
+  Game.resume(bookmark) else panic("it was played")
+}
+
+// Reloads at each step whose number is in `reloads`. A step is a moment between two things that
+// happen: before a hold, in the middle of it, just after letting go, and after the verdict.
+fn played(order: Order, holds: [Int], reloads: [Bool]) -> Game {
+  var game = Game(order)
+  for piece, bars in holds {
+    if reloads[4 * piece] { game = reloaded(game) }
+    hold_until(edit game, bars)
+    pass(edit game, 1s)
+    if reloads[4 * piece + 1] { game = reloaded(game) }
+    game.take_hold(thumb)
+    pass(edit game, 500ms)
+    expect game.let_go(thumb)
+    if reloads[4 * piece + 2] { game = reloaded(game) }
+    pass(edit game, 1100ms)
+    if reloads[4 * piece + 3] { game = reloaded(game) }
+    game.move_on()
+  }
+
+  game
+}
+
+test "wherever reloads come, the same releases bring the same verdicts, heaps and total" {
+  set_time_limit(120s)
+  var rng = random.new(each(1..=6))
+  order: Order = 1 + rng.below(99_999)
+  holds = List.filled_by(7, piece => rng.between(0, deal(order, piece).assembly.braces.size))
+  straight = played(order, holds, [false; 28])
+  broken = reloaded(played(order, holds, List.filled_by(28, _ => rng.chance(0.5))))
+  expect broken.evening == straight.evening and broken.is_over
+  expect broken.evening.finished.map(piece => Int(piece.added)) == holds
+}
+
+test "a frame that was falling comes back as its heap" {
+  var game = at_piece(each(0..7))
+  hold_until(edit game, 2)
+  expect game.let_go(thumb)
+  game = reloaded(game)
+  expect game.reaction() == :folded and game.pose() == game.round.collapses[2].ending()
+}
+
+// Order 1's wardrobe has 10 bars to add.
+test "a bookmark that couldn't have been played brings nothing back" {
+  can_resume = [
+    Bookmark { order: 1, releases: [], place: :in_hand(10) },
+    Bookmark { order: 1, releases: [10], place: :verdict },
+    Bookmark { order: 1, releases: [0; 7], place: :receipt },
+    Bookmark { order: 1, releases: [], place: :in_hand(11) },
+    Bookmark { order: 1, releases: [11], place: :verdict },
+    Bookmark { order: 1, releases: [11], place: :in_hand(0) },
+    Bookmark { order: 1, releases: [], place: :verdict },
+    Bookmark { order: 1, releases: [0; 6], place: :receipt },
+    Bookmark { order: 1, releases: [0; 7], place: :in_hand(0) },
+    Bookmark { order: 1, releases: [0; 8], place: :receipt },
+  ].map(bookmark => Game.resume(bookmark) is not none)
+  expect can_resume == [true, true, true, false, false, false, false, false, false, false]
 }

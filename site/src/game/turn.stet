@@ -38,6 +38,14 @@ pub fn Turn.new(bar_count: Size) -> Turn {
   Turn { bar_count }
 }
 
+// A turn that's come back to. Nobody has hold, and no bar is on its way.
+pub fn Turn.resumed(bar_count: Size, added: Size, is_let_go: Bool) -> Turn {
+  require added <= bar_count
+
+  phase: Phase = if is_let_go { :released } else if added > 0 { :paused } else { :ready }
+  Turn { bar_count, phase, added }
+}
+
 // Nobody has hold, and the partner hasn't begun.
 pub spec fn Turn.is_fresh(self) -> Bool { @phase == :ready and @added == 0 and @progress == 0.0 }
 
