@@ -19,6 +19,6 @@
 .held { translate: 0 5px; background: #f5b91e; box-shadow: 0 1px 0 var(--ink); }
 .hold :global(svg) { width: 1.6rem; height: 1.6rem; }
 
-@media (max-width: 760px), (max-height: 740px), (max-aspect-ratio: 1/1) and (max-height: 1240px) {
+@media (max-width: 760px), (max-height: 740px), (orientation: portrait) and (max-height: 1240px) {
   .hold { height: 3.8rem; }
 }

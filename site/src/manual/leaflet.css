@@ -23,7 +23,7 @@ hgroup p { margin: 0; color: var(--muted-foreground); font-size: 1rem; }
 
 @keyframes arrive { from { opacity: 0; translate: 0 0.5rem; } }
 
-@media (max-width: 760px), (max-height: 740px), (max-aspect-ratio: 1/1) and (max-height: 1240px) {
+@media (max-width: 760px), (max-height: 740px), (orientation: portrait) and (max-height: 1240px) {
   .leaflet { gap: 0.6rem; }
   hgroup { display: flex; flex-wrap: wrap; align-items: baseline; gap: 0 0.6rem; }
   h2 { font-size: 1.6rem; }

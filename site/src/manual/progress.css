@@ -11,7 +11,7 @@ svg { display: block; width: 100%; aspect-ratio: 250 / 245; overflow: visible; f
 .score strong { font-size: 1.6rem; font-weight: 800; line-height: 1; }
 .score span { color: var(--muted-foreground); font-size: 0.75rem; }
 
-@media (max-width: 760px), (max-height: 740px), (max-aspect-ratio: 1/1) and (max-height: 1240px) {
+@media (max-width: 760px), (max-height: 740px), (orientation: portrait) and (max-height: 1240px) {
   .progress { padding-bottom: 0.3rem; }
   li { padding-top: 0.15rem; font-size: 0.65rem; line-height: 1.2; }
   svg { height: 1.4rem; }

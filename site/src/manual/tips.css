@@ -13,7 +13,7 @@ svg { display: block; width: 100%; max-width: 5.6rem; margin: 0 auto 0.3rem; fil
 .pin-heads { stroke: white; stroke-width: 3.5; }
 
 /* The last caption is the longest, and takes a line less in a wider column. */
-@media (max-aspect-ratio: 1/1) and (max-height: 1240px) {
+@media (orientation: portrait) and (max-height: 1240px) {
   .tips { grid-template-columns: 1fr 1fr 1.3fr; gap: 0.4rem; }
   svg { max-width: 4.4rem; margin-bottom: 0.1rem; }
 }
