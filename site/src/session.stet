@@ -7,7 +7,7 @@ import ./game/turn { Hand }
 import ./keepsakes
 import ./sounds
 
-var game = Game(order_in_address() else random_order())
+var game = opening_game()
 
 // The game changes at every frame, so views read these, and are drawn only when their part does.
 pub live evening = @game.evening
@@ -38,11 +38,21 @@ task keep_time {
 }
 
 fn tick(elapsed: F64) {
-  was_complete = @game.evening.is_complete()
-  if @game.tick(elapsed, keepsakes.is_slow) { sounds.knock() }
-  if @game.evening.is_complete() and not was_complete {
-    keepsakes.note_score(@game.evening.score())
-  }
+  claim after Game.tick(_, _, _) returned true { keep called }
+
+  if not @game.tick(elapsed, keepsakes.is_slow) { return }
+  keep()
+  sounds.knock()
+}
+
+// Only play calls this, so a tab that's merely open never replaces another's evening.
+fn keep() { keepsakes.keep_evening(@game.bookmark()) }
+
+// An evening may be complete as the page opens, if a reload came before its last verdict.
+task note_best_score {
+  restart on @evening.is_complete()
+
+  if @evening.is_complete() { keepsakes.note_score(@evening) }
 }
 
 task pause_when_away {
@@ -63,23 +73,47 @@ fn pause_on_leaving() {
 pub fn take_hold(hand: Hand) {
   sounds.wake()
   @game.take_hold(hand)
+  if @game.turn.phase == :holding(hand) { keep() }
 }
 
 pub fn interrupt() { @game.interrupt() }
 
 pub fn let_go(hand: Hand) {
+  claim after Game.let_go(_, _) returned true { keep called }
+
   sounds.wake()
-  if @game.let_go(hand) and @game.outcome() is some(outcome) { sounds.react_to(outcome) }
+  if not @game.let_go(hand) { return }
+  keep()
+  if @game.outcome() is some(outcome) { sounds.react_to(outcome) }
 }
 
 pub fn replay(number: Size) { @game.replay(number) }
 
-pub fn move_on() { @game.move_on() }
+pub fn move_on() {
+  @game.move_on()
+  keep()
+}
 
 // The old order leaves the address, so that a reload doesn't bring it back.
 pub fn start_again() {
   if router.query("order") is not none { router.replace("?") }
   @game = Game(random_order())
+  keep()
+}
+
+fn opening_game() -> Game {
+  linked = order_in_address()
+  kept = keepsakes.kept_evening()
+  if kept is some(bookmark) and (linked is none or linked == bookmark.order) {
+    if Game.resume(bookmark) is some(resumed) { return resumed }
+  }
+
+  if linked is some(order) { return Game(order) }
+
+  // There's no evening to lose, and the address doesn't have this one's number.
+  fresh = Game(random_order())
+  keepsakes.keep_evening(fresh.bookmark())
+  fresh
 }
 
 fn order_in_address() -> Order? { Order.of(try router.query("order")?.to_int()) }

@@ -19,7 +19,7 @@ fn expect_silhouettes_in_place(tab: BrowserTab) {
 }
 
 // A crooked portrait's box on the screen is larger than the portrait, so this goes by the drawing.
-fn expect_whole_portrait(tab: BrowserTab, piece: Int) {
+pub fn expect_whole_portrait(tab: BrowserTab, piece: Int) {
   portrait = ".stage > g:nth-of-type({piece + 1}) svg"
   (low, high) = corners_of_view(tab, portrait)
   for (from, to) in drawn_bars(tab, within: portrait) {

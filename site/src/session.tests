@@ -1,0 +1,211 @@
+// Coming back to an evening. In order 1, the decisive bars are 7, 6, 6, 5, 8, 8 and 8.
+import json
+import test_tabs { BrowserTab, css, open_blank_tab, open_tab, wait }
+import ./playing { drawn_bars, go_on, hold_for, open_game, text_of, wait_for_bar }
+import ./scene/heaps { expect_whole_portrait }
+
+with test_tabs
+
+// The piece, the score, and either the button or the verdict.
+fn place(tab: BrowserTab) -> Text { text_of(tab, "#score, h2, .verdict h3, .points, #hold") }
+
+const at_start = "0 | VINGLA | Press and hold"
+const at_second_verdict = "160 | TYSTNAD | 1 bar late | +60"
+
+fn play_two_pieces() -> BrowserTab {
+  tab = open_game(1)
+  hold_for(tab, 7)
+  tab.click("Next piece")
+  hold_for(tab, 7)
+  tab
+}
+
+test "a verdict comes back with its replay, and isn't scored again" {
+  set_time_limit(120s)
+  tab = play_two_pieces()
+  tab.reload()
+  tab.reload()
+  wait(2s)
+  expect place(tab) == at_second_verdict and text_of(tab, ".done span") == "100 | 60"
+  tab.click("Bar 6, decisive")
+  expect text_of(tab, ".story") == "Bar 6 took out the last wobble."
+  expect tab.count(css(".piece .brace")) == 6
+  tab.click("Next piece")
+  expect place(tab) == "160 | ENVIS | Press and hold"
+  tab.reload()
+  expect place(tab) == "160 | ENVIS | Press and hold"
+}
+
+test "a hold comes back paused, with just the bars that had landed" {
+  tab = open_game(1)
+  tab.key_down("space")
+  wait_for_bar(tab, 3)
+  wait(2500ms)
+  tab.reload()
+  tab.key_up("space")
+  wait(4s)
+  expect place(tab) == "0 | VINGLA | Hold to carry on"
+  expect text_of(tab, "#added, #wobbles") == "3 | 1"
+  tab.click("Hold to carry on")
+  wait(2s)
+  expect place(tab) == "0 | VINGLA | Hold to carry on" and text_of(tab, "#added") == "3"
+  hold_for(tab, 7)
+  expect place(tab) == "100 | VINGLA | Right on time | +100"
+}
+
+test "a hold with no bar in comes back waiting, unless it was let go" {
+  tab = open_game(1)
+  tab.key_down("space")
+  wait(2s)
+  tab.reload()
+  tab.key_up("space")
+  expect place(tab) == at_start
+  hold_for(tab, 0)
+  tab.reload()
+  expect place(tab) == "0 | VINGLA | Too soon | +0"
+}
+
+test "a reload before the verdict doesn't undo the release" {
+  tab = open_game(1)
+  tab.key_down("space")
+  wait_for_bar(tab, 6)
+  tab.key_up("space")
+  wait(500ms)
+  tab.reload()
+  expect place(tab) == "0 | VINGLA | Too soon | +0"
+  heap = drawn_bars(tab)
+  tab.key_down("space")
+  wait(4s)
+  expect place(tab) == "0 | VINGLA | Too soon | +0" and drawn_bars(tab) == heap
+}
+
+test "the receipt comes back, until more furniture is ordered" {
+  set_time_limit(240s)
+  tab = open_game(1)
+  for piece, bars in [6, 7, 6, 5, 8, 8, 7] {
+    hold_for(tab, bars)
+    go_on(tab, piece)
+  }
+
+  tab.visit("/")
+  expect text_of(tab, ".receipt hgroup > *, #total")
+    == "On speaking terms | Order no. 1 | 460 of 700"
+  for piece in [0, 6] { expect_whole_portrait(tab, piece) }
+  tab.click("Order more furniture")
+  tab.reload()
+  expect place(tab) == at_start and best_score(tab) == 460
+}
+
+fn best_score(tab: BrowserTab) -> Int {
+  json.parse(tab.stored(:local, "keepsakes") else "").at("best_score").int()
+}
+
+fn open_kept(evening: Str, address: Str = "/") -> BrowserTab {
+  tab = open_blank_tab()
+  tab.store(:local, "keepsakes", `{"best_score":395,"is_muted":true,"is_slow":true}`)
+  tab.store(:local, "evening", evening)
+  tab.visit(address)
+  tab.set_frame_rate(10)
+  tab
+}
+
+test "an evening counts toward the best score once its last piece is let go, reload or no" {
+  tab = open_kept(`{"order":1,"releases":[7,6,6,5,8,8],"place":{"in_hand":8}}`)
+  tab.key_down("space")
+  wait(2s)
+  expect text_of(tab, "#score") == "600" and best_score(tab) == 395
+  tab.key_up("space")
+  tab.reload()
+  tab.click("Call it a night")
+  expect text_of(tab, "#best") == "Your best evening so far: 700"
+}
+
+test "a link to another order replaces the kept evening only when the player takes hold" {
+  set_time_limit(120s)
+  tab = play_two_pieces()
+  tab.visit("/?order=2")
+  tab.hide()
+  tab.show()
+  wait(2s)
+  expect place(tab) == at_start
+  tab.visit("/")
+  expect place(tab) == at_second_verdict
+
+  tab.visit("/?order=2")
+  tab.key_down("space")
+  expect place(open_tab("/")) == at_start
+  wait_for_bar(tab, 6)
+  tab.key_up("space")
+  tab.visit("/")
+  expect place(tab) == "100 | VINGLA | Right on time | +100"
+  expect kept_order(tab) == 2
+}
+
+fn kept_order(tab: BrowserTab) -> Int {
+  json.parse(tab.stored(:local, "evening") else "").at("order").int()
+}
+
+test "two tabs play at once without changing each other, and the one last played is kept" {
+  set_time_limit(120s)
+  first = open_game(1)
+  second = open_tab(each("/?order=1", "/?order=2"))
+  second.set_frame_rate(10)
+  first.key_down("space")
+  wait_for_bar(first, 6)
+  expect place(second) == at_start and text_of(second, "#added") == "0"
+  second.key_down("space")
+  wait_for_bar(first, 7)
+  first.key_up("space")
+  wait(500ms)
+  second.key_up("space")
+
+  // The first tab's verdict shows after the second's release, but that isn't play.
+  second.hide()
+  wait(2s)
+  second.show()
+  wait(2s)
+  expect place(first) == "100 | VINGLA | Right on time | +100"
+  expect place(second) == "0 | VINGLA | Too soon | +0"
+  expect place(open_tab("/")) == place(second)
+}
+
+test "a first visit's order comes back, though nothing has been played" {
+  tab = open_tab("/")
+  order = kept_order(tab)
+  tab.reload()
+  expect kept_order(tab) == order and place(tab) == at_start
+}
+
+test "a kept evening that's damaged or couldn't have been played gives way to a fresh one" {
+  set_time_limit(120s)
+  kept = each(
+    "",
+    `{"order":1,"releases":[7`,
+    `{"order":1,"releases":[7]}`,
+    `{"order":0,"releases":[7],"place":"verdict"}`,
+    `{"order":1,"releases":[-1],"place":"verdict"}`,
+    `{"order":1,"releases":[99],"place":"verdict"}`,
+    `{"order":1,"releases":[],"place":{"in_hand":99}}`,
+    `{"order":1,"releases":[7,6,6,5,8,8],"place":"receipt"}`,
+    `{"order":1,"releases":[7,6,6,5,8,8,8,8],"place":"receipt"}`,
+  )
+  tab = open_kept(kept, address: each("/", "/?order=1"))
+  expect place(tab) == at_start and best_score(tab) == 395
+  expect tab.attribute("Mute", "aria-pressed") == "true"
+  expect tab.attribute("Slower", "aria-pressed") == "true"
+}
+
+test "the game plays on when nothing more can be stored, and no older moment comes back" {
+  set_time_limit(120s)
+  tab = open_game(1)
+  tab.key_down("space")
+  wait_for_bar(tab, 6)
+  tab.set_storage_full(true)
+  tab.key_up("space")
+  wait(2s)
+  tab.click("Next piece")
+  hold_for(tab, 6)
+  expect place(tab) == "100 | TYSTNAD | Right on time | +100"
+  tab.visit("/")
+  expect place(tab) == at_start
+}
