@@ -15,11 +15,17 @@ await tab.send("Page.addScriptToEvaluateOnNewDocument", {
     OscillatorNode.prototype.start = function (when) { notes += 1; start.call(this, when); };`,
 });
 
-async function openGame() {
-  await tab.send("Storage.clearDataForOrigin", { origin: tab.origin, storageTypes: "all" });
+async function visit(url, selector) {
   await tab.evaluate("window.isOld = true");
-  await tab.send("Page.navigate", { url: `${tab.origin}/?order=1` });
-  await tab.until(`!window.isOld && !!document.querySelector("#hold")`);
+  await tab.send("Page.navigate", { url });
+  await tab.until(`!window.isOld && !!document.querySelector("${selector}")`);
+}
+
+// The last game is left first, or a bar that landed in it could be stored after the clearing.
+async function openGame() {
+  await visit("about:blank", "body");
+  await tab.send("Storage.clearDataForOrigin", { origin: tab.origin, storageTypes: "all" });
+  await visit(`${tab.origin}/?order=1`, "#hold");
 }
 
 async function textOf(selector) {
@@ -130,4 +136,42 @@ test("a hold lasts just as long as the left button is down, whatever the others 
       assert.deepEqual(seen, wanted, toggles.join(", "));
     }
   }
+});
+
+test("Space doesn't take hold behind the question, even when nothing has the focus", async () => {
+  await openGame();
+  await click(".start-over");
+  await tab.until(`!!document.querySelector("dialog[open]")`);
+  await tab.evaluate("document.activeElement.blur()");
+  await keyDown(space);
+  const label = await textOf("#hold");
+  await keyUp(space);
+  assert.equal(label, "Press and hold");
+});
+
+test("the longest evening comes back, and this says how long that takes", async context => {
+  await openGame();
+  const evening = { order: 1, releases: [6, 7, 6, 5, 8, 8, 7], place: "receipt" };
+  await tab.evaluate(`localStorage.setItem("evening", '${JSON.stringify(evening)}')`);
+  await visit(tab.origin, "h2");
+  context.diagnostic(`${await tab.evaluate("Math.round(performance.now())")} ms`);
+  assert.equal(await textOf("#total"), "460 of 700");
+});
+
+test("the game plays in a browser that refuses all storage", async () => {
+  const { identifier } = await tab.send("Page.addScriptToEvaluateOnNewDocument", {
+    source: `
+      for (const name of ["localStorage", "sessionStorage", "indexedDB"]) {
+        Object.defineProperty(window, name, { get() { throw new DOMException("", "SecurityError"); } });
+      }`,
+  });
+
+  await visit(tab.origin, "#hold");
+  await tab.send("Page.removeScriptToEvaluateOnNewDocument", { identifier });
+  await keyDown(space);
+  await waitForBar(1);
+  await keyUp(space);
+  await tab.until(`!!document.querySelector(".verdict")`);
+  await click(".onward");
+  assert.equal(await textOf("h2"), "TYSTNAD");
 });

@@ -1,10 +1,12 @@
 // You Can Let Go Now: hold a wobbly frame while bars are added, and let go as soon as it's rigid.
+import widgets/dialog
 import widgets/toasts
 import ./manual/hold_button { let_go_by_key, take_hold_by_key }
 import ./manual/leaflet { Leaflet }
 import ./manual/masthead { Masthead }
 import ./manual/progress { Progress }
 import ./manual/receipt { Receipt }
+import ./manual/start_over { StartOver }
 import ./scene/epilogue { Epilogue }
 import ./scene/stage { Stage }
 import ./session
@@ -22,7 +24,9 @@ view Page() {
     } else {
       <Stage/>
       <div class="paper"><Progress/><Leaflet/></div>
+      <StartOver/>
     }
+    <dialog.ConfirmDialog/>
     <toasts.ToastList/>
   </main>
 }

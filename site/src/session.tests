@@ -209,3 +209,56 @@ test "the game plays on when nothing more can be stored, and no older moment com
   tab.visit("/")
   expect place(tab) == at_start
 }
+
+test "starting over asks first, and an unfinished evening doesn't count toward the best score" {
+  set_time_limit(120s)
+  tab = play_two_pieces()
+  kept = tab.stored(:local, "evening")
+  tab.click("Start over")
+  tab.click("Keep playing")
+  expect place(tab) == at_second_verdict and tab.stored(:local, "evening") == kept
+
+  tab.click("Start over")
+  tab.click("Yes, start over")
+  expect place(tab) == at_start and best_score(tab) == 0
+  order = kept_order(tab)
+  tab.reload()
+  expect place(tab) == at_start and kept_order(tab) == order
+
+  tab.store(:local, "evening", `{"order":1,"releases":[],"place":{"in_hand":99}}`)
+  tab.reload()
+  expect place(tab) == at_start and best_score(tab) == 0
+  expect tab.attribute("Mute", "aria-pressed") == "true"
+}
+
+test "Start over can't be used during a hold, but can during a pause" {
+  set_time_limit(120s)
+  tab = open_game(1)
+  tab.focus("Start over")
+  tab.key_down("space")
+  wait_for_bar(tab, 1)
+  expect tab.is_disabled("Start over")
+  tab.fire_event("Start over", "click")
+  tab.press("enter")
+  wait_for_bar(tab, 2)
+  expect tab.count(css("dialog")) == 0
+
+  tab.hide()
+  tab.show()
+  tab.key_up("space")
+  expect tab.count(css("dialog")) == 0
+  tab.click("Start over")
+  expect tab.count(css("dialog")) == 1
+  tab.click("Yes, start over")
+  expect place(tab) == at_start and text_of(tab, "#added") == "0"
+}
+
+test "Space answers the question, and doesn't take hold behind it" {
+  tab = open_game(1)
+  tab.click("Start over")
+  tab.focus("Keep playing")
+  tab.key_down("space")
+  wait(4s)
+  tab.key_up("space")
+  expect tab.count(css("dialog")) == 0 and place(tab) == at_start
+}
