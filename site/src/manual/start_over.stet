@@ -3,8 +3,8 @@ import icons { Icon }
 import widgets/dialog
 import /site/src/session
 
-// It's only marked as disabled, since it may have the focus when Space takes hold, and some browsers
-// lose the keys of a button that really is.
+// It's only marked as disabled, since it may have the focus when Space takes hold, and some
+// browsers lose the keys of a button that really is.
 pub view StartOver() {
   <button
     class="small start-over"
@@ -18,7 +18,6 @@ pub view StartOver() {
 
 action ask_to_start_over() {
   skip if running
-  claim before session.start_again() { dialog.confirm returned true }
 
   if session.phase is :holding(_) { return }
   is_sure = await dialog.confirm(
