@@ -53,9 +53,11 @@ and the score. It never undoes a release, makes one, or scores a piece twice.
   evening's, brings it back.
 - A link to another order opens that order fresh, and replaces the kept evening only when you take
   hold. "Order more furniture" and "Start over" replace it at once.
-- Play in one tab never changes the evening that's open in another.
+- Play in one tab never changes the evening that's open in another. But since only one is kept, a
+  tab that's reloaded after play in another goes by its address, like any other visit.
 - If the kept evening is damaged, or couldn't have been played, a fresh one starts. If the browser
-  won't store anything, the game still plays.
+  won't store anything, the game still plays. If it stops storing midway, the kept evening is
+  dropped, so that a reload can't bring back an earlier moment of it.
 
 ## The rules that it keeps
 
@@ -91,6 +93,13 @@ whole numbers. As with any claim, this covers the calls that return.
   or in a pose that its own bars allow. A rigid frame is always at rest.
 - A falling frame takes its poses from its own collapse, and the end of that collapse is the heap
   that's kept for the strip and the portrait.
+- The edges that are worked out for the room, a portrait or a silhouette take in every joint of the
+  pose that they're given, with enough to spare for what's drawn around it.
+- A game's bookmark brings back the same order, piece and bars, and the same verdicts, heaps and
+  score. A release stays a release and is scored once, and a hold comes back as a pause, or as
+  waiting if no bar was in. A bookmark is refused just when it couldn't have been played.
+- The page asks to store its bookmark after each bar and each release, and only a complete evening
+  is offered as a best score.
 
 **Checked each time, as it runs.** The physics uses floats and isn't proved. Instead, every pose of a
 collapse or a sway is checked before it's kept: the feet haven't moved, nothing is below the floor,
@@ -108,12 +117,20 @@ its poses in order. The claims about poses use [lawful.stet](site/src/physics/la
 its own figures and its own geometry, apart from the code that does the checking. The claim about
 flukes shares the code that finds each firm part and sets it apart, and that code is only tested.
 
-**Only tested.** The proofs stop at the `Game` in [game.stet](site/src/game/game.stet). No claim says
-what a view draws, or which step a key or a finger leads to.
+**Only tested.** No claim says what a view draws, which step a key or a finger leads to, or what the
+browser stores.
 
 - That the page shows what the rules decided: the bars, the counts, the verdict, the score and the
   receipt. Page tests read them back, and one rebuilds a frame from the drawing. Another measures a
   collapse of each of the seven pieces, and finds the same heap on the strip and in the portrait.
+- That each picture is drawn with its edges, so that a wide heap shows whole on the screen. That the
+  view widens without a jump, and stays still for a fall that fits.
+- That the bookmark is stored and read back, which evening an address opens, two tabs at once,
+  damaged or refused storage, and Start over.
+- That five orders bring the furniture, bars and falls that they always have. Links and bookmarks
+  both depend on that.
+- That the first lesson shows without scrolling, on 13 screens from 360 by 780 up. An upright screen
+  under 760 pixels high, or a phone on its side, may still have to scroll to the captions.
 - Which aids each piece has, and that a frame that isn't rigid sways enough to see.
 - How long a beat is, what Slower does to it, and that a collapse plays to its end at the right speed.
 - The points for being late, the ending that a score brings, and the best score.
@@ -124,7 +141,8 @@ what a view draws, or which step a key or a finger leads to.
 - The mouse, touch, a canceled touch, the keyboard, leaving the tab, and fitting a phone. A press
   that began before a verdict doesn't skip it.
 - In [test/real_browser.mjs](test/real_browser.mjs), what a page test has no step for: losing just
-  the focus, two mouse buttons at once, keys that share or change a name, and Mute.
+  the focus, two mouse buttons at once, keys that share or change a name, Mute, and a browser that
+  refuses all storage.
 
 [slow/every_order.stet](slow/every_order.stet) deals all seven pieces of all 99,999 orders. In every
 one, dealing ended, each frame that wasn't rigid swayed enough to see, and up to the decisive bar, a
@@ -141,11 +159,13 @@ frame, so it can't be played with a screen reader alone.
 |-|-|
 | rules/ | Rigidity, hinges, firm parts, lateness and points, with the lemmas in proofs/ |
 | physics/ | Collapses and sways, and the films that check them |
-| game/ | The furniture, the partner's choice of bars, a round, a turn, an evening, and the game in progress |
-| session.stet | The var that holds the game, and its clock |
-| scene/ | The room, in SVG |
+| game/ | The furniture, the partner's choice of bars, a round, a turn, an evening, the game in progress, and its bookmark |
+| session.stet | The var that holds the game, its clock, and when it's kept or brought back |
+| keepsakes.stet | What's stored in the browser |
+| scene/ | The room, in SVG, and how much of it each picture takes in |
 | manual/ | The leaflet beside it, in HTML |
 
-It uses Stet's look, icons and toasts. It leaves out widgets/shortcuts, which runs a command on a key
+It uses Stet's look, icons, toasts and dialog. It leaves out widgets/shortcuts, which runs a command on a key
 press and can't hear a key being held and let go. It also leaves out extra/data_table, since the
 receipt is a list of seven lines in a fixed order, with no headings and nothing to sort or select.
+And it leaves out extra/zoomable, which is for a person to zoom in, since this view widens by itself.
