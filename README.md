@@ -147,8 +147,8 @@ browser stores.
 [slow/every_order.stet](slow/every_order.stet) deals all seven pieces of all 99,999 orders. In every
 one, dealing ended, each frame that wasn't rigid swayed enough to see, and up to the decisive bar, a
 bar lay within a firm part just when it was redundant. No firm part bent by more than a centimeter as
-it fell, and the same bars between scattered joints left as many wobbles. It takes about an hour, so
-it's run by hand.
+it fell, and the same bars between scattered joints left as many wobbles. The edge of the view never
+moved as much as 3 cm from one pose of a fall to the next. It takes about an hour, so it's run by hand.
 
 Tests see that the sounds start, but nobody has listened to them. The game depends on seeing the
 frame, so it can't be played with a screen reader alone.
