@@ -37,6 +37,38 @@ has landed and turned dark blue.
 - **Start over** asks first, and then orders new furniture. It can't be used while you have hold,
   but it can during a pause.
 
+### Why a bar did nothing
+
+In any replay, picking a bar that doubled up, or was one too many, lights the bars that already held
+its ends, and dims the rest but for the picked one. Other bars light nothing.
+
+- The lit bars come only from the frame's own and the earlier braces that took out a wobble. With the
+  feet pinned, they're enough to make the picked bar redundant, and none can be spared.
+- The sentence names the lit braces by number, and counts the frame's own.
+- The bars' numbers are in type of at least 11 pixels, and none covers another, even on a heap.
+
+### The workshop
+
+**Practice** opens the workshop, except during a hold. It begins with the evening's piece from another
+order, that piece's usual aids, and Hold. **Try it again,** on a verdict or a line of the receipt,
+opens it with that very frame and its bars. You can choose any piece, any level of aid, and either way
+to play.
+
+- **Hold** is the evening's game, but its verdict shows no points, since none are earned.
+- **Bar by bar** has no clock. The next bar shows in place, dashed, and you call Helps, Doubles up or
+  Makes it rigid, by its button or by H, D or R. Only the replay's label is right, so "Helps" is wrong
+  for the decisive bar. The bar lands, and the answer stays until you ask for the next bar, by its
+  button or by N. The round ends on the decisive bar, with your right and wrong calls and the replay.
+- Until a call, the aids describe the frame without that bar. Only the aids tell the wobbles left, so
+  the frame keeps still unless they include its wobble.
+- **Same again,** or a change of aids or way, restarts the same frame. **Another,** or a change of
+  piece, brings one from an order that's neither the evening's nor the last one's. The aids and the
+  way stay as you chose them. All of these work at any time but during a hold.
+- The workshop never shows a frame that the open evening has yet to let go.
+- **Back to the evening** works except during a hold, and returns to where you were. So does a reload,
+  since practice isn't kept. A verdict that was on its way still comes meanwhile.
+- Practice never changes the evening, the kept evening or the best score. Slower and Mute are shared.
+
 ### Coming back
 
 A reload, or a later visit in the same browser, brings back the order number, the finished pieces
@@ -49,8 +81,8 @@ and the score. It never undoes a release, makes one, or scores a piece twice.
 | A piece that was let go, even a moment ago | Its verdict, with any fall already over |
 | The receipt | The receipt |
 
-- One evening is kept, the one last played. An address with no order number, or with that
-  evening's, brings it back.
+- One evening is kept, the one last played, and not one for each tab. An address with no order
+  number, or with that evening's, brings it back.
 - A link to another order opens that order fresh, and replaces the kept evening only when you take
   hold. "Order more furniture" and "Start over" replace it at once.
 - Play in one tab never changes the evening that's open in another. But since only one is kept, a
