@@ -10,6 +10,7 @@
   --exact: #1d7a46;
   --late: #a35a00;
   --folded: #b3312a;
+  --lit: #ffe93b;
   --firm-grounded: #8fd19e;
   --firm-loose: #c9b3f0;
   --your-top: #e3a72f;

@@ -1,5 +1,5 @@
 // Steps that the page tests share.
-import test_tabs { BoundingBox, BrowserTab, becomes_true, css, open_tab, wait }
+import test_tabs { BoundingBox, BrowserTab, becomes_true, css, open_blank_tab, open_tab, wait }
 import ./physics/point { Point }
 
 // Sound needs a real browser, so most tests turn it off, and run in the quicker simulated one.
@@ -7,6 +7,16 @@ pub fn open_game(order: Int, has_sound: Bool = false) -> BrowserTab {
   tab = open_tab("/?order={order}")
   tab.set_frame_rate(10)
   if not has_sound { tab.click("Mute") }
+  tab
+}
+
+// Comes back to an evening, which is quicker than playing up to it.
+pub fn open_saved(evening: Str) -> BrowserTab {
+  tab = open_blank_tab()
+  tab.store(:local, "evening", evening)
+  tab.visit("/")
+  tab.set_frame_rate(10)
+  tab.click("Mute")
   tab
 }
 
@@ -31,6 +41,12 @@ pub fn drawn_bars(tab: BrowserTab, within: Str = ".stage") -> List<(Point, Point
     ends = corners_of(tab, "{within} .bars > :nth-child({at + 1}) .wood")
     (ends[0], ends[1])
   })
+}
+
+// Which of the bars are lit, counting from 1. The frame's own come first.
+pub fn lit_bars(tab: BrowserTab) -> List<Int> {
+  List.filled_by(tab.count(css(".piece .bar")), at => at + 1)
+    .filter(place => tab.count(css(".bars > .lit:nth-child({place})")) == 1)
 }
 
 // The corners of each panel. They're the first children of their element.

@@ -5,6 +5,7 @@ import ./game/evening { Order, last_order }
 import ./game/game { Game }
 import ./game/turn { Hand }
 import ./keepsakes
+import ./rules/holders { holders_of }
 import ./sounds
 
 var game = opening_game()
@@ -25,6 +26,9 @@ pub live pose = @game.pose()
 pub live steps_fallen = @game.steps_fallen()
 pub live reaction = @game.reaction()
 pub live verdict = @game.verdict()
+
+// The bars that held the ends of the one that's picked, if it was redundant.
+pub live holders = if @replayed is some(number) { holders_of(@round.assembly, number) } else { none }
 
 task keep_time {
   var last_frame = await Window.next_frame()

@@ -28,6 +28,9 @@ pub view Replay() {
     <p class="story" aria-live="polite">
       if session.replayed is some(number) {
         {words.story_of_bar(session.round, number, session.added)}
+        if session.holders is some(holders) {
+          " {words.held_by(session.round, holders, number <= session.added)}"
+        }
       } else {
         "Pick a bar to see the frame just after it."
       }

@@ -58,6 +58,25 @@ pub fn story_of_bar(round: Round, number: Size, added: Size) -> Text {
   "Bar {number} {deed(round.assembly.role_of(number), number <= added)}{remainder}."
 }
 
+pub fn held_by(round: Round, holders: [Size], went_in: Bool) -> Text {
+  first_brace = round.assembly.stages[0].bars.size
+  numbers = holders.filter(at => at >= first_brace).map(at => at - first_brace + 1)
+  own = "{holders.size - numbers.size} of the frame's own bars"
+  all = match numbers.size {
+    0 => own
+    1 => "brace {listed(numbers)} and {own}"
+    else => "braces {listed(numbers)}, and {own}"
+  }
+
+  "Its ends {if went_in { "were already" } else { "would have been" }} held by {all}."
+}
+
+fn listed(numbers: [Int]) -> Text {
+  words = numbers.map(number => "{number}")
+  if words.size < 2 { return words.join("") }
+  "{words[..words.size - 1].join(", ")} and {words[words.size - 1]}"
+}
+
 // The end of a class that colors whatever tells of an outcome.
 pub table tone(outcome: Outcome) -> Literal {
   :folded   => "folded"

@@ -8,6 +8,8 @@
 .carried .edge { stroke: var(--brace); }
 .edge { stroke: var(--ink); stroke-width: 5.8; }
 .wood { stroke: var(--wood); stroke-width: 3.9; }
+.glow { stroke: var(--lit); stroke-width: 12; }
+.bar.dim { opacity: 0.22; }
 
 .bracket { fill: #6d7480; stroke: var(--ink); stroke-linejoin: round; }
 .pin { fill: #fffaf0; stroke: var(--ink); stroke-width: 1.1; }
@@ -15,5 +17,7 @@
 
 .tag circle { fill: var(--role); stroke: var(--ink); }
 .tag text { fill: var(--on-role, white); font-size: 7.5px; font-weight: 700; text-anchor: middle; }
+.tag.dim circle { fill: color-mix(in srgb, var(--role) 25%, white); stroke: #b9b0a4; }
+.tag.dim text { fill: #746b63; }
 
 @keyframes land { from { stroke: white; stroke-width: 8; } }

@@ -8,7 +8,7 @@ import ./shading { Shading }
 import ./shapes { polygon, segment, spot }
 
 // The bars from `first_brace` on are the partner's. Given their `roles`, they're numbered and
-// colored.
+// colored. Given the `holders` of the last bar, those are lit, and the ones before it are dimmed.
 pub view Piece(
   design: Design,
   frame: Frame,
@@ -16,7 +16,10 @@ pub view Piece(
   first_brace: Int,
   roles: [Role] = [],
   is_shaded: Bool = false,
+  holders: List<Size>? = none,
 ) {
+  live lights = List.filled_by(frame.bars.size, at => light_on(at, frame, holders))
+
   <g class="piece" class.shaded={is_shaded} style.--paint={design.paint}>
     for at, panel in design.panels key at {
       <path class="panel" d={polygon(panel.corners.map(joint => pose[joint]))}/>
@@ -33,6 +36,7 @@ pub view Piece(
           path={segment(pose[bar.from], pose[bar.to])}
           kind={if at >= first_brace { :brace } else { :outline }}
           role={roles.get(at - first_brace)}
+          light={@lights[at]}
         />
       }
     </g>
@@ -41,7 +45,7 @@ pub view Piece(
       // The tag is off center, since two diagonals cross in the middle.
       bar = frame.bars[first_brace + at]
       <g
-        class="tag role-{role.name}"
+        class="tag role-{role.name} {@lights[first_brace + at].name}"
         transform="translate({spot(pose[bar.from].toward(pose[bar.to], 0.3))})"
       >
         <circle r="6.2"/>
@@ -51,10 +55,18 @@ pub view Piece(
   </g>
 }
 
+pub type Light = unlit | lit | dim | picked
+
+fn light_on(bar: Size, frame: Frame, holders: List<Size>?) -> Light {
+  lit = holders else return :unlit
+  if lit.has(bar) { :lit } else if bar + 1 == frame.bars.size { :picked } else { :dim }
+}
+
 pub type BarKind = outline | brace | carried
 
-pub view Plank(path: Str, kind: BarKind, role: Role? = none) {
-  <g class="bar {kind.name} role-{role?.name else "untold"}">
+pub view Plank(path: Str, kind: BarKind, role: Role? = none, light: Light = :unlit) {
+  <g class="bar {kind.name} role-{role?.name else "untold"} {light.name}">
+    if light == :lit { <path class="glow" d={path}/> }
     <path class="edge" d={path}/>
     <path class="wood" d={path}/>
   </g>

@@ -60,6 +60,7 @@ pub view Stage() {
       first_brace={@frame.bars.size - session.bars_shown}
       roles={@roles}
       is_shaded={@is_shaded}
+      holders={session.holders}
     />
     <NextBar/>
     if session.reaction != :folded { <Remark/> }
