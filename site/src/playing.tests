@@ -45,7 +45,8 @@ pub fn drawn_bars(tab: BrowserTab, within: Str = ".stage") -> List<(Point, Point
 
 // Which of the bars are lit, counting from 1. The frame's own come first.
 pub fn lit_bars(tab: BrowserTab) -> List<Int> {
-  List.filled_by(tab.count(css(".piece .bar")), at => at + 1)
+  List
+    .filled_by(tab.count(css(".piece .bar")), at => at + 1)
     .filter(place => tab.count(css(".bars > .lit:nth-child({place})")) == 1)
 }
 

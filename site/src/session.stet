@@ -28,7 +28,11 @@ pub live reaction = @game.reaction()
 pub live verdict = @game.verdict()
 
 // The bars that held the ends of the one that's picked, if it was redundant.
-pub live holders = if @replayed is some(number) { holders_of(@round.assembly, number) } else { none }
+pub live holders = if @replayed is some(number) {
+  holders_of(@round.assembly, number)
+} else {
+  none
+}
 
 task keep_time {
   var last_frame = await Window.next_frame()

@@ -21,6 +21,11 @@ const widening_steps = 54.0
 
 pub fn Bounds.view_box(self) -> Text { "{@left} {-@top} {@right - @left} {@top - @bottom}" }
 
+// How many pixels a centimeter takes, when all of this is fitted into a box of that many.
+pub fn Bounds.scale_in(self, width: F64, height: F64) -> F64 {
+  min(width / (@right - @left), height / (@top - @bottom))
+}
+
 // Every joint is inside, with this much to spare for what's drawn around it. The bars are straight,
 // so they're inside too.
 spec fn Bounds.shows(self, pose: [Point], spare: F64) -> Bool {

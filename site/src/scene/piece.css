@@ -15,9 +15,4 @@
 .pin { fill: #fffaf0; stroke: var(--ink); stroke-width: 1.1; }
 .socket { fill: var(--ink); }
 
-.tag circle { fill: var(--role); stroke: var(--ink); }
-.tag text { fill: var(--on-role, white); font-size: 7.5px; font-weight: 700; text-anchor: middle; }
-.tag.dim circle { fill: color-mix(in srgb, var(--role) 25%, white); stroke: #b9b0a4; }
-.tag.dim text { fill: #746b63; }
-
 @keyframes land { from { stroke: white; stroke-width: 8; } }

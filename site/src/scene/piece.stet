@@ -7,8 +7,8 @@ import ./decor { Decor }
 import ./shading { Shading }
 import ./shapes { polygon, segment, spot }
 
-// The bars from `first_brace` on are the partner's. Given their `roles`, they're numbered and
-// colored. Given the `holders` of the last bar, those are lit, and the ones before it are dimmed.
+// The bars from `first_brace` on are the partner's. Given their `roles`, they're colored. Given the
+// `holders` of the last bar, those are lit, and the ones before it are dimmed.
 pub view Piece(
   design: Design,
   frame: Frame,
@@ -18,8 +18,6 @@ pub view Piece(
   is_shaded: Bool = false,
   holders: List<Size>? = none,
 ) {
-  live lights = List.filled_by(frame.bars.size, at => light_on(at, frame, holders))
-
   <g class="piece" class.shaded={is_shaded} style.--paint={design.paint}>
     for at, panel in design.panels key at {
       <path class="panel" d={polygon(panel.corners.map(joint => pose[joint]))}/>
@@ -36,28 +34,17 @@ pub view Piece(
           path={segment(pose[bar.from], pose[bar.to])}
           kind={if at >= first_brace { :brace } else { :outline }}
           role={roles.get(at - first_brace)}
-          light={@lights[at]}
+          light={light_on(at, frame, holders)}
         />
       }
     </g>
     for at, joint in frame.joints key at { <Pin place={spot(pose[at])} is_foot={joint.is_foot}/> }
-    for at, role in roles key at {
-      // The tag is off center, since two diagonals cross in the middle.
-      bar = frame.bars[first_brace + at]
-      <g
-        class="tag role-{role.name} {@lights[first_brace + at].name}"
-        transform="translate({spot(pose[bar.from].toward(pose[bar.to], 0.3))})"
-      >
-        <circle r="6.2"/>
-        <text y="2.7">{at + 1}</text>
-      </g>
-    }
   </g>
 }
 
 pub type Light = unlit | lit | dim | picked
 
-fn light_on(bar: Size, frame: Frame, holders: List<Size>?) -> Light {
+pub fn light_on(bar: Size, frame: Frame, holders: List<Size>?) -> Light {
   lit = holders else return :unlit
   if lit.has(bar) { :lit } else if bar + 1 == frame.bars.size { :picked } else { :dim }
 }

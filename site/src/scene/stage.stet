@@ -6,6 +6,7 @@ import ./couple { NextBar, Partner, Remark, You }
 import ./framing { room_bounds, widening_for }
 import ./piece { Piece }
 import ./room { Lamp, NightWindow, Photograph, Room }
+import ./tags { Tags }
 
 pub view Stage() {
   live lateness = F64(session.piece) / F64(designs.size)
@@ -63,6 +64,9 @@ pub view Stage() {
       holders={session.holders}
     />
     <NextBar/>
+    if not @roles.is_empty() {
+      <Tags frame={@frame} pose={session.pose} roles={@roles} holders={session.holders} bounds={@bounds}/>
+    }
     if session.reaction != :folded { <Remark/> }
   </svg>
 }
