@@ -12,19 +12,19 @@ var game = opening_game()
 
 // The game changes at every frame, so views read these, and are drawn only when their part does.
 pub live evening = @game.evening
-pub live piece = @game.piece
+pub live piece = @game.attempt.piece
 pub live is_over = @game.is_over
-pub live round = @game.round
+pub live round = @game.attempt.round
 pub live design = designs[@piece]
-pub live turn = @game.turn
+pub live turn = @game.attempt.turn
 pub live added = @turn.added
 pub live phase = @turn.phase
-pub live replayed = @game.replayed
-pub live bars_shown = @game.bars_shown()
-pub live frame = @game.frame()
-pub live pose = @game.pose()
-pub live steps_fallen = @game.steps_fallen()
-pub live reaction = @game.reaction()
+pub live replayed = @game.attempt.replayed
+pub live bars_shown = @game.attempt.bars_shown()
+pub live frame = @game.attempt.frame()
+pub live pose = @game.attempt.pose()
+pub live steps_fallen = @game.attempt.steps_fallen()
+pub live reaction = @game.attempt.reaction()
 pub live verdict = @game.verdict()
 
 // The bars that held the ends of the one that's picked, if it was redundant.
@@ -81,7 +81,7 @@ fn pause_on_leaving() {
 pub fn take_hold(hand: Hand) {
   sounds.wake()
   @game.take_hold(hand)
-  if @game.turn.phase == :holding(hand) { keep() }
+  if @game.attempt.turn.phase == :holding(hand) { keep() }
 }
 
 pub fn interrupt() { @game.interrupt() }
@@ -92,7 +92,7 @@ pub fn let_go(hand: Hand) {
   sounds.wake()
   if not @game.let_go(hand) { return }
   keep()
-  if @game.outcome() is some(outcome) { sounds.react_to(outcome) }
+  if @game.attempt.outcome() is some(outcome) { sounds.react_to(outcome) }
 }
 
 pub fn replay(number: Size) { @game.replay(number) }

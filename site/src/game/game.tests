@@ -12,7 +12,7 @@ fn pass(edit game: Game, time: Duration, is_slow: Bool = false) {
 
 fn hold_until(edit game: Game, bars: Int, is_slow: Bool = false) {
   game.take_hold(thumb)
-  while game.turn.added < bars { pass(edit game, 10ms, is_slow: is_slow) }
+  while game.attempt.turn.added < bars { pass(edit game, 10ms, is_slow: is_slow) }
 }
 
 // Order 1, with this piece just out of its box.
@@ -28,7 +28,9 @@ fn at_piece(piece: Int) -> Game {
   game
 }
 
-fn is_upright(game: Game) -> Bool { game.pose() == rest_pose(game.frame().joints) }
+fn is_upright(game: Game) -> Bool {
+  game.attempt.pose() == rest_pose(game.attempt.frame().joints)
+}
 
 test "each piece has its own pace, which Slower halves at no cost in points" {
   (piece, is_slow) = (each(0..7), each(false, true))
@@ -37,11 +39,11 @@ test "each piece has its own pace, which Slower halves at no cost in points" {
   var game = at_piece(piece)
   game.take_hold(thumb)
   pass(edit game, beat - 20ms, is_slow: is_slow)
-  expect game.turn.added == 0
+  expect game.attempt.turn.added == 0
   pass(edit game, 40ms, is_slow: is_slow)
-  expect game.turn.added == 1
+  expect game.attempt.turn.added == 1
 
-  hold_until(edit game, game.round.decisive, is_slow: is_slow)
+  hold_until(edit game, game.attempt.round.decisive, is_slow: is_slow)
   expect game.let_go(thumb)
   pass(edit game, 2s, is_slow: is_slow)
   expect game.evening.score() == 100
@@ -50,7 +52,7 @@ test "each piece has its own pace, which Slower halves at no cost in points" {
 test "only the first two pieces wobble in the hand, and they do until they're rigid" {
   piece = each(0..7)
   var game = at_piece(piece)
-  for bars in 1..=game.turn.bar_count {
+  for bars in 1..=game.attempt.turn.bar_count {
     hold_until(edit game, bars)
     var has_wobbled = false
     for _ in 0..20 {
@@ -58,7 +60,7 @@ test "only the first two pieces wobble in the hand, and they do until they're ri
       if not is_upright(game) { has_wobbled = true }
     }
 
-    expect has_wobbled == (piece < 2 and bars < game.round.decisive)
+    expect has_wobbled == (piece < 2 and bars < game.attempt.round.decisive)
   }
 }
 
@@ -76,17 +78,18 @@ test "a pause gives nothing away, since the frame keeps still" {
 
 test "a frame that's let go too soon hangs, falls, and ends as the heap that's kept" {
   var game = at_piece(each(0..7))
-  hold_until(edit game, game.round.decisive - 1)
+  hold_until(edit game, game.attempt.round.decisive - 1)
   expect game.let_go(thumb)
   pass(edit game, 250ms)
-  expect is_upright(game) and game.reaction() is none
+  expect is_upright(game) and game.attempt.reaction() is none
 
   // Half a second into the fall, at 60 poses a second.
   pass(edit game, 560ms)
-  expect game.pose() == game.round.collapses[game.turn.added].poses[29]
-  expect game.reaction() == :folded and game.verdict() is none
+  expect game.attempt.pose() == game.attempt.round.collapses[game.attempt.turn.added].poses[29]
+  expect game.attempt.reaction() == :folded and game.verdict() is none
   pass(edit game, 6s)
-  expect game.verdict() == :folded and game.pose() == game.evening.finished[game.piece].pose
+  expect game.verdict() == :folded
+    and game.attempt.pose() == game.evening.finished[game.attempt.piece].pose
 }
 
 // What a reload does, from the text that's kept to the game that comes back.
@@ -135,7 +138,8 @@ test "a frame that was falling comes back as its heap" {
   hold_until(edit game, 2)
   expect game.let_go(thumb)
   game = reloaded(game)
-  expect game.reaction() == :folded and game.pose() == game.round.collapses[2].ending()
+  expect game.attempt.reaction() == :folded
+    and game.attempt.pose() == game.attempt.round.collapses[2].ending()
 }
 
 // Order 1's wardrobe has 10 bars to add.
