@@ -39,6 +39,13 @@
 
 .stage { grid-area: stage; display: block; width: 100%; height: 100%; user-select: none; }
 
+/* These buttons sit on the wall, higher than any furniture reaches. */
+.on-wall { grid-area: stage; display: flex; align-items: center; align-self: start; gap: 0.4rem; margin: 0.4rem; }
+.on-wall button { background: var(--paper); color: var(--ink); }
+
+.workshop { --paper: #eef5fa; }
+.sign { margin-right: auto; padding: 0.2rem 0.7rem; border-radius: 0.3rem; background: #27455c; color: white; letter-spacing: 0.08em; text-transform: uppercase; }
+
 .paper { grid-area: paper; display: flex; flex-direction: column; gap: 0.9rem; padding: 0.4rem 1.6rem 0; overflow-y: auto; }
 
 /* A toast in its usual corner would cover the buttons. */

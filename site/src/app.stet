@@ -1,6 +1,8 @@
 // You Can Let Go Now: hold a wobbly frame while bars are added, and let go as soon as it's rigid.
 import widgets/dialog
 import widgets/toasts
+import ./manual/bench { Bench }
+import ./manual/doors { BackButton, PracticeButton }
 import ./manual/hold_button { let_go_by_key, take_hold_by_key }
 import ./manual/leaflet { Leaflet }
 import ./manual/masthead { Masthead }
@@ -14,21 +16,32 @@ import ./session
 view Page() {
   <main
     class="game light"
-    on.keydown={if event.key == " " { hear_space(event) }}
+    class.workshop={session.is_practicing}
+    on.keydown={hear_key(event)}
     on.keyup={let_go_by_key(event)}
   >
     <Masthead/>
-    if session.is_over {
+    if session.is_practicing {
+      <Stage/>
+      <div class="paper"><Bench/></div>
+      <div class="on-wall"><strong class="sign">"Workshop"</strong><BackButton/></div>
+    } else if session.is_over {
       <Epilogue evening={session.evening}/>
       <div class="paper"><Receipt evening={session.evening}/></div>
     } else {
       <Stage/>
       <div class="paper"><Progress/><Leaflet/></div>
-      <StartOver/>
+      <div class="on-wall"><StartOver/><PracticeButton/></div>
     }
     <dialog.ConfirmDialog/>
     <toasts.ToastList/>
   </main>
+}
+
+// An Enter that's still down from "Back to the evening" mustn't go on to press "Next piece".
+fn hear_key(event: KeyEvent) {
+  if event.key == " " { hear_space(event) }
+  if event.key == "Enter" and event.repeat { event.prevent_default() }
 }
 
 // After the verdict, Space presses buttons as it usually does. One that's still down from grabbing

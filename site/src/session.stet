@@ -1,31 +1,37 @@
-// The game in progress, and the clock that moves it. Its rules are in game/game.stet.
+// The game in progress, and the clock that moves it. Its rules are in game/house.stet.
 import router
 import ./game/catalogue { designs }
 import ./game/evening { Order, last_order }
 import ./game/game { Game }
+import ./game/house { House }
 import ./game/turn { Hand }
 import ./keepsakes
 import ./rules/holders { holders_of }
 import ./sounds
 
-var game = opening_game()
+var house = House(opening_game())
 
 // The game changes at every frame, so views read these, and are drawn only when their part does.
-pub live evening = @game.evening
-pub live piece = @game.attempt.piece
-pub live is_over = @game.is_over
-pub live round = @game.attempt.round
+pub live evening = @house.game.evening
+pub live is_over = @house.game.is_over
+pub live is_practicing = @house.workshop is not none
+
+// These are about the piece in front of the player, in the evening or in the workshop.
+pub live piece = @house.attempt().piece
+pub live help = @house.attempt().help
+pub live round = @house.attempt().round
 pub live design = designs[@piece]
-pub live turn = @game.attempt.turn
+pub live turn = @house.attempt().turn
 pub live added = @turn.added
 pub live phase = @turn.phase
-pub live replayed = @game.attempt.replayed
-pub live bars_shown = @game.attempt.bars_shown()
-pub live frame = @game.attempt.frame()
-pub live pose = @game.attempt.pose()
-pub live steps_fallen = @game.attempt.steps_fallen()
-pub live reaction = @game.attempt.reaction()
-pub live verdict = @game.verdict()
+pub live is_holding = @house.is_holding()
+pub live replayed = @house.attempt().replayed
+pub live bars_shown = @house.attempt().bars_shown()
+pub live frame = @house.attempt().frame()
+pub live pose = @house.attempt().pose()
+pub live steps_fallen = @house.attempt().steps_fallen()
+pub live reaction = @house.attempt().reaction()
+pub live verdict = @house.attempt().verdict()
 
 // The bars that held the ends of the one that's picked, if it was redundant.
 pub live holders = if @replayed is some(number) {
@@ -46,15 +52,20 @@ task keep_time {
 }
 
 fn tick(elapsed: F64) {
-  claim after Game.tick(_, _, _) returned true { keep called }
+  claim after House.tick(_, _, _) returned true { keep called }
 
-  if not @game.tick(elapsed, keepsakes.is_slow) { return }
+  if not @house.tick(elapsed, keepsakes.is_slow) { return }
   keep()
   sounds.knock()
 }
 
 // Only play calls this, so a tab that's merely open never replaces another's evening.
-fn keep() { keepsakes.keep_evening(@game.bookmark()) }
+fn keep() {
+  claim after House.bookmark(_) returned some(bookmark) { keepsakes.keep_evening(bookmark) called }
+  claim before keepsakes.keep_evening(bookmark) { House.bookmark returned some(bookmark) }
+
+  if @house.bookmark() is some(bookmark) { keepsakes.keep_evening(bookmark) }
+}
 
 // An evening may be complete as the page opens, if a reload came before its last verdict.
 task note_best_score {
@@ -71,8 +82,8 @@ task pause_when_away {
 // sends both events, so it takes a claim to say that either is enough.
 fn pause_on_leaving() {
   claim before Window.wait_for(events) { events.has("blur") and events.has("visibilitychange") }
-  claim after Window.wait_for(_) returned _ { Game.interrupt called }
-  claim Game.let_go never called
+  claim after Window.wait_for(_) returned _ { House.interrupt called }
+  claim House.let_go never called
 
   await Window.wait_for(["blur", "visibilitychange"])
   interrupt()
@@ -80,32 +91,36 @@ fn pause_on_leaving() {
 
 pub fn take_hold(hand: Hand) {
   sounds.wake()
-  @game.take_hold(hand)
-  if @game.attempt.turn.phase == :holding(hand) { keep() }
+  @house.take_hold(hand)
+  if @house.attempt().turn.phase == :holding(hand) { keep() }
 }
 
-pub fn interrupt() { @game.interrupt() }
+pub fn interrupt() { @house.interrupt() }
 
 pub fn let_go(hand: Hand) {
-  claim after Game.let_go(_, _) returned true { keep called }
+  claim after House.let_go(_, _) returned true { keep called }
 
   sounds.wake()
-  if not @game.let_go(hand) { return }
+  if not @house.let_go(hand) { return }
   keep()
-  if @game.attempt.outcome() is some(outcome) { sounds.react_to(outcome) }
+  if @house.attempt().outcome() is some(outcome) { sounds.react_to(outcome) }
 }
 
-pub fn replay(number: Size) { @game.replay(number) }
+pub fn replay(number: Size) { @house.replay(number) }
 
 pub fn move_on() {
-  @game.move_on()
+  @house.move_on()
   keep()
 }
+
+pub fn practice() { @house.practice(random_order()) }
+
+pub fn leave_workshop() { @house.leave_workshop() }
 
 // The old order leaves the address, so that a reload doesn't bring it back.
 pub fn start_again() {
   if router.query("order") is not none { router.replace("?") }
-  @game = Game(random_order())
+  @house.start_again(random_order())
   keep()
 }
 

@@ -17,7 +17,7 @@ pub view HoldButton() {
     id="hold"
     class="hold"
     class.held={session.phase is :holding(_)}
-    autofocus={session.piece > 0}
+    autofocus={session.piece > 0 or session.is_practicing}
     aria-disabled={session.phase == :released}
     on.pointerdown={if event.button == 0 { session.take_hold(:pointer(event.id)) }}
     on.pointermove={let_go_if_lifted(event)}

@@ -8,55 +8,68 @@ import ./tips { Tips }
 import ./words
 
 pub view Leaflet() {
-  <section class="leaflet" aria-label="Instructions">
-    <hgroup>
-      <h2 lang="sv">{session.design.name}</h2>
-      <p>"“{session.design.meaning}” · {session.design.kind}"</p>
-    </hgroup>
-    <div class="body">
-      if session.verdict is some(outcome) {
-        <Verdict outcome={outcome}/>
-        <Replay/>
-      } else {
-        <Instructions/>
-      }
-    </div>
-    <div class="controls">
+  <Sheet>
+    view body() { <Holding/> }
+    view controls() {
       if session.verdict is none {
-        <HoldButton/>
-        <p class="hint" class.urgent={session.turn.was_clicked} role="status">
-          <Hint/>
-        </p>
+        <HoldControls/>
       } else {
         <button class="primary onward" autofocus on.click={session.move_on()}>
           if session.evening.is_complete() { "Call it a night" } else { "Next piece" }
           <Icon name={icons.arrow_right}/>
         </button>
       }
-    </div>
+    }
+  </Sheet>
+}
+
+// The workshop's leaflet has the same shape.
+pub view Sheet(body: view(), controls: view()) {
+  <section class="leaflet" aria-label="Instructions">
+    <hgroup>
+      <h2 lang="sv">{session.design.name}</h2>
+      <p>"“{session.design.meaning}” · {session.design.kind}"</p>
+    </hgroup>
+    <div class="body">body()</div>
+    <div class="controls">controls()</div>
   </section>
 }
 
+pub view Holding() {
+  if session.verdict is some(outcome) {
+    <Verdict outcome={outcome}/>
+    <Replay/>
+  } else {
+    <Instructions/>
+  }
+}
+
+pub view HoldControls() {
+  <HoldButton/>
+  <p class="hint" class.urgent={session.turn.was_clicked} role="status">
+    <Hint/>
+  </p>
+}
+
 view Instructions() {
-  live help = session.design.help
   live at_start = session.round.assembly.stages[0].hinges.size
 
   <dl class="counts">
     <div><dt>"Bars added"</dt><dd id="added">{session.added}</dd></div>
     <div>
-      if @help.shades_firm_parts {
+      if session.help.shades_firm_parts {
         <dt>"Wobbles left"</dt><dd id="wobbles">{session.frame.hinges.size}</dd>
       } else {
         <dt>"Wobbles at the start"</dt>
         <dd id="wobbles">
-          if @help.tells_count { "{@at_start}" } else { "?" }
+          if session.help.tells_count { "{@at_start}" } else { "?" }
         </dd>
       }
     </div>
   </dl>
-  <p class="advice">{words.advice(@help)}</p>
-  if @help.shades_firm_parts { <ShadingKey/> }
-  <Tips/>
+  <p class="advice">{words.advice(session.help)}</p>
+  if session.help.shades_firm_parts { <ShadingKey/> }
+  if not session.is_practicing { <Tips/> }
 }
 
 view Hint() {
@@ -71,7 +84,7 @@ view Hint() {
 view Verdict(outcome: Outcome) {
   <div class="verdict tone-{words.tone(outcome)}" role="alert">
     <h3>{words.headline(outcome)}</h3>
-    <strong class="points">"+{points(outcome)}"</strong>
+    if not session.is_practicing { <strong class="points">"+{points(outcome)}"</strong> }
     <p>{words.explanation(session.round, session.added)}</p>
   </div>
 }

@@ -1,5 +1,6 @@
 .receipt { display: flex; flex: 1; flex-direction: column; gap: 0.8rem; }
 
+.heading { display: flex; align-items: end; justify-content: space-between; gap: 0.5rem; }
 h2 { outline: none; font-size: 2.1rem; font-weight: 900; line-height: 1.1; }
 hgroup p { margin: 0; color: var(--muted-foreground); font-size: 1rem; }
 

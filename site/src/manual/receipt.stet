@@ -8,14 +8,18 @@ import /site/src/game/evening { Evening, perfect_score }
 import /site/src/keepsakes
 import /site/src/rules/assembly { points }
 import /site/src/session
+import ./doors { PracticeButton }
 import ./words
 
 pub view Receipt(evening: Evening) {
   <section class="receipt" aria-label="Receipt">
-    <hgroup>
-      <h2 tabindex="-1" autofocus>{ending_for(evening.score()).title}</h2>
-      <p>"Order no. {evening.order}"</p>
-    </hgroup>
+    <div class="heading">
+      <hgroup>
+        <h2 tabindex="-1" autofocus>{ending_for(evening.score()).title}</h2>
+        <p>"Order no. {evening.order}"</p>
+      </hgroup>
+      <PracticeButton/>
+    </div>
     <p class="total">
       <span>"Total"</span><strong id="total">"{evening.score()} of {perfect_score}"</strong>
     </p>

@@ -8,7 +8,7 @@ import /site/src/session
 pub view StartOver() {
   <button
     class="small start-over"
-    aria-disabled={session.phase is :holding(_)}
+    aria-disabled={session.is_holding}
     on.click={ask_to_start_over()}
   >
     <Icon name={icons.rotate_ccw}/>
@@ -19,7 +19,7 @@ pub view StartOver() {
 action ask_to_start_over() {
   skip if running
 
-  if session.phase is :holding(_) { return }
+  if session.is_holding { return }
   is_sure = await dialog.confirm(
     "Give up on this evening?",
     detail: "Its pieces and points will go, and new furniture will come. Your best score stays.",

@@ -6,6 +6,7 @@ import ./couple { NextBar, Partner, Remark, You }
 import ./framing { room_bounds, widening_for }
 import ./piece { Piece }
 import ./room { Lamp, NightWindow, Photograph, Room }
+import ./shed { Shed }
 import ./tags { Tags }
 
 pub view Stage() {
@@ -23,7 +24,7 @@ pub view Stage() {
   live is_shaded = if @is_judged {
     session.replayed is not none or session.verdict == :folded
   } else {
-    session.design.help.shades_firm_parts
+    session.help.shades_firm_parts
   }
 
   // The view stays wide through a replay, since the heap can come back at any moment.
@@ -42,13 +43,17 @@ pub view Stage() {
     role="img"
     aria-label={@description}
   >
-    <Room lateness={@lateness}/>
-    <Lamp/>
-    <NightWindow lateness={@lateness}/>
+    if session.is_practicing {
+      <Shed/>
+    } else {
+      <Room lateness={@lateness}/>
+      <Lamp/>
+      <NightWindow lateness={@lateness}/>
+      <Photograph warmth={session.evening.warmth()}/>
+    }
     <g transform="translate(164 -212)">
-      <Cat is_startled={session.reaction == :folded} has_page={session.design.help == :unaided}/>
+      <Cat is_startled={session.reaction == :folded} has_page={session.help == :unaided}/>
     </g>
-    <Photograph warmth={session.evening.warmth()}/>
     // The couple stand behind the frame, so that no hand hides a joint.
     <You/>
     <Partner/>

@@ -1,0 +1,126 @@
+// The evening, and the workshop if it's open. The player is in one or the other, and whatever they
+// do goes to that one.
+import /site/src/rules/assembly { points }
+import ./attempt { Attempt }
+import ./bookmark { Bookmark }
+import ./evening { Order, last_order }
+import ./game { Game }
+import ./turn { Hand, Phase }
+import ./workshop { Workshop }
+
+pub type House { pub readonly game: Game, pub readonly workshop: Workshop? = none }
+  // Nobody has hold of the evening's piece meanwhile, so no bar can go into it.
+  claim @workshop is none or @game.attempt.turn.phase is not :holding(_)
+  // The workshop never has a frame that the evening has yet to let go.
+  claim if @workshop is some(workshop) {
+    workshop.order != @game.evening.order or workshop.attempt.piece < @game.evening.finished.size
+  }
+
+  // Nothing that's done in the workshop changes the evening. `tick` says what time does.
+  claim every method except [tick] {
+    if (old @workshop) is not none { identical(@game, old @game) }
+  }
+
+  // Nothing ends a hold but letting go or an interruption.
+  claim every method except [let_go, interrupt, tick, start_again] {
+    if old @is_holding() { identical(self, old self) }
+  }
+
+pub fn House.new(take game: Game) -> House { House { game } }
+
+// The piece that's in front of the player.
+pub fn House.attempt(self) -> read Attempt {
+  if @workshop is some(workshop) { workshop.attempt } else { @game.attempt }
+}
+
+pub fn House.is_holding(self) -> Bool { @attempt().turn.phase is :holding(_) }
+
+// Practice isn't kept, and it mustn't put this evening in the place of one that is.
+pub fn House.bookmark(self) -> Bookmark? {
+  claim result == if @workshop is none { some(@game.bookmark()) } else { none }
+
+  if @workshop is none { @game.bookmark() } else { none }
+}
+
+// Opens the workshop with the evening's kind of piece. `drawn` is a random order.
+pub fn House.practice(edit self, drawn: Order) {
+  claim identical(@game, old @game)
+  claim if not old @is_holding() { @workshop is not none }
+
+  if @is_holding() or @workshop is not none { return }
+  @workshop = Workshop(other_than([@game.evening.order], drawn), @game.attempt.piece)
+}
+
+fn other_than(taken: [Order], drawn: Order) -> Order {
+  claim not taken.has(result)
+
+  var order = drawn
+  while taken.has(order) { order = order % last_order + 1 }
+  order
+}
+
+pub fn House.leave_workshop(edit self) {
+  claim identical(@game, old @game)
+  claim if not old @is_holding() { @workshop is none }
+
+  if not @is_holding() { @workshop = none }
+}
+
+pub fn House.take_hold(edit self, take hand: Hand) {
+  claim @attempt().turn.phase == match old @attempt().turn.phase {
+    :ready | :paused => Phase.holding(hand)
+    else => old @attempt().turn.phase
+  }
+
+  if edit @workshop is some(workshop) { workshop.take_hold(hand) } else { @game.take_hold(hand) }
+}
+
+pub fn House.interrupt(edit self) {
+  claim @attempt().turn.phase
+    == if old @is_holding() { Phase.paused } else { old @attempt().turn.phase }
+
+  if edit @workshop is some(workshop) { workshop.interrupt() } else { @game.interrupt() }
+}
+
+// Returns true if that ended the turn.
+pub fn House.let_go(edit self, hand: Hand) -> Bool {
+  spec turn = old @attempt().turn
+  claim result == (turn.phase == :holding(hand) and not turn.is_mere_click())
+  claim @attempt().is_let_go() == (result or turn.phase == :released)
+
+  if edit @workshop is some(workshop) { workshop.let_go(hand) } else { @game.let_go(hand) }
+}
+
+// Returns true if a bar went in.
+pub fn House.tick(edit self, elapsed: F64, is_slow: Bool) -> Bool {
+  claim @attempt().turn.phase == old @attempt().turn.phase
+  claim @attempt().turn.added == old @attempt().turn.added + if result { 1 } else { 0 }
+
+  // While the workshop is open, all that time can bring the evening is a verdict that was due.
+  claim if @workshop is not none {
+    identical(@game.attempt.turn, old @game.attempt.turn)
+      and @game.attempt.piece == old @game.attempt.piece
+      and @game.is_over == old @game.is_over
+      and (identical(@game.evening, old @game.evening)
+        or ((old @game).verdict() is none
+          and (old @game).attempt.outcome() is some(outcome)
+          and @game.evening.score() == old @game.evening.score() + points(outcome)))
+  }
+
+  has_landed = @game.tick(elapsed, is_slow)
+  if edit @workshop is some(workshop) { workshop.tick(elapsed, is_slow) } else { has_landed }
+}
+
+pub fn House.replay(edit self, number: Size) {
+  require number <= @attempt().round.assembly.braces.size
+
+  if edit @workshop is some(workshop) { workshop.replay(number) } else { @game.replay(number) }
+}
+
+pub fn House.move_on(edit self) {
+  if @workshop is none { @game.move_on() }
+}
+
+pub fn House.start_again(edit self, order: Order) {
+  if @workshop is none { @game = Game(order) }
+}
