@@ -1,5 +1,7 @@
 // Steps that the page tests share.
 import test_tabs { BoundingBox, BrowserTab, becomes_true, css, open_blank_tab, open_tab, wait }
+import ./game/round { deal }
+import ./physics/film { rest_pose }
 import ./physics/point { Point }
 
 // Sound needs a real browser, so most tests turn it off, and run in the quicker simulated one.
@@ -86,4 +88,13 @@ pub fn encloses(outer: BoundingBox, inner: BoundingBox) -> Bool {
     and outer.y <= inner.y
     and inner.x + inner.width <= outer.x + outer.width
     and inner.y + inner.height <= outer.y + outer.height
+}
+
+// No two boxes are drilled alike, so the lengths of its own bars tell a frame, however it's swaying.
+pub fn is_frame_of(tab: BrowserTab, order: Int, piece: Size) -> Bool {
+  frame = deal(order, piece).assembly.stages[0]
+  (rest, drawn) = (rest_pose(frame.joints), drawn_bars(tab))
+  drawn.size >= frame.bars.size and every at, bar in frame.bars {
+    drawn[at].0.distance_to(drawn[at].1).is_near(rest[bar.from].distance_to(rest[bar.to]), 0.1)
+  }
 }

@@ -5,6 +5,7 @@ import ./game/evening { Order, last_order }
 import ./game/game { Game }
 import ./game/house { House }
 import ./game/turn { Hand }
+import ./game/workshop { Choice }
 import ./keepsakes
 import ./rules/holders { holders_of }
 import ./sounds
@@ -114,6 +115,10 @@ pub fn move_on() {
 }
 
 pub fn practice() { @house.practice(random_order()) }
+
+pub fn try_again(piece: Size) { @house.try_again(piece) }
+
+pub fn choose(choice: Choice) { @house.choose(choice, random_order()) }
 
 pub fn leave_workshop() { @house.leave_workshop() }
 

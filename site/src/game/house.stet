@@ -3,10 +3,11 @@
 import /site/src/rules/assembly { points }
 import ./attempt { Attempt }
 import ./bookmark { Bookmark }
+import ./catalogue { designs }
 import ./evening { Order, last_order }
 import ./game { Game }
 import ./turn { Hand, Phase }
-import ./workshop { Workshop }
+import ./workshop { Choice, Workshop }
 
 pub type House { pub readonly game: Game, pub readonly workshop: Workshop? = none }
   // Nobody has hold of the evening's piece meanwhile, so no bar can go into it.
@@ -49,6 +50,40 @@ pub fn House.practice(edit self, drawn: Order) {
 
   if @is_holding() or @workshop is not none { return }
   @workshop = Workshop(other_than([@game.evening.order], drawn), @game.attempt.piece)
+}
+
+// Opens the workshop with the very frame of a piece that's had its verdict.
+pub fn House.try_again(edit self, piece: Size) {
+  claim identical(@game, old @game)
+  claim if (old @workshop) is none
+      and not old @is_holding()
+      and piece < @game.evening.finished.size {
+    @workshop is some(workshop)
+      and @game.evening.finished[piece].is_of(workshop.attempt.round)
+      and workshop.order == @game.evening.order
+      and workshop.attempt.piece == piece
+      and workshop.attempt.help == designs[piece].help
+      and workshop.attempt.turn.is_fresh()
+  }
+
+  if @is_holding() or @workshop is not none or piece >= @game.evening.finished.size { return }
+  @workshop = Workshop(@game.evening.order, piece)
+}
+
+pub fn House.choose(edit self, choice: Choice, drawn: Order) {
+  require if choice is :piece(piece) { piece < designs.size }
+  claim identical(@game, old @game)
+  claim if (old @workshop) is some(before) and not old @is_holding() {
+    @workshop is some(after)
+      and after.attempt.turn.is_fresh()
+      and (after.order != before.order) == (choice is :another | :piece(_))
+  }
+
+  if @is_holding() { return }
+  if edit @workshop is some(workshop) {
+    other = other_than([@game.evening.order, workshop.order], drawn)
+    workshop.choose(choice, other)
+  }
 }
 
 fn other_than(taken: [Order], drawn: Order) -> Order {

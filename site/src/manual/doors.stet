@@ -10,6 +10,10 @@ pub view PracticeButton() {
   </button>
 }
 
+pub view TryAgainButton(piece: Size, ...button) {
+  <button on.click={session.try_again(piece)} ...>"Try it again"</button>
+}
+
 pub view BackButton() {
   <button class="small" aria-disabled={session.is_holding} on.click={session.leave_workshop()}>
     <Icon name={icons.sofa}/>

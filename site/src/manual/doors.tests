@@ -1,6 +1,9 @@
 // Going into the workshop and back. In order 1, the decisive bars are 7, 6, 6, 5, 8, 8 and 8.
-import test_tabs { BrowserTab, css, wait }
-import /site/src/playing { hold_for, open_game, open_saved, text_of, wait_for_bar }
+import test_tabs { BrowserTab, css, in_row, wait }
+import /site/src/physics/point { Point }
+import /site/src/playing {
+  drawn_bars, hold_for, is_frame_of, open_game, open_saved, text_of, wait_for_bar,
+}
 
 with test_tabs
 
@@ -39,6 +42,12 @@ test "a paused evening waits through practice, and through a reload in the works
   expect place(tab) == paused
 
   tab.click("Practice")
+  tab.click("VINGLA")
+  for _ in 0..3 {
+    expect text_of(tab, "h2") == "VINGLA" and not is_frame_of(tab, 1, 0)
+    tab.click("Another")
+  }
+
   hold_for(tab, 4)
   tab.click("Back to the evening")
   expect place(tab) == paused
@@ -75,7 +84,11 @@ test "a verdict that's on its way when the workshop opens is there on coming bac
   wait(500ms)
   tab.click("Practice")
   wait(2s)
-  expect place(tab) == "VINGLA | 0 | Press and hold"
+  tab.click("FÖRLÅT")
+  tab.click("Every aid")
+  expect place(tab) == "FÖRLÅT | 0 | Press and hold" and not is_frame_of(tab, 1, 6)
+  expect text_of(tab, ".counts > :last-child > *") == "Wobbles left | 6"
+  expect tab.count(css(".piece.shaded")) == 1
 
   tab.focus("Back to the evening")
   tab.key_down("enter")
@@ -97,4 +110,46 @@ test "practice doesn't put a linked order in the place of the kept evening" {
   tab.click("Back to the evening")
   tab.visit("/")
   expect text_of(tab, ".receipt hgroup p, #total") == "Order no. 1 | 460 of 700"
+}
+
+test "a verdict's piece can be tried again and again, and the verdict stands" {
+  set_time_limit(120s)
+  tab = open_game(1)
+  hold_for(tab, 6)
+  tab.click("Try it again")
+  expect is_frame_of(tab, 1, 0) and tab.count(css(".piece.shaded")) == 1
+  expect text_of(tab, ".counts dt, .counts dd") == "Bars added | 0 | Wobbles left | 3"
+  hold_for(tab, 8)
+  expect place(tab) == "VINGLA | 1 bar late"
+  tab.click("Bar 3, doubled up")
+  expect text_of(tab, ".tag.lit") == "2"
+  tab.click("Same again")
+  hold_for(tab, 7)
+  expect place(tab) == "VINGLA | Right on time"
+  tab.click("Back to the evening")
+  expect place(tab) == "0 | VINGLA | Too soon | +0"
+}
+
+test "so can each line of the receipt, which stays as it was" {
+  set_time_limit(120s)
+  tab = open_saved(`{"order":1,"releases":[6,7,6,5,8,8,7],"place":"receipt"}`)
+  before = souvenirs(tab)
+  expect text_of(tab, "#total, #best") == "460 of 700 | Your best evening so far: 460"
+  tab.click(in_row("FÖRLÅT", "Try it again"))
+  expect text_of(tab, "#wobbles") == "?" and is_frame_of(tab, 1, 6)
+  hold_for(tab, 8)
+  expect place(tab) == "FÖRLÅT | Right on time"
+  tab.click("Back to the evening")
+  tab.click(in_row("ENVIS", "Try it again"))
+  expect is_frame_of(tab, 1, 2) and tab.attribute("Count only", "aria-pressed") == "true"
+  tab.click("Back to the evening")
+  expect souvenirs(tab) == before
+}
+
+// The receipt, the portraits, the challenge, and what's stored.
+fn souvenirs(tab: BrowserTab) -> (Text, List<(Point, Point)>, Text?, List<Text?>) {
+  tab.click("Copy a challenge for a friend")
+  portraits = List.filled_by(7, at => drawn_bars(tab, within: ".stage > g:nth-of-type({at + 1})"))
+  stored = tab.stored_keys(:local).map(key => tab.stored(:local, key))
+  (text_of(tab, ".receipt"), portraits.flat_map(bars => bars), tab.copied(), stored)
 }

@@ -2,6 +2,7 @@
 import icons { Icon }
 import /site/src/rules/assembly { Outcome, points }
 import /site/src/session
+import ./doors { TryAgainButton }
 import ./hold_button { HoldButton }
 import ./replay { Replay, ShadingKey }
 import ./tips { Tips }
@@ -14,10 +15,13 @@ pub view Leaflet() {
       if session.verdict is none {
         <HoldControls/>
       } else {
-        <button class="primary onward" autofocus on.click={session.move_on()}>
-          if session.evening.is_complete() { "Call it a night" } else { "Next piece" }
-          <Icon name={icons.arrow_right}/>
-        </button>
+        <div class="ways-on">
+          <TryAgainButton piece={session.piece} class="onward"/>
+          <button class="primary onward" autofocus on.click={session.move_on()}>
+            if session.evening.is_complete() { "Call it a night" } else { "Next piece" }
+            <Icon name={icons.arrow_right}/>
+          </button>
+        </div>
       }
     }
   </Sheet>

@@ -5,8 +5,9 @@ h2 { outline: none; font-size: 2.1rem; font-weight: 900; line-height: 1.1; }
 hgroup p { margin: 0; color: var(--muted-foreground); font-size: 1rem; }
 
 ol { margin: 0; padding: 0; border-top: 2px solid var(--ink); list-style: none; }
-li { display: grid; grid-template-columns: 6.5rem 1fr auto; margin: 0; padding: 0.55rem 0; border-bottom: 1px dashed #cfc6b8; font-size: 1rem; }
+li { display: grid; grid-template-columns: 5.4rem 1fr auto auto; align-items: center; gap: 0 0.7rem; margin: 0; padding: 0.55rem 0; border-bottom: 1px dashed #cfc6b8; font-size: 1rem; }
 .outcome { color: var(--tone); }
+.again { font-size: 0.85rem; }
 .amount { font-variant-numeric: tabular-nums; }
 
 p { margin: 0; }

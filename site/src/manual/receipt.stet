@@ -8,7 +8,7 @@ import /site/src/game/evening { Evening, perfect_score }
 import /site/src/keepsakes
 import /site/src/rules/assembly { points }
 import /site/src/session
-import ./doors { PracticeButton }
+import ./doors { PracticeButton, TryAgainButton }
 import ./words
 
 pub view Receipt(evening: Evening) {
@@ -26,9 +26,10 @@ pub view Receipt(evening: Evening) {
     <ol>
       for at, piece in evening.finished key at {
         <li class="tone-{words.tone(piece.outcome)}">
-          <strong lang="sv">{designs[at].name}</strong>
+          <strong id="line-{at}" lang="sv">{designs[at].name}</strong>
           <span class="outcome">{words.headline(piece.outcome)}</span>
           <span class="amount">{points(piece.outcome)}</span>
+          <TryAgainButton piece={at} class="link again" aria-describedby="line-{at}"/>
         </li>
       }
     </ol>

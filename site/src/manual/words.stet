@@ -16,6 +16,13 @@ pub table advice(help: Help) -> Str {
   :unaided    => "The cat has eaten this page. You'll have to see for yourself when nothing can move."
 }
 
+pub table aids(help: Help) -> Str {
+  :everything => "Every aid"
+  :wobble     => "No shading"
+  :count      => "Count only"
+  :unaided    => "No aids"
+}
+
 pub fn headline(outcome: Outcome) -> Text {
   match outcome {
     :folded => "Too soon"

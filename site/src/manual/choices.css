@@ -1,0 +1,5 @@
+.choices { display: grid; gap: 0.3rem; }
+.segmented { display: flex; flex-wrap: nowrap; width: 100%; background: #d8e5ee; }
+.segmented button { flex: auto; min-width: 0; min-height: 1.8rem; padding: 0 0.15rem; font-size: 0.85rem; }
+.pieces button { font-size: 0.72rem; font-weight: 700; }
+.segmented [aria-pressed="true"] { background: #27455c; color: white; }

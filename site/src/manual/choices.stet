@@ -1,0 +1,49 @@
+// What to practice on, and how. During a hold these are only marked as disabled, as Start over is.
+import /site/src/game/catalogue { designs }
+import /site/src/game/furniture { Help }
+import /site/src/game/workshop { Choice }
+import /site/src/session
+import ./words
+
+pub view Choices() {
+  <div class="choices">
+    <div class="segmented pieces" role="group" aria-label="Piece">
+      for at, design in designs key at {
+        <Option choice={:piece(at)} is_chosen={at == session.piece} lang="sv" title={design.kind}>
+          {design.name}
+        </Option>
+      }
+    </div>
+    <div class="segmented" role="group" aria-label="Aids">
+      for help in Help.all {
+        <Option choice={:help(help)} is_chosen={help == session.help}>{words.aids(help)}</Option>
+      }
+    </div>
+  </div>
+}
+
+// Pressing the one that's already chosen changes nothing.
+view Option(choice: Choice, is_chosen: Bool, children: view(), ...button) {
+  <button
+    aria-pressed={is_chosen}
+    aria-disabled={session.is_holding}
+    on.click={if not is_chosen { session.choose(choice) }}
+    ...
+  >
+    children()
+  </button>
+}
+
+pub view Restarts() {
+  live is_over = session.verdict is not none
+
+  <button
+    class.primary={@is_over}
+    autofocus={@is_over}
+    aria-disabled={session.is_holding}
+    on.click={session.choose(:same_again)}
+  >
+    "Same again"
+  </button>
+  <button aria-disabled={session.is_holding} on.click={session.choose(:another)}>"Another"</button>
+}
