@@ -2,6 +2,7 @@
 import widgets/dialog
 import widgets/toasts
 import ./manual/bench { Bench }
+import ./manual/calls { call_by_key }
 import ./manual/doors { BackButton, PracticeButton }
 import ./manual/hold_button { let_go_by_key, take_hold_by_key }
 import ./manual/leaflet { Leaflet }
@@ -38,9 +39,10 @@ view Page() {
   </main>
 }
 
-// An Enter that's still down from "Back to the evening" mustn't go on to press "Next piece".
 fn hear_key(event: KeyEvent) {
-  if event.key == " " { hear_space(event) }
+  if session.way == :bar_by_bar { call_by_key(event) } else if event.key == " " { hear_space(event) }
+
+  // An Enter that's still down from "Back to the evening" mustn't go on to press "Next piece".
   if event.key == "Enter" and event.repeat { event.prevent_default() }
 }
 

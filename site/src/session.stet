@@ -4,8 +4,9 @@ import ./game/catalogue { designs }
 import ./game/evening { Order, last_order }
 import ./game/game { Game }
 import ./game/house { House }
+import ./game/quiz { Call }
 import ./game/turn { Hand }
-import ./game/workshop { Choice }
+import ./game/workshop { Choice, Way }
 import ./keepsakes
 import ./rules/holders { holders_of }
 import ./sounds
@@ -23,23 +24,29 @@ pub live help = @house.attempt().help
 pub live round = @house.attempt().round
 pub live design = designs[@piece]
 pub live turn = @house.attempt().turn
-pub live added = @turn.added
+pub live added = @house.quiz()?.calls.size else @turn.added
 pub live phase = @turn.phase
 pub live is_holding = @house.is_holding()
-pub live replayed = @house.attempt().replayed
-pub live bars_shown = @house.attempt().bars_shown()
-pub live frame = @house.attempt().frame()
-pub live pose = @house.attempt().pose()
+pub live replayed = if @house.quiz() is some(quiz) { quiz.replayed } else { @house.attempt().replayed }
+pub live bars_shown = @house.quiz()?.bars_shown() else @house.attempt().bars_shown()
+pub live frame = @house.frame()
+pub live pose = @house.pose()
 pub live steps_fallen = @house.attempt().steps_fallen()
 pub live reaction = @house.attempt().reaction()
 pub live verdict = @house.attempt().verdict()
 
-// The bars that held the ends of the one that's picked, if it was redundant.
-pub live holders = if @replayed is some(number) {
-  holders_of(@round.assembly, number)
-} else {
-  none
-}
+// Once the round is over, there's nothing left to give away.
+pub live is_judged = @verdict is not none or @house.quiz()?.is_over() == true
+
+// Bar by bar, these are the calls so far, which were right, and the bar that's waiting for its own.
+pub live way = @house.workshop?.way() else Way.hold
+pub live calls = @house.quiz()?.calls else []
+pub live marks = @house.quiz()?.marks() else []
+pub live asked = if @house.quiz()?.is_asking == true { some(@added + 1) } else { none }
+
+// The bars that held the ends of the one that's picked or has just been called, if it was redundant.
+live explained = if @way == :bar_by_bar and @asked is none { some(@bars_shown) } else { @replayed }
+pub live holders = if @explained is some(number) { holders_of(@round.assembly, number) } else { none }
 
 task keep_time {
   var last_frame = await Window.next_frame()
@@ -119,6 +126,13 @@ pub fn practice() { @house.practice(random_order()) }
 pub fn try_again(piece: Size) { @house.try_again(piece) }
 
 pub fn choose(choice: Choice) { @house.choose(choice, random_order()) }
+
+pub fn call(called: Call) {
+  sounds.wake()
+  if @house.call(called) { sounds.knock() }
+}
+
+pub fn ask_next() { @house.ask_next() }
 
 pub fn leave_workshop() { @house.leave_workshop() }
 

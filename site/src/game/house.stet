@@ -1,11 +1,15 @@
 // The evening, and the workshop if it's open. The player is in one or the other, and whatever they
 // do goes to that one.
+import /site/src/physics/film { Pose }
+import /site/src/physics/lawful { is_at_rest, is_pose_of }
 import /site/src/rules/assembly { points }
+import /site/src/rules/frame { Frame }
 import ./attempt { Attempt }
 import ./bookmark { Bookmark }
 import ./catalogue { designs }
 import ./evening { Order, last_order }
 import ./game { Game }
+import ./quiz { Call, Quiz }
 import ./turn { Hand, Phase }
 import ./workshop { Choice, Workshop }
 
@@ -32,6 +36,21 @@ pub fn House.new(take game: Game) -> House { House { game } }
 // The piece that's in front of the player.
 pub fn House.attempt(self) -> read Attempt {
   if @workshop is some(workshop) { workshop.attempt } else { @game.attempt }
+}
+
+pub fn House.quiz(self) -> read Quiz? {
+  if @workshop is some(workshop) and workshop.quiz is some(quiz) { quiz } else { none }
+}
+
+pub fn House.frame(self) -> read Frame {
+  if @quiz() is some(quiz) { quiz.frame() } else { @attempt().frame() }
+}
+
+pub fn House.pose(self) -> Pose {
+  claim is_pose_of(@frame(), result)
+  claim if @frame().stands() { is_at_rest(@frame().joints, result) }
+
+  if @quiz() is some(quiz) { quiz.pose(@attempt().help.wobbles_in_hand) } else { @attempt().pose() }
 }
 
 pub fn House.is_holding(self) -> Bool { @attempt().turn.phase is :holding(_) }
@@ -63,6 +82,7 @@ pub fn House.try_again(edit self, piece: Size) {
       and workshop.order == @game.evening.order
       and workshop.attempt.piece == piece
       and workshop.attempt.help == designs[piece].help
+      and workshop.way() == :hold
       and workshop.attempt.turn.is_fresh()
   }
 
@@ -103,7 +123,7 @@ pub fn House.leave_workshop(edit self) {
 
 pub fn House.take_hold(edit self, take hand: Hand) {
   claim @attempt().turn.phase == match old @attempt().turn.phase {
-    :ready | :paused => Phase.holding(hand)
+    :ready | :paused if @quiz() is none => Phase.holding(hand)
     else => old @attempt().turn.phase
   }
 
@@ -150,6 +170,22 @@ pub fn House.replay(edit self, number: Size) {
   require number <= @attempt().round.assembly.braces.size
 
   if edit @workshop is some(workshop) { workshop.replay(number) } else { @game.replay(number) }
+}
+
+// Returns true if a bar went in. Each bar takes one call.
+pub fn House.call(edit self, call: Call) -> Bool {
+  claim result == ((old self).quiz() is some(before) and before.is_asking)
+  claim if (old self).quiz() is some(before) {
+    @quiz() is some(after)
+      and not after.is_asking
+      and after.calls == if result { before.calls + [call] } else { before.calls }
+  }
+
+  if edit @workshop is some(workshop) { workshop.call(call) } else { false }
+}
+
+pub fn House.ask_next(edit self) {
+  if edit @workshop is some(workshop) { workshop.ask_next() }
 }
 
 pub fn House.move_on(edit self) {

@@ -3,40 +3,57 @@ import ./attempt { Attempt }
 import ./catalogue { designs }
 import ./evening { Order }
 import ./furniture { Help }
+import ./quiz { Call, Quiz }
 import ./round { deal }
 import ./turn { Hand }
 
-pub type Choice = same_again | another | piece(Size) | help(Help)
+pub type Way = hold | bar_by_bar
 
-pub type Workshop { pub readonly order: Order, pub readonly attempt: Attempt }
+pub type Choice = same_again | another | piece(Size) | help(Help) | way(Way)
+
+// The attempt has the piece and the aids. Bar by bar, it's left waiting, and the quiz is played.
+pub type Workshop { pub readonly order: Order, pub readonly attempt: Attempt, pub readonly quiz: Quiz? = none }
   claim identical(@attempt.round, deal(@order, @attempt.piece))
-  claim every method except [choose] { @order == old @order and @attempt.piece == old @attempt.piece }
+  claim if @quiz is some(quiz) { identical(quiz.round, @attempt.round) and @attempt.turn.is_fresh() }
+  claim every method except [choose] {
+    @order == old @order and @attempt.piece == old @attempt.piece and @way() == old @way()
+  }
 
-// It begins with the piece's usual aids.
+  // There's no clock bar by bar, so only a call lands one.
+  claim every method except [choose, call] { @quiz?.calls == old @quiz?.calls }
+
+// It begins with the piece's usual aids, and Hold.
 pub fn Workshop.new(order: Order, piece: Size) -> Workshop {
   require piece < designs.size
-  claim result.order == order and result.attempt.piece == piece
+  claim result.order == order and result.attempt.piece == piece and result.way() == :hold
   claim result.attempt.help == designs[piece].help and result.attempt.turn.is_fresh()
 
   Workshop { order, attempt: Attempt(piece, designs[piece].help, deal(order, piece)) }
 }
 
+pub fn Workshop.way(self) -> Way { if @quiz is none { :hold } else { :bar_by_bar } }
+
 // Starts afresh. If the choice calls for a new frame, that comes from the order `other`.
 pub fn Workshop.choose(edit self, choice: Choice, other: Order) {
   require if choice is :piece(piece) { piece < designs.size }
-  claim @attempt.turn.is_fresh()
+  claim @attempt.turn.is_fresh() and if @quiz is some(quiz) { quiz.calls.is_empty() }
   claim @order == if choice is :another | :piece(_) { other } else { old @order }
   claim @attempt.piece == if choice is :piece(piece) { piece } else { old @attempt.piece }
   claim @attempt.help == if choice is :help(help) { help } else { old @attempt.help }
+  claim @way() == if choice is :way(way) { way } else { old @way() }
 
   piece = if choice is :piece(chosen) { chosen } else { @attempt.piece }
   help = if choice is :help(chosen) { chosen } else { @attempt.help }
+  way = if choice is :way(chosen) { chosen } else { @way() }
   is_new = choice is :another | :piece(_)
   if is_new { @order = other }
   @attempt = Attempt(piece, help, if is_new { deal(other, piece) } else { @attempt.round })
+  @quiz = if way == :bar_by_bar { Quiz(@attempt.round) } else { none }
 }
 
-pub fn Workshop.take_hold(edit self, take hand: Hand) { @attempt.take_hold(hand) }
+pub fn Workshop.take_hold(edit self, take hand: Hand) {
+  if @quiz is none { @attempt.take_hold(hand) }
+}
 
 pub fn Workshop.interrupt(edit self) { @attempt.interrupt() }
 
@@ -45,11 +62,21 @@ pub fn Workshop.let_go(edit self, hand: Hand) -> Bool { @attempt.let_go(hand) }
 
 // Returns true if a bar went in.
 pub fn Workshop.tick(edit self, elapsed: F64, is_slow: Bool) -> Bool {
+  if edit @quiz is some(quiz) { quiz.tick(elapsed) }
   @attempt.tick(elapsed, is_slow)
 }
 
 pub fn Workshop.replay(edit self, number: Size) {
   require number <= @attempt.round.assembly.braces.size
 
-  @attempt.replay(number)
+  if edit @quiz is some(quiz) { quiz.replay(number) } else { @attempt.replay(number) }
+}
+
+// Returns true if a bar went in.
+pub fn Workshop.call(edit self, call: Call) -> Bool {
+  if edit @quiz is some(quiz) { quiz.call(call) } else { false }
+}
+
+pub fn Workshop.ask_next(edit self) {
+  if edit @quiz is some(quiz) { quiz.ask_next() }
 }

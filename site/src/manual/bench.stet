@@ -1,15 +1,25 @@
 // The workshop's leaflet.
 import /site/src/session
+import ./calls { CallButtons, Calling, NextBarButton }
 import ./choices { Choices, Restarts }
 import ./leaflet { HoldControls, Holding, Sheet }
 
 pub view Bench() {
   <Choices/>
   <Sheet>
-    view body() { <Holding/> }
+    view body() {
+      if session.way == :bar_by_bar { <Calling/> } else { <Holding/> }
+    }
     view controls() {
-      if session.verdict is none { <HoldControls/> }
-      <div class="actions"><Restarts/></div>
+      if session.way == :bar_by_bar {
+        <CallButtons/>
+      } else if session.verdict is none {
+        <HoldControls/>
+      }
+      <div class="actions">
+        <Restarts/>
+        if session.way == :bar_by_bar and not session.is_judged { <NextBarButton/> }
+      </div>
     }
   </Sheet>
 }

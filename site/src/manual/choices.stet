@@ -1,7 +1,7 @@
 // What to practice on, and how. During a hold these are only marked as disabled, as Start over is.
 import /site/src/game/catalogue { designs }
 import /site/src/game/furniture { Help }
-import /site/src/game/workshop { Choice }
+import /site/src/game/workshop { Choice, Way }
 import /site/src/session
 import ./words
 
@@ -17,6 +17,11 @@ pub view Choices() {
     <div class="segmented" role="group" aria-label="Aids">
       for help in Help.all {
         <Option choice={:help(help)} is_chosen={help == session.help}>{words.aids(help)}</Option>
+      }
+    </div>
+    <div class="segmented" role="group" aria-label="Way to play">
+      for way in Way.all {
+        <Option choice={:way(way)} is_chosen={way == session.way}>{words.way_name(way)}</Option>
       }
     </div>
   </div>
@@ -35,11 +40,9 @@ view Option(choice: Choice, is_chosen: Bool, children: view(), ...button) {
 }
 
 pub view Restarts() {
-  live is_over = session.verdict is not none
-
   <button
-    class.primary={@is_over}
-    autofocus={@is_over}
+    class.primary={session.is_judged}
+    autofocus={session.verdict is not none}
     aria-disabled={session.is_holding}
     on.click={session.choose(:same_again)}
   >

@@ -39,7 +39,7 @@ test "a change of piece brings a fresh one, with its own beat, and keeps the aid
   tab.click("VINGLA")
   expect is_frame_of(tab, 1, 0)
   tab.click("SKÅL")
-  expect chosen(tab) == "SKÅL | Every aid" and not is_frame_of(tab, 1, 5)
+  expect chosen(tab) == "SKÅL | Every aid | Hold" and not is_frame_of(tab, 1, 5)
 
   // The wine rack's beat is 2.2 seconds, and the wardrobe's is 2.8.
   tab.click("Slower")
@@ -55,11 +55,11 @@ test "no choice works during a hold" {
   tab = try_the_wardrobe()
   tab.key_down("space")
   wait_for_bar(tab, 1)
-  for choice in ["Same again", "Another", "SURA", "No aids"] {
+  for choice in ["Same again", "Another", "SURA", "No aids", "Bar by bar"] {
     expect tab.is_disabled(choice)
     tab.fire_event(choice, "click")
   }
 
   expect text_of(tab, "#added, #hold") == "1 | Let go when it's rigid"
-  expect chosen(tab) == "VINGLA | Every aid" and is_frame_of(tab, 1, 0)
+  expect chosen(tab) == "VINGLA | Every aid | Hold" and is_frame_of(tab, 1, 0)
 }

@@ -107,6 +107,13 @@ test "practice doesn't put a linked order in the place of the kept evening" {
   tab.visit("/?order=2")
   tab.click("Practice")
   hold_for(tab, 2)
+  tab.click("Bar by bar")
+  while tab.is_visible("Next bar") {
+    tab.press("n")
+    tab.press("h")
+  }
+
+  expect tab.count(css(".tally")) == 1
   tab.click("Back to the evening")
   tab.visit("/")
   expect text_of(tab, ".receipt hgroup p, #total") == "Order no. 1 | 460 of 700"

@@ -56,6 +56,13 @@ pub view HoldControls() {
 }
 
 view Instructions() {
+  <Counts/>
+  <p class="advice">{words.advice(session.help)}</p>
+  if session.help.shades_firm_parts { <ShadingKey/> }
+  if not session.is_practicing { <Tips/> }
+}
+
+pub view Counts() {
   live at_start = session.round.assembly.stages[0].hinges.size
 
   <dl class="counts">
@@ -71,9 +78,6 @@ view Instructions() {
       }
     </div>
   </dl>
-  <p class="advice">{words.advice(session.help)}</p>
-  if session.help.shades_firm_parts { <ShadingKey/> }
-  if not session.is_practicing { <Tips/> }
 }
 
 view Hint() {

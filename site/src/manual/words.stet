@@ -3,6 +3,7 @@ import /site/src/game/ending { ending_for }
 import /site/src/game/evening { Evening, perfect_score }
 import /site/src/game/furniture { Help }
 import /site/src/game/round { Round }
+import /site/src/game/workshop { Way }
 import /site/src/rules/assembly { Outcome, Role }
 
 pub fn bars(count: Int) -> Text { count.with_noun("bar", "bars") }
@@ -21,6 +22,11 @@ pub table aids(help: Help) -> Str {
   :wobble     => "No shading"
   :count      => "Count only"
   :unaided    => "No aids"
+}
+
+pub table way_name(way: Way) -> Str {
+  :hold       => "Hold"
+  :bar_by_bar => "Bar by bar"
 }
 
 pub fn headline(outcome: Outcome) -> Text {
@@ -76,6 +82,25 @@ pub fn held_by(round: Round, holders: [Size], went_in: Bool) -> Text {
   }
 
   "Its ends {if went_in { "were already" } else { "would have been" }} held by {all}."
+}
+
+// It's in the words of the calls, and leaves it to the aids to tell how many wobbles are left.
+pub fn answer(number: Size, role: Role) -> Text {
+  match role {
+    :helped => "Bar {number} helps, but the frame can still move."
+    :doubled | :spare => "Bar {number} doubles up."
+    :decisive => "Bar {number} makes it rigid."
+  }
+}
+
+pub fn tally(marks: [Bool]) -> Text {
+  wrong = List.filled_by(marks.size, at => at + 1).filter(number => not marks[number - 1])
+  score = "{marks.size - wrong.size} of {marks.size} calls right."
+  match wrong.size {
+    0 => score
+    1 => "{score} Bar {listed(wrong)} was wrong."
+    else => "{score} Bars {listed(wrong)} were wrong."
+  }
 }
 
 fn listed(numbers: [Int]) -> Text {

@@ -80,6 +80,21 @@ pub view NextBar() {
   </g>
 }
 
+// Bar by bar, the next one waits in its place, dashed and with its ends ringed, until it's called.
+pub view AskedBar() {
+  number = session.asked else return
+  bar = session.round.assembly.braces[number - 1]
+  path = segment(session.pose[bar.from], session.pose[bar.to])
+
+  <g class="asked-bar">
+    <path class="outline" d={path}/>
+    <path class="dashes" d={path}/>
+    for joint in [bar.from, bar.to] {
+      <circle class="target" r="8" transform="translate({spot(session.pose[joint])})"/>
+    }
+  </g>
+}
+
 // The later the player was, the longer the sigh.
 live remark: Text? = match session.reaction {
   some(:folded) => "…"

@@ -2,7 +2,7 @@
 import /site/src/game/catalogue { designs }
 import /site/src/session
 import ./cat { Cat }
-import ./couple { NextBar, Partner, Remark, You }
+import ./couple { AskedBar, NextBar, Partner, Remark, You }
 import ./framing { room_bounds, widening_for }
 import ./piece { Piece }
 import ./room { Lamp, NightWindow, Photograph, Room }
@@ -15,13 +15,12 @@ pub view Stage() {
   live description =
     "A {session.design.kind} of {@frame.joints.size} joints and {@frame.bars.size} bars"
 
-  // Once the verdict is in, there's nothing left to give away.
-  live is_judged = session.verdict is not none
+  // A bar's role is told only after the verdict, or after its call.
   live roles = List.filled_by(
-    if @is_judged { session.bars_shown } else { 0 },
+    if session.is_judged or session.way == :bar_by_bar { session.bars_shown } else { 0 },
     at => session.round.assembly.role_of(at + 1),
   )
-  live is_shaded = if @is_judged {
+  live is_shaded = if session.is_judged {
     session.replayed is not none or session.verdict == :folded
   } else {
     session.help.shades_firm_parts
@@ -69,6 +68,7 @@ pub view Stage() {
       holders={session.holders}
     />
     <NextBar/>
+    <AskedBar/>
     if not @roles.is_empty() {
       <Tags frame={@frame} pose={session.pose} roles={@roles} holders={session.holders} bounds={@bounds}/>
     }
