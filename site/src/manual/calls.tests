@@ -23,14 +23,14 @@ test "each call is answered once, and the round ends with a tally and the replay
     ("Helps", "Right. Bar 2 helps, but the frame can still move.", "", 0),
     (
       "Helps",
-      "Wrong. Bar 3 doubles up. {held} 1 and 2, and 7 of the frame's own bars.",
+      "Wrong. Bar 3 doubles up. {held} 1 and 2, plus 7 of the frame's own bars.",
       "1 | 2",
       7,
     ),
     ("Helps", "Right. Bar 4 helps, but the frame can still move.", "", 0),
     (
       "Doubles up",
-      "Right. Bar 5 doubles up. {held} 2 and 4, and 6 of the frame's own bars.",
+      "Right. Bar 5 doubles up. {held} 2 and 4, plus 6 of the frame's own bars.",
       "2 | 4",
       6,
     ),

@@ -38,7 +38,7 @@ test "after a collapse, the bars that never went in can be replayed too" {
 
   tab.click("Bar 3, doubled up")
   expect text_of(tab, ".story")
-    == "Bar 3 doubled up on a firm part, leaving 1 wobble. Its ends were already held by brace 2 and 1 of the frame's own bars."
+    == "Bar 3 doubled up on a firm part, leaving 1 wobble. Its ends were already held by brace 2, plus 1 of the frame's own bars."
   expect drawn_bars(tab).size == 18 and drawn_bars(tab) != heap
   tab.click("Bar 7, decisive")
   expect text_of(tab, ".story") == "Bar 7 would have taken out the last wobble."
@@ -81,9 +81,9 @@ test "picking a redundant bar lights the bars that held it, and dims the others"
   hold_for(tab, 9)
   expect tab.count(css(".lit, .dim")) == 0
   for (label, shown, lit, holders) in [
-    ("Bar 3, doubled up", 18, "1, 17", "brace 2 and 1"),
-    ("Bar 5, doubled up", 20, "10, 11, 14, 15, 16", "brace 1 and 4"),
-    ("Bar 9, too many", 24, "1, 2, 3, 4, 5, 6, 17, 22", "braces 2 and 7, and 6"),
+    ("Bar 3, doubled up", 18, "1, 17", "brace 2, plus 1"),
+    ("Bar 5, doubled up", 20, "10, 11, 14, 15, 16", "brace 1, plus 4"),
+    ("Bar 9, too many", 24, "1, 2, 3, 4, 5, 6, 17, 22", "braces 2 and 7, plus 6"),
   ] {
     tab.click(label)
     expect lit_bars(tab).map(place => "{place}").join(", ") == lit
@@ -102,7 +102,7 @@ test "a bar that never went in is explained too, and never by a brace that doubl
   tab = open_saved(`{"order":3,"releases":[1,1,1,1,3],"place":"verdict"}`)
   tab.click("Bar 5, doubled up")
   expect text_of(tab, ".story")
-    == "Bar 5 would have doubled up on a firm part, leaving 2 wobbles. Its ends would have been held by braces 1, 3 and 4, and 10 of the frame's own bars."
+    == "Bar 5 would have doubled up on a firm part, leaving 2 wobbles. Its ends would have been held by braces 1, 3 and 4, plus 10 of the frame's own bars."
   expect tab.count(css(".outline.lit")) == 10 and tab.count(css(".brace.lit")) == 3
   expect text_of(tab, ".tag.lit") == "1 | 3 | 4" and text_of(tab, ".tag.dim") == "2"
   expect tab.count(css(".brace.dim.role-doubled")) == 1

@@ -77,8 +77,8 @@ pub fn held_by(round: Round, holders: [Size], went_in: Bool) -> Text {
   own = "{holders.size - numbers.size} of the frame's own bars"
   all = match numbers.size {
     0 => own
-    1 => "brace {listed(numbers)} and {own}"
-    else => "braces {listed(numbers)}, and {own}"
+    1 => "brace {listed(numbers)}, plus {own}"
+    else => "braces {listed(numbers)}, plus {own}"
   }
 
   "Its ends {if went_in { "were already" } else { "would have been" }} held by {all}."
