@@ -1,5 +1,5 @@
 // Going into the workshop and back. In order 1, the decisive bars are 7, 6, 6, 5, 8, 8 and 8.
-import test_tabs { BrowserTab, css, in_row, wait }
+import test_tabs { BrowserTab, css, in_row, open_tab, wait }
 import /site/src/physics/point { Point }
 import /site/src/playing {
   drawn_bars, hold_for, is_frame_of, open_game, open_saved, text_of, wait_for_bar,
@@ -159,4 +159,21 @@ fn souvenirs(tab: BrowserTab) -> (Text, List<(Point, Point)>, Text?, List<Text?>
   portraits = List.filled_by(7, at => drawn_bars(tab, within: ".stage > g:nth-of-type({at + 1})"))
   stored = tab.stored_keys(:local).map(key => tab.stored(:local, key))
   (text_of(tab, ".receipt"), portraits.flat_map(bars => bars), tab.copied(), stored)
+}
+
+test "practice in one tab leaves the kept evening to another that's playing at the same time" {
+  set_time_limit(120s)
+  playing = open_game(1)
+  practicing = open_tab("/")
+  practicing.set_frame_rate(10)
+  practicing.click("Practice")
+  playing.key_down("space")
+  practicing.key_down("space")
+  wait_for_bar(playing, 2)
+  playing.key_up("space")
+  wait_for_bar(practicing, 3)
+  practicing.key_up("space")
+  practicing.click("Back to the evening")
+  expect place(practicing) == "0 | VINGLA | 0 | Press and hold"
+  expect place(open_tab("/")) == "0 | VINGLA | Too soon | +0"
 }

@@ -1,4 +1,4 @@
-.leaflet { display: flex; flex: 1; flex-direction: column; gap: 0.9rem; }
+.leaflet { position: relative; display: flex; flex: 1; flex-direction: column; gap: 0.9rem; }
 
 h2 { font-size: 2.9rem; font-weight: 900; letter-spacing: 0.01em; line-height: 1.1; }
 hgroup p { margin: 0; color: var(--muted-foreground); font-size: 1rem; }
@@ -28,6 +28,9 @@ hgroup p { margin: 0; color: var(--muted-foreground); font-size: 1rem; }
   .leaflet { gap: 0.6rem; }
   hgroup { display: flex; flex-wrap: wrap; align-items: baseline; gap: 0 0.6rem; }
   h2 { font-size: 1.6rem; }
+
+  /* In the workshop, the piece's own button names it, and the replay needs the room. */
+  .is-practice hgroup { position: absolute; width: 1px; height: 1px; overflow: hidden; clip-path: inset(50%); }
   hgroup p, .advice { font-size: 0.9rem; }
   .advice { line-height: 1.35; }
   .body { gap: 0.6rem; }

@@ -29,7 +29,7 @@ pub view Leaflet() {
 
 // The workshop's leaflet has the same shape.
 pub view Sheet(body: view(), controls: view()) {
-  <section class="leaflet" aria-label="Instructions">
+  <section class="leaflet" class.is-practice={session.is_practicing} aria-label="Instructions">
     <hgroup>
       <h2 lang="sv">{session.design.name}</h2>
       <p>"“{session.design.meaning}” · {session.design.kind}"</p>

@@ -1,0 +1,72 @@
+// The workshop in a real browser, mostly on a phone, where it has to fit without scrolling.
+import test_tabs { BoundingBox, BrowserTab, css, open_blank_tab, wait }
+import /site/src/playing { encloses, open_game, text_of, wait_for_bar }
+
+with test_tabs
+
+// The controls stick to the foot of the screen, over whatever doesn't fit above them.
+fn expect_in_view(tab: BrowserTab, above_controls: Str) {
+  screen = BoundingBox { x: 0.0, y: 0.0, width: 390.0, height: 800.0 }
+  (frame, controls) = (tab.bounding_box(css(".piece")), tab.bounding_box(css(".controls")))
+  expect encloses(screen, frame) and not tab.overflows_horizontally(css("html"))
+  for button in tab.bounding_boxes(css(".controls button, .on-wall button")) {
+    expect encloses(screen, button) and not button.overlaps(frame)
+  }
+
+  expect tab.count(css(above_controls)) > 0
+  for part in tab.bounding_boxes(css(".choices button, {above_controls}")) {
+    expect encloses(screen, part) and not part.overlaps(controls)
+  }
+}
+
+// Order 1's wine rack has 8 bars up to the decisive one.
+fn try_on_a_phone() -> BrowserTab {
+  tab = open_blank_tab()
+  tab.add_touch_screen()
+  tab.resize(390, 800)
+  tab.store(:local, "evening", `{"order":1,"releases":[1,1,1,1,1,1],"place":"verdict"}`)
+  tab.visit("/")
+  tab.set_frame_rate(10)
+  tab.tap("Mute")
+  tab.tap("Try it again")
+  tab.tap("Every aid")
+  tab
+}
+
+test "a finger can hold a piece, with the frame, the buttons and the verdict in view" {
+  set_time_limit(120s)
+  tab = try_on_a_phone()
+  expect_in_view(tab, ".counts, .advice")
+  tab.finger_down(css("#hold"), 30.0, 30.0)
+  wait_for_bar(tab, 1)
+  tab.finger_up()
+  wait(1200ms)
+  tab.tap("Bar 3, doubled up")
+  expect_in_view(tab, ".verdict, .chip, .story")
+}
+
+test "a finger can call each bar, and the buttons never move from under it" {
+  set_time_limit(120s)
+  tab = try_on_a_phone()
+  tab.tap("Bar by bar")
+  buttons = tab.bounding_boxes(css(".calls button"))
+  for number in 1..=8 {
+    if number > 1 { tab.tap("Next bar") }
+    expect_in_view(tab, ".counts, .question")
+    tab.tap("Makes it rigid")
+    expect_in_view(tab, ".answer")
+    expect tab.bounding_boxes(css(".calls button")) == buttons
+  }
+
+  expect text_of(tab, ".tally") == "1 of 8 calls right. Bars 1, 2, 3, 4, 5, 6 and 7 were wrong."
+  tab.tap("Bar 3, doubled up")
+  expect_in_view(tab, ".tally, .chip, .story")
+}
+
+test "random presses in the workshop break nothing" {
+  set_time_limit(120s)
+  tab = open_game(1)
+  tab.click("Practice")
+  tab.click("Bar by bar")
+  tab.run_random_steps(30)
+}
