@@ -1,6 +1,7 @@
 // You Can Let Go Now: hold a wobbly frame while bars are added, and let go as soon as it's rigid.
 import widgets/dialog
 import widgets/toasts
+import ./keepsakes
 import ./manual/bench { Bench }
 import ./manual/calls { call_by_key }
 import ./manual/doors { BackButton, PracticeButton }
@@ -13,6 +14,11 @@ import ./manual/start_over { StartOver }
 import ./scene/epilogue { Epilogue }
 import ./scene/stage { Stage }
 import ./session
+
+// The evening is kept only as the page opens and by `keep`, which does nothing in the workshop.
+// The best score follows the evening alone.
+claim never uses keepsakes.keep_evening except [session.keep, session.opening_game]
+claim never uses keepsakes.note_score except [session.note_best_score]
 
 view Page() {
   <main
@@ -40,7 +46,11 @@ view Page() {
 }
 
 fn hear_key(event: KeyEvent) {
-  if session.way == :bar_by_bar { call_by_key(event) } else if event.key == " " { hear_space(event) }
+  if session.way == :bar_by_bar {
+    call_by_key(event)
+  } else if event.key == " " {
+    hear_space(event)
+  }
 
   // An Enter that's still down from "Back to the evening" mustn't go on to press "Next piece".
   if event.key == "Enter" and event.repeat { event.prevent_default() }

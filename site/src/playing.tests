@@ -90,7 +90,8 @@ pub fn encloses(outer: BoundingBox, inner: BoundingBox) -> Bool {
     and inner.y + inner.height <= outer.y + outer.height
 }
 
-// No two boxes are drilled alike, so the lengths of its own bars tell a frame, however it's swaying.
+// No two boxes are drilled alike, so the lengths of its own bars tell a frame, however it's
+// swaying.
 pub fn is_frame_of(tab: BrowserTab, order: Int, piece: Size) -> Bool {
   frame = deal(order, piece).assembly.stages[0]
   (rest, drawn) = (rest_pose(frame.joints), drawn_bars(tab))

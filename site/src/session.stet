@@ -27,7 +27,13 @@ pub live turn = @house.attempt().turn
 pub live added = @house.quiz()?.calls.size else @turn.added
 pub live phase = @turn.phase
 pub live is_holding = @house.is_holding()
-pub live replayed = if @house.quiz() is some(quiz) { quiz.replayed } else { @house.attempt().replayed }
+
+pub live replayed = if @house.quiz() is some(quiz) {
+  quiz.replayed
+} else {
+  @house.attempt().replayed
+}
+
 pub live bars_shown = @house.quiz()?.bars_shown() else @house.attempt().bars_shown()
 pub live frame = @house.frame()
 pub live pose = @house.pose()
@@ -44,9 +50,15 @@ pub live calls = @house.quiz()?.calls else []
 pub live marks = @house.quiz()?.marks() else []
 pub live asked = if @house.quiz()?.is_asking == true { some(@added + 1) } else { none }
 
-// The bars that held the ends of the one that's picked or has just been called, if it was redundant.
+// The bars that held the ends of the one that's picked or has just been called, if it was
+// redundant.
 live explained = if @way == :bar_by_bar and @asked is none { some(@bars_shown) } else { @replayed }
-pub live holders = if @explained is some(number) { holders_of(@round.assembly, number) } else { none }
+
+pub live holders = if @explained is some(number) {
+  holders_of(@round.assembly, number)
+} else {
+  none
+}
 
 task keep_time {
   var last_frame = await Window.next_frame()

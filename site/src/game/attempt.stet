@@ -39,10 +39,14 @@ pub type Attempt {
   claim if @replayed is some(number) { @is_judged and number <= @round.assembly.braces.size }
   claim @sway.is_of(@round.assembly.stages[@replayed else @turn.added])
 
-  claim every method { @piece == old @piece and @help == old @help and identical(@round, old @round) }
+  claim every method {
+    @piece == old @piece and @help == old @help and identical(@round, old @round)
+  }
 
   // Only time brings a verdict or adds a bar, and only the player lets go.
-  claim every method except [tick] { @turn.added == old @turn.added and @is_judged == old @is_judged }
+  claim every method except [tick] {
+    @turn.added == old @turn.added and @is_judged == old @is_judged
+  }
   claim every method except [let_go] { @is_let_go() == old @is_let_go() }
   claim every method except [replay] { @replayed == old @replayed }
 
@@ -69,7 +73,15 @@ pub fn Attempt.resumed(piece: Size, take round: Round, added: Size, is_let_go: B
   turn = Turn.resumed(round.assembly.braces.size, added, is_let_go)
   sway = Sway(round.assembly.stages[added])
   seconds_alone = if is_let_go { long_after } else { 0.0 }
-  Attempt { piece, help: designs[piece].help, round, turn, is_judged: is_let_go, sway, seconds_alone }
+  Attempt {
+    piece,
+    help: designs[piece].help,
+    round,
+    turn,
+    is_judged: is_let_go,
+    sway,
+    seconds_alone,
+  }
 }
 
 pub fn Attempt.bars_shown(self) -> Size { @replayed else @turn.added }

@@ -32,6 +32,7 @@ pub type Finished {
 pub spec fn Finished.is_of(self, round: Round) -> Bool {
   @added <= round.assembly.braces.size
     and @outcome == round.assembly.let_go(@added)
+    and (@outcome == :folded) == (@added < round.decisive)
     and identical(@frame, round.assembly.stages[@added])
     and if @added < round.decisive { identical(@pose, round.collapses[@added].ending()) }
 }

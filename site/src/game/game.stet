@@ -149,14 +149,23 @@ pub fn after_a_reload(before: Game) -> Game {
   back = Game.resume(before.bookmark())
   prove back is not none
   after = back else panic("a game's own bookmark could be played")
-  prove every at, piece in before.evening.finished {
-    if piece.outcome == :folded { piece.added < deal(before.evening.order, at).decisive }
+  spec count = before.evening.finished.size
+  prove count <= after.evening.finished.size
+  prove every at in 0..count {
+    after.evening.finished[at].added == before.evening.finished[at].added
   }
 
-  proof scores_alike(
-    before.evening.finished,
-    after.evening.finished[..before.evening.finished.size],
-  )
+  prove every at in 0..count {
+    after.evening.finished[at].outcome == before.evening.finished[at].outcome
+  }
+
+  prove every at in 0..count {
+    if before.evening.finished[at].outcome == :folded {
+      identical(after.evening.finished[at].pose, before.evening.finished[at].pose)
+    }
+  }
+
+  proof scores_alike(before.evening.finished, after.evening.finished[..count])
   after
 }
 

@@ -150,6 +150,7 @@ pub fn House.let_go(edit self, hand: Hand) -> Bool {
 pub fn House.tick(edit self, elapsed: F64, is_slow: Bool) -> Bool {
   claim @attempt().turn.phase == old @attempt().turn.phase
   claim @attempt().turn.added == old @attempt().turn.added + if result { 1 } else { 0 }
+  claim @attempt().is_judged == (old @attempt().is_judged or @attempt().seconds_alone >= 1.0)
 
   // While the workshop is open, all that time can bring the evening is a verdict that was due.
   claim if @workshop is not none {

@@ -12,9 +12,15 @@ pub type Way = hold | bar_by_bar
 pub type Choice = same_again | another | piece(Size) | help(Help) | way(Way)
 
 // The attempt has the piece and the aids. Bar by bar, it's left waiting, and the quiz is played.
-pub type Workshop { pub readonly order: Order, pub readonly attempt: Attempt, pub readonly quiz: Quiz? = none }
+pub type Workshop {
+  pub readonly order: Order,
+  pub readonly attempt: Attempt,
+  pub readonly quiz: Quiz? = none,
+}
   claim identical(@attempt.round, deal(@order, @attempt.piece))
-  claim if @quiz is some(quiz) { identical(quiz.round, @attempt.round) and @attempt.turn.is_fresh() }
+  claim if @quiz is some(quiz) {
+    identical(quiz.round, @attempt.round) and @attempt.turn.is_fresh()
+  }
   claim every method except [choose] {
     @order == old @order and @attempt.piece == old @attempt.piece and @way() == old @way()
   }
@@ -31,7 +37,9 @@ pub fn Workshop.new(order: Order, piece: Size) -> Workshop {
   Workshop { order, attempt: Attempt(piece, designs[piece].help, deal(order, piece)) }
 }
 
-pub fn Workshop.way(self) -> Way { if @quiz is none { :hold } else { :bar_by_bar } }
+pub fn Workshop.way(self) -> Way {
+  if @quiz is none { :hold } else { :bar_by_bar }
+}
 
 // Starts afresh. If the choice calls for a new frame, that comes from the order `other`.
 pub fn Workshop.choose(edit self, choice: Choice, other: Order) {

@@ -70,7 +70,13 @@ pub view Stage() {
     <NextBar/>
     <AskedBar/>
     if not @roles.is_empty() {
-      <Tags frame={@frame} pose={session.pose} roles={@roles} holders={session.holders} bounds={@bounds}/>
+      <Tags
+        frame={@frame}
+        pose={session.pose}
+        roles={@roles}
+        holders={session.holders}
+        bounds={@bounds}
+      />
     }
     if session.reaction != :folded { <Remark/> }
   </svg>
