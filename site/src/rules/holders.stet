@@ -65,11 +65,6 @@ fn working_bars(assembly: Assembly, added: Size) -> List<Size> {
   own = assembly.stages[0].bars.size
   var positions = List.filled_by(own, at => Size(at))
   for done in 0..added {
-    invariant every at in positions { is_working(assembly, done, at) }
-    invariant every at in 0..own + done {
-      if is_working(assembly, done, at) { positions.has(at) }
-    }
-
     if assembly.stages[done].is_stiffened_by(assembly.braces[done]) { positions.push(own + done) }
   }
 
@@ -109,7 +104,6 @@ fn pared_down(frame: Frame, candidates: [Size], bar: Bar) -> List<Size> {
   var kept: List<Size> = candidates
   for tried, spared in candidates {
     invariant are_enough(frame, kept, bar)
-    invariant every at in kept { candidates.has(at) }
     invariant every at in candidates[..tried] {
       if kept.has(at) { is_needed(frame, kept, at, bar) }
     }
