@@ -16,7 +16,7 @@ pub view Leaflet() {
         <HoldControls/>
       } else {
         <div class="ways-on">
-          <TryAgainButton piece={session.piece} class="onward"/>
+          <TryAgainButton piece={session.piece} class="again"/>
           <button class="primary onward" autofocus on.click={session.move_on()}>
             if session.evening.is_complete() { "Call it a night" } else { "Next piece" }
             <Icon name={icons.arrow_right}/>
