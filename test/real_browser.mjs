@@ -158,6 +158,17 @@ test("the longest evening comes back, and this says how long that takes", async 
   assert.equal(await textOf("#total"), "460 of 700");
 });
 
+test("the last of the most bars is explained, and this says how long that takes", async context => {
+  await openGame();
+  const evening = { order: 3, releases: [1, 1, 1, 1, 1, 16], place: "verdict" };
+  await tab.evaluate(`localStorage.setItem("evening", '${JSON.stringify(evening)}')`);
+  await visit(tab.origin, ".chip");
+  const start = Date.now();
+  await click(".chip:last-child");
+  assert.match(await textOf(".story"), /^Bar 16 went into .* held by braces /);
+  context.diagnostic(`${Date.now() - start} ms`);
+});
+
 test("the game plays in a browser that refuses all storage", async () => {
   const { identifier } = await tab.send("Page.addScriptToEvaluateOnNewDocument", {
     source: `
