@@ -4,7 +4,7 @@ import /site/src/physics/film { Pose }
 import /site/src/physics/lawful { is_at_rest, is_pose_of }
 import /site/src/rules/assembly { points }
 import /site/src/rules/frame { Frame }
-import ./attempt { Attempt }
+import ./attempt { Attempt, beats_in }
 import ./bookmark { Bookmark }
 import ./catalogue { designs }
 import ./evening { Order, last_order }
@@ -43,6 +43,16 @@ pub fn House.quiz(self) -> read Quiz? {
 }
 
 pub fn House.frame(self) -> read Frame {
+  spec assembly = @attempt().round.assembly
+  spec shown = if @quiz() is some(quiz) {
+    quiz.replayed else quiz.calls.size
+  } else {
+    @attempt().replayed else @attempt().turn.added
+  }
+
+  claim result.joints == assembly.stages[0].joints
+  claim result.bars == assembly.stages[0].bars + assembly.braces[..shown]
+
   if @quiz() is some(quiz) { quiz.frame() } else { @attempt().frame() }
 }
 
@@ -150,6 +160,14 @@ pub fn House.let_go(edit self, hand: Hand) -> Bool {
 pub fn House.tick(edit self, elapsed: F64, is_slow: Bool) -> Bool {
   claim @attempt().turn.phase == old @attempt().turn.phase
   claim @attempt().turn.added == old @attempt().turn.added + if result { 1 } else { 0 }
+  claim result
+    == (@is_holding()
+      and old @attempt().turn.added < @attempt().turn.bar_count
+      and old @attempt().turn.progress + beats_in(elapsed, @attempt().piece, is_slow) >= 1.0)
+  claim if @attempt().is_let_go() {
+    identical(@attempt().seconds_alone, old @attempt().seconds_alone + elapsed)
+  }
+
   claim @attempt().is_judged == (old @attempt().is_judged or @attempt().seconds_alone >= 1.0)
 
   // While the workshop is open, all that time can bring the evening is a verdict that was due.
