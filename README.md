@@ -45,7 +45,8 @@ its ends, and dims the rest but for the picked one. Other bars light nothing.
 - The lit bars come only from the frame's own and the earlier braces that took out a wobble. With the
   feet pinned, they're enough to make the picked bar redundant, and none can be spared.
 - The sentence names the lit braces by number, and counts the frame's own.
-- The bars' numbers are in type of at least 11 pixels, and none covers another, even on a heap.
+- The bars' numbers are in type of at least 11 pixels, and none covers another, even on a heap. One
+  that has no room on its bar is lifted, on a string.
 
 ### The workshop
 
@@ -130,8 +131,23 @@ whole numbers. As with any claim, this covers the calls that return.
 - A game's bookmark brings back the same order, piece and bars, and the same verdicts, heaps and
   score. A release stays a release and is scored once, and a hold comes back as a pause, or as
   waiting if no bar was in. A bookmark is refused just when it couldn't have been played.
-- The page asks to store its bookmark after each bar and each release, and only a complete evening
-  is offered as a best score.
+- The page asks to store its bookmark after each bar and each release of the evening, and only a
+  complete evening is offered as a best score.
+- A bar has holders, which are the bars to light, just when it was redundant. They're the frame's own
+  or earlier braces that took out a wobble, they're enough to make it redundant, and without any one
+  of them they aren't.
+- Nothing that's done in the workshop changes the evening. All that time brings it meanwhile is the
+  verdict on a piece that had been let go. The page asks to store no evening while the workshop is
+  open.
+- The workshop's frame is from another order than the evening's, or else it's a piece that has had its
+  verdict. Trying a piece again brings its very frame and bars, its usual aids, and Hold.
+- The workshop can't be opened, left or changed during a hold. Otherwise each choice starts afresh,
+  from a different order for Another or a piece, and from the same one for the rest.
+- Hold in the workshop follows the rules above for a hold, a pause, a fall and a verdict.
+- A call is marked right just when it's true of the frame's joints and bars. Each bar takes one call,
+  nothing else lands a bar, and the round is over just when the frame is rigid. The frame that the
+  aids are given leaves out the bar that's still to be called.
+- The places that are worked out for the bars' numbers are never nearer than the spacing asked for.
 
 **Checked each time, as it runs.** The physics uses floats and isn't proved. Instead, every pose of a
 collapse or a sway is checked before it's kept: the feet haven't moved, nothing is below the floor,
@@ -155,6 +171,13 @@ browser stores.
 - That the page shows what the rules decided: the bars, the counts, the verdict, the score and the
   receipt. Page tests read them back, and one rebuilds a frame from the drawing. Another measures a
   collapse of each of the seven pieces, and finds the same heap on the strip and in the portrait.
+- That the page lights the holders of the bar that was picked or called, and names them. That it shows
+  each call's mark, and adds the marks up.
+- That the numbers are in type of 11 pixels or more, in view and clear of each other, on six small
+  screens. They're enlarged only in a window under 1280 by 800, since a larger one doesn't need it.
+- That each button of the workshop makes its own choice, that practice leaves the best score alone,
+  and that at 390 by 800 the frame and the buttons show without scrolling. The keys under a replay, or
+  the end of a long one, may need a scroll.
 - That each picture is drawn with its edges, so that a wide heap shows whole on the screen. That the
   view widens without a jump, and stays still for a fall that fits.
 - That the bookmark is stored and read back, which evening an address opens, two tabs at once,
@@ -163,7 +186,7 @@ browser stores.
   both depend on that.
 - That the first lesson shows without scrolling, on 13 screens from 360 by 780 up. An upright screen
   under 760 pixels high, or a phone on its side, may still have to scroll to the captions.
-- Which aids each piece has, and that a frame that isn't rigid sways enough to see.
+- Which aids each piece has, what each level shows in either way of playing, and that a frame that isn't rigid sways enough to see.
 - How long a beat is, what Slower does to it, and that a collapse plays to its end at the right speed.
 - The points for being late, the ending that a score brings, and the best score.
 - That every firm part is found, that each redundant bar lies within one, that none bends in a
@@ -189,15 +212,17 @@ frame, so it can't be played with a screen reader alone.
 
 | In site/src | |
 |-|-|
-| rules/ | Rigidity, hinges, firm parts, lateness and points, with the lemmas in proofs/ |
+| rules/ | Rigidity, hinges, firm parts, the holders of a redundant bar, lateness and points, with the lemmas in proofs/ |
 | physics/ | Collapses and sways, and the films that check them |
-| game/ | The furniture, the partner's choice of bars, a round, a turn, an evening, the game in progress, and its bookmark |
-| session.stet | The var that holds the game, its clock, and when it's kept or brought back |
+| game/ | The furniture, the partner's choice of bars, a round, a turn, an attempt at a piece, an evening, the game in progress and its bookmark. Then the workshop and its quiz, and the house, which holds the game and the workshop |
+| session.stet | The var that holds the house, its clock, and when the evening is kept or brought back |
 | keepsakes.stet | What's stored in the browser |
-| scene/ | The room, in SVG, and how much of it each picture takes in |
+| scene/ | The room and the workshop, in SVG, the bars' numbers, and how much each picture takes in |
 | manual/ | The leaflet beside it, in HTML |
 
-It uses Stet's look, icons, toasts and dialog. It leaves out widgets/shortcuts, which runs a command on a key
-press and can't hear a key being held and let go. It also leaves out extra/data_table, since the
+It uses Stet's look, icons, toasts and dialog, and widgets/shortcuts for the calls' keys. Space doesn't
+go through that, since it can't hear a key being held and let go. The workshop's choices are the
+look's segmented buttons. It leaves out widgets/tabs and widgets/menus for them, since the arrow keys
+would restart the round at each tab, and a menu would hide the choices behind a second press. It also leaves out extra/data_table, since the
 receipt is a list of seven lines in a fixed order, with no headings and nothing to sort or select.
 And it leaves out extra/zoomable, which is for a person to zoom in, since this view widens by itself.
