@@ -70,6 +70,31 @@ to play.
   since practice isn't kept. A verdict that was on its way still comes meanwhile.
 - Practice never changes the evening, the kept evening or the best score. Slower and Mute are shared.
 
+### A link to one frame
+
+**Copy link,** in the workshop, works except during a hold, and leaves the round as it is. If the
+browser won't copy, the page shows the link. It's the page's address with just these four parts:
+
+    ?practice=3&piece=5&aids=1&way=hold
+
+| Part | | If it's missing or unreadable |
+|-|-|-|
+| `practice` | The order that the frame comes from, 1 to 99999 | Without it, this is no link. Otherwise it's damaged |
+| `piece` | Its place in an evening, 1 to 7 | The link is damaged |
+| `aids` | From 1, Every aid, to 4, No aids | The piece's usual aids |
+| `way` | `hold`, or `bars` for Bar by bar | Hold |
+
+- The link opens the workshop with the very frame that it was copied from, with the same bars in the
+  same order, and those aids and that way. It starts afresh, with no calls and no result.
+- Behind it is the evening that the address would open without those parts. They leave the address
+  at once, so a reload goes to that evening, as Back to the evening does.
+- A damaged link opens the evening instead, and says so once.
+- **So does a link to a frame that this evening has yet to let go,** since the workshop never shows
+  one. The page says which piece to finish, and the link works after that. That can happen between
+  friends who are playing the same order. An evening that's drawn at random is never the link's order.
+- Copying or opening a link never loses or changes a kept evening, and never changes the best score.
+  If the evening behind it was finished but not yet counted, it counts when you go back to it.
+
 ### Coming back
 
 A reload, or a later visit in the same browser, brings back the order number, the finished pieces
