@@ -169,6 +169,32 @@ test("the last of the most bars is explained, and this says how long that takes"
   context.diagnostic(`${Date.now() - start} ms`);
 });
 
+const press = label =>
+  tab.evaluate(`[...document.querySelectorAll("button")].find(it => it.textContent.startsWith("${label}")).click()`);
+
+test("a browser that won't copy shows the link, all of it within a phone's screen", async context => {
+  await tab.send("Emulation.setDeviceMetricsOverride", { width: 390, height: 800, deviceScaleFactor: 1, mobile: true });
+  context.after(() => tab.send("Emulation.clearDeviceMetricsOverride"));
+  await openGame();
+  const evening = { order: 1, releases: [7, 6], place: "verdict" };
+  await tab.evaluate(`localStorage.setItem("evening", '${JSON.stringify(evening)}')`);
+  await visit(`${tab.origin}/?order=1&from=chat#top`, ".verdict");
+  await tab.evaluate(`navigator.clipboard.writeText = () => Promise.reject(new DOMException("", "NotAllowedError"))`);
+  for (const label of ["Try it again", "No aids", "Bar by bar", "Helps", "Copy link"]) {
+    await press(label);
+    await textOf("h2");
+  }
+
+  await tab.until(`!!document.querySelector("[data-kind=error]")`);
+  const link = (await textOf("[data-kind=error]")).match(/The link is ([!-~]+)/)[1];
+  assert.equal(link, `${tab.origin}/?practice=1&piece=2&aids=4&way=bars`);
+  assert.match(await textOf(".answer"), /^Right. Bar 1 helps/);
+  assert.ok(await tab.evaluate(`{
+    const toast = document.querySelector("[data-kind=error]");
+    toast.getBoundingClientRect().right <= 390 && toast.scrollWidth <= toast.clientWidth;
+  }`));
+});
+
 test("the game plays in a browser that refuses all storage", async () => {
   const { identifier } = await tab.send("Page.addScriptToEvaluateOnNewDocument", {
     source: `

@@ -17,6 +17,7 @@ var house = House(opening_game())
 pub live evening = @house.game.evening
 pub live is_over = @house.game.is_over
 pub live is_practicing = @house.workshop is not none
+pub live link = @house.link()
 
 // These are about the piece in front of the player, in the evening or in the workshop.
 pub live piece = @house.attempt().piece

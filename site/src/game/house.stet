@@ -9,6 +9,7 @@ import ./bookmark { Bookmark }
 import ./catalogue { designs }
 import ./evening { Order, last_order }
 import ./game { Game }
+import ./link { Link }
 import ./quiz { Call, Quiz }
 import ./turn { Hand, Phase }
 import ./workshop { Choice, Workshop }
@@ -70,6 +71,11 @@ pub fn House.bookmark(self) -> Bookmark? {
   claim result == if @workshop is none { some(@game.bookmark()) } else { none }
 
   if @workshop is none { @game.bookmark() } else { none }
+}
+
+// A link to the workshop's frame, which can be had at any time but during a hold.
+pub fn House.link(self) -> Link? {
+  if @workshop is some(workshop) and not @is_holding() { workshop.link() } else { none }
 }
 
 // Opens the workshop with the evening's kind of piece. `drawn` is a random order.

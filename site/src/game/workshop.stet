@@ -3,6 +3,7 @@ import ./attempt { Attempt }
 import ./catalogue { designs }
 import ./evening { Order }
 import ./furniture { Help }
+import ./link { Link }
 import ./quiz { Call, Quiz }
 import ./round { deal }
 import ./turn { Hand }
@@ -39,6 +40,10 @@ pub fn Workshop.new(order: Order, piece: Size) -> Workshop {
 
 pub fn Workshop.way(self) -> Way {
   if @quiz is none { :hold } else { :bar_by_bar }
+}
+
+pub fn Workshop.link(self) -> Link {
+  Link { order: @order, piece: @attempt.piece, help: @attempt.help, way: @way() }
 }
 
 // Starts afresh. If the choice calls for a new frame, that comes from the order `other`.

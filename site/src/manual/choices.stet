@@ -3,6 +3,7 @@ import /site/src/game/catalogue { designs }
 import /site/src/game/furniture { Help }
 import /site/src/game/workshop { Choice, Way }
 import /site/src/session
+import ./sharing { CopyLinkButton }
 import ./words
 
 pub view Choices() {
@@ -19,10 +20,13 @@ pub view Choices() {
         <Option choice={:help(help)} is_chosen={help == session.help}>{words.aids(help)}</Option>
       }
     </div>
-    <div class="segmented" role="group" aria-label="Way to play">
-      for way in Way.all {
-        <Option choice={:way(way)} is_chosen={way == session.way}>{words.way_name(way)}</Option>
-      }
+    <div class="last-row">
+      <div class="segmented" role="group" aria-label="Way to play">
+        for way in Way.all {
+          <Option choice={:way(way)} is_chosen={way == session.way}>{words.way_name(way)}</Option>
+        }
+      </div>
+      <CopyLinkButton/>
     </div>
   </div>
 }

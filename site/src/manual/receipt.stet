@@ -1,7 +1,5 @@
 // The evening's receipt, with a way to share it and to play again.
-import browser
 import icons { Icon }
-import widgets/toasts
 import /site/src/game/catalogue { designs }
 import /site/src/game/ending { ending_for }
 import /site/src/game/evening { Evening, perfect_score }
@@ -9,6 +7,7 @@ import /site/src/keepsakes
 import /site/src/rules/assembly { points }
 import /site/src/session
 import ./doors { PracticeButton, TryAgainButton }
+import ./sharing { copy_or_show, link_to }
 import ./words
 
 pub view Receipt(evening: Evening) {
@@ -48,10 +47,6 @@ pub view Receipt(evening: Evening) {
 action share(evening: Evening) {
   skip if running
 
-  link = "{window.location.origin}{window.location.pathname}?order={evening.order}"
-  if await Clipboard.write("{words.boast(evening)}\n{link}") {
-    toasts.show("Copied. The link brings the same furniture.", kind: :success)
-  } else {
-    toasts.show("This browser wouldn't copy it. The link is {link}", kind: :error, duration: 0s)
-  }
+  link = link_to("order={evening.order}")
+  await copy_or_show("{words.boast(evening)}\n{link}", link, "the same furniture")
 }
