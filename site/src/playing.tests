@@ -13,10 +13,10 @@ pub fn open_game(order: Int, has_sound: Bool = false) -> BrowserTab {
 }
 
 // Comes back to an evening, which is quicker than playing up to it.
-pub fn open_saved(evening: Str) -> BrowserTab {
-  tab = open_blank_tab()
+pub fn open_saved(evening: Str, address: Str = "/", browser: Str = "tab") -> BrowserTab {
+  tab = open_blank_tab(browser: browser)
   tab.store(:local, "evening", evening)
-  tab.visit("/")
+  tab.visit(address)
   tab.set_frame_rate(10)
   tab.click("Mute")
   tab

@@ -1,9 +1,12 @@
 // The game in progress, and the clock that moves it. Its rules are in game/house.stet.
+import browser
 import router
+import widgets/toasts
 import ./game/catalogue { designs }
 import ./game/evening { Order, last_order }
 import ./game/game { Game }
-import ./game/house { House }
+import ./game/house { House, other_than }
+import ./game/link { Link }
 import ./game/quiz { Call }
 import ./game/turn { Hand }
 import ./game/workshop { Choice, Way }
@@ -11,7 +14,7 @@ import ./keepsakes
 import ./rules/holders { holders_of }
 import ./sounds
 
-var house = House(opening_game())
+var house = opening_house()
 
 // The game changes at every frame, so views read these, and are drawn only when their part does.
 pub live evening = @house.game.evening
@@ -156,7 +159,13 @@ pub fn start_again() {
   keep()
 }
 
-fn opening_game() -> Game {
+fn opening_house() -> House {
+  linked = link_in_address() else return House(opening_game(random_order()))
+  House.from_link(opening_game(other_than([linked.order], random_order())), linked)
+}
+
+// `drawn` is the order to open if neither the address nor a kept evening has one.
+fn opening_game(drawn: Order) -> Game {
   linked = order_in_address()
   kept = keepsakes.kept_evening()
   if kept is some(bookmark) and (linked is none or linked == bookmark.order) {
@@ -166,10 +175,24 @@ fn opening_game() -> Game {
   if linked is some(order) { return Game(order) }
 
   // There's no evening to lose, and the address doesn't have this one's number.
-  fresh = Game(random_order())
+  fresh = Game(drawn)
   keepsakes.keep_evening(fresh.bookmark())
   fresh
 }
+
+// A link to a frame is used once. It leaves the address, so that a reload goes to the evening.
+task use_up_link {
+  if router.query("practice") is none { return }
+  if not @is_practicing { toasts.show(why_not_opened(), kind: :warning, duration: 10s) }
+  if order_in_address() is some(order) { router.replace("?order={order}") } else { router.replace("?") }
+}
+
+fn why_not_opened() -> Text {
+  linked = link_in_address() else return "That link was damaged, so here's the evening instead."
+  "That link's frame is still to come in this evening. Open it again once you've let go of {designs[linked.piece].name}."
+}
+
+fn link_in_address() -> Link? { Link.from_query(try window.location.search.strip_prefix("?")) }
 
 fn order_in_address() -> Order? { Order.of(try router.query("order")?.to_int()) }
 

@@ -34,6 +34,12 @@ pub type House { pub readonly game: Game, pub readonly workshop: Workshop? = non
 
 pub fn House.new(take game: Game) -> House { House { game } }
 
+// A link opens the workshop in front of this game, unless that would give one of its frames away.
+pub fn House.from_link(take game: Game, link: Link) -> House {
+  is_to_come = link.order == game.evening.order and link.piece >= game.evening.finished.size
+  House { game, workshop: if is_to_come { none } else { Workshop.from_link(link) } }
+}
+
 // The piece that's in front of the player.
 pub fn House.attempt(self) -> read Attempt {
   if @workshop is some(workshop) { workshop.attempt } else { @game.attempt }
@@ -122,7 +128,7 @@ pub fn House.choose(edit self, choice: Choice, drawn: Order) {
   }
 }
 
-fn other_than(taken: [Order], drawn: Order) -> Order {
+pub fn other_than(taken: [Order], drawn: Order) -> Order {
   claim not taken.has(result)
 
   var order = drawn

@@ -38,6 +38,12 @@ pub fn Workshop.new(order: Order, piece: Size) -> Workshop {
   Workshop { order, attempt: Attempt(piece, designs[piece].help, deal(order, piece)) }
 }
 
+pub fn Workshop.from_link(link: Link) -> Workshop {
+  attempt = Attempt(link.piece, link.help, deal(link.order, link.piece))
+  quiz = if link.way == :bar_by_bar { some(Quiz(attempt.round)) } else { none }
+  Workshop { order: link.order, attempt, quiz }
+}
+
 pub fn Workshop.way(self) -> Way {
   if @quiz is none { :hold } else { :bar_by_bar }
 }

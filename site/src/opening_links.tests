@@ -1,0 +1,187 @@
+// Opening a link to one frame.
+import json
+import test_tabs { BrowserTab, css, open_tab, wait }
+import ./playing { drawn_bars, hold_for, is_frame_of, open_game, open_saved, text_of, wait_for_bar }
+
+with test_tabs
+
+// Order 2's wardrobe was let go on time, and its clock was left with 3 bars in.
+const order_2 = `{"order":2,"releases":[6],"place":{"in_hand":3}}`
+const in_order_2 = "100 | TYSTNAD | 3 | Hold to carry on"
+
+// The score, the piece, and either the count of bars and the button, or the verdict.
+fn place(tab: BrowserTab) -> Text { text_of(tab, "#score, h2, #added, .verdict h3, #hold") }
+
+fn chosen(tab: BrowserTab) -> Text { text_of(tab, `.choices [aria-pressed="true"]`) }
+
+fn notices(tab: BrowserTab) -> Text { text_of(tab, ".toasts [data-kind]").replace(" ×", "") }
+
+fn best_score(tab: BrowserTab) -> Int {
+  json.parse(tab.stored(:local, "keepsakes") else "").at("best_score").int()
+}
+
+test "a link opens its frame in front of the kept evening, which stays as it was" {
+  set_time_limit(120s)
+  tab = open_saved(order_2, address: "/?practice=1&piece=2&aids=4&way=bars")
+  expect chosen(tab) == "TYSTNAD | No aids | Bar by bar" and is_frame_of(tab, 1, 1)
+  expect text_of(tab, "#wobbles, .said") == "? | What will bar 1, the dashed one, do?"
+  expect notices(tab) == ""
+  for at, call in ["Helps", "Helps", "Doubles up", "Helps", "Doubles up", "Makes it rigid"] {
+    if at > 0 { tab.click("Next bar") }
+    tab.click(call)
+  }
+
+  expect text_of(tab, ".tally") == "6 of 6 calls right."
+  tab.click("Back to the evening")
+  expect place(tab) == in_order_2 and is_frame_of(tab, 2, 1)
+  tab.reload()
+  expect place(tab) == in_order_2 and tab.stored(:local, "evening") == order_2
+}
+
+test "with nothing kept, a link's hold gives nothing away, and a reload goes to a fresh evening" {
+  set_time_limit(120s)
+  tab = open_tab("/?practice=3&piece=5&aids=1&way=hold")
+  tab.set_frame_rate(10)
+  tab.click("Mute")
+  expect place(tab) == "SURA | 0 | Press and hold" and tab.count(css(".piece.shaded")) == 1
+  expect text_of(tab, ".counts > :last-child > *") == "Wobbles left | 5"
+  tab.key_down("space")
+  wait_for_bar(tab, 7)
+  (numbers, colors) = (css(".stage .tag"), css(".piece .brace:not(.role-untold)"))
+  expect tab.is_disabled("Copy link") and tab.count(numbers) == 0 and tab.count(colors) == 0
+  tab.key_up("space")
+  wait(1200ms)
+  expect place(tab) == "SURA | Right on time" and tab.count(numbers) == 7 and tab.count(colors) == 7
+  tab.reload()
+  expect place(tab) == "0 | VINGLA | 0 | Press and hold" and best_score(tab) == 0
+}
+
+test "a link without readable aids or a way has the piece's usual aids, and Hold" {
+  set_time_limit(120s)
+  (query, choices, wobbles, bars, verdict) = each(
+    ("practice=1&piece=7&aids=9", "FÖRLÅT | No aids | Hold", "?", 9, "1 bar late"),
+    ("practice=99999&piece=6&way=hold", "SKÅL | Count only | Hold", "7", 12, "Right on time"),
+  )
+  tab = open_saved(order_2, address: "/?{query}")
+  expect chosen(tab) == choices
+  expect text_of(tab, ".counts > :last-child > *") == "Wobbles at the start | {wobbles}"
+  hold_for(tab, bars)
+  expect text_of(tab, ".verdict h3") == verdict
+  tab.reload()
+  expect place(tab) == in_order_2 and tab.stored(:local, "evening") == order_2
+}
+
+test "the keys work as soon as a link has opened" {
+  tab = open_saved(order_2)
+  tab.visit("/?practice=1&piece=2&way=bars")
+  tab.press("h")
+  expect text_of(tab, ".answer strong") == "Right."
+  tab.visit("/?practice=1&piece=2")
+  tab.key_down("space")
+  expect text_of(tab, "#hold") == "Let go when it's rigid"
+}
+
+test "a damaged link opens the evening, and says so once" {
+  query = each(
+    "practice=1&piece=8",
+    "practice=1&piece=0",
+    "practice=1",
+    "practice=100000&piece=1",
+    "practice=abc&piece=1",
+    "practice",
+    "practice=%E0%A4%A&piece=1",
+  )
+  tab = open_saved(order_2, address: "/?{query}")
+  expect place(tab) == in_order_2
+  expect notices(tab) == "That link was damaged, so here's the evening instead."
+  tab.reload()
+  expect place(tab) == in_order_2 and notices(tab) == ""
+}
+
+test "the other parts alone are no link" {
+  tab = open_saved(order_2, address: "/?piece=3&aids=1&way=bars")
+  expect place(tab) == in_order_2 and notices(tab) == ""
+}
+
+// Copies the link, and returns it without its site.
+fn copy_link(tab: BrowserTab) -> Text {
+  tab.click("Copy link")
+  (_, query) = (tab.copied() else "").cut('?')
+  "/?{query else ""}"
+}
+
+test "a link from Another brings a friend the same joints and the same braces" {
+  set_time_limit(120s)
+  tab = open_game(1)
+  for step in ["Practice", "ENVIS", "Another", "Count only"] { tab.click(step) }
+  link = copy_link(tab)
+  friend = open_saved(order_2, address: link, browser: "friend")
+  expect chosen(friend) == "ENVIS | Count only | Hold"
+
+  // With these aids a frame keeps still in the hand, so the two drawings can be compared.
+  tab.key_down("space")
+  friend.key_down("space")
+  for bar in 1..=8 {
+    wait_for_bar(tab, bar)
+    wait_for_bar(friend, bar)
+    wait(1s)
+    expect drawn_bars(friend) == drawn_bars(tab) and friend.count(css(".piece .brace")) == bar
+  }
+
+  tab.key_up("space")
+  friend.key_up("space")
+  expect copy_link(friend) == link
+  tab.click("Another")
+  expect copy_link(tab).cut('&').0 != link.cut('&').0
+}
+
+test "an order in the address is the evening behind the link, and the kept one stays" {
+  tab = open_saved(
+    order_2,
+    address: each("/?order=5&practice=1&piece=3", "/?practice=2&piece=3&order=5"),
+  )
+  expect text_of(tab, "h2") == "ENVIS" and tab.address() == "/?order=5"
+  tab.click("Back to the evening")
+  expect place(tab) == "0 | VINGLA | 0 | Press and hold" and is_frame_of(tab, 5, 0)
+  tab.reload()
+  expect is_frame_of(tab, 5, 0) and tab.stored(:local, "evening") == order_2
+}
+
+test "a link to a frame that the evening has yet to let go waits until it has" {
+  set_time_limit(120s)
+  tab = open_saved(order_2)
+  for (piece, name) in [(7, "FÖRLÅT"), (2, "TYSTNAD")] {
+    tab.visit("/?practice=2&piece={piece}&aids=1")
+    expect place(tab) == in_order_2 and tab.stored(:local, "evening") == order_2
+    expect notices(tab)
+      == "That link's frame is still to come in this evening. Open it again once you've let go of {name}."
+  }
+
+  hold_for(tab, 4)
+  tab.visit("/?practice=2&piece=2&aids=1")
+  expect chosen(tab) == "TYSTNAD | Every aid | Hold" and is_frame_of(tab, 2, 1)
+  expect notices(tab) == ""
+}
+
+test "a link that's played in one tab leaves the kept evening to another that's playing" {
+  set_time_limit(120s)
+  playing = open_saved(order_2)
+  playing.key_down("space")
+  linked = open_tab("/?practice=1&piece=1")
+  linked.set_frame_rate(10)
+  linked.key_down("space")
+  wait_for_bar(playing, 4)
+  playing.key_up("space")
+  wait_for_bar(linked, 3)
+  linked.key_up("space")
+  linked.click("Back to the evening")
+  expect place(linked) == in_order_2
+  expect place(open_tab("/")) == "100 | TYSTNAD | Too soon"
+}
+
+// In a test, the first order that's drawn at random is always 93104.
+test "a link works even if its order is the one that's drawn for a fresh evening" {
+  tab = open_tab("/?practice=93104&piece=3")
+  expect chosen(tab) == "ENVIS | Count only | Hold" and is_frame_of(tab, 93_104, 2)
+  expect json.parse(tab.stored(:local, "evening") else "").at("order").int() == 93_105
+}
