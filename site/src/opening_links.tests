@@ -185,3 +185,29 @@ test "a link works even if its order is the one that's drawn for a fresh evening
   expect chosen(tab) == "ENVIS | Count only | Hold" and is_frame_of(tab, 93_104, 2)
   expect json.parse(tab.stored(:local, "evening") else "").at("order").int() == 93_105
 }
+
+// The tab was closed in the second between the last release and its verdict.
+test "a finished evening behind a link counts toward the best score only on going back to it" {
+  set_time_limit(120s)
+  uncounted = `{"order":1,"releases":[6,7,6,5,8,8,7],"place":"verdict"}`
+  tab = open_saved(uncounted, address: "/?practice=1&piece=4")
+  hold_for(tab, 5)
+  tab.click("Copy link")
+  expect place(tab) == "NÄHÄ | Right on time" and best_score(tab) == 0
+  if each(true, false) { tab.click("Back to the evening") } else { tab.reload() }
+  expect text_of(tab, "#score") == "460" and best_score(tab) == 460
+}
+
+test "but a last verdict that comes during Practice counts at once" {
+  set_time_limit(120s)
+  last_bar_in = `{"order":1,"releases":[7,6,6,5,8,8],"place":{"in_hand":8}}`
+  tab = open_saved(last_bar_in, address: "/?practice=2&piece=1")
+  tab.click("Back to the evening")
+  tab.key_down("space")
+  wait(1s)
+  tab.key_up("space")
+  tab.click("Practice")
+  expect best_score(tab) == 0
+  wait(2s)
+  expect tab.is_visible("Workshop") and best_score(tab) == 700
+}

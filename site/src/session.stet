@@ -91,8 +91,10 @@ fn keep() {
   if @house.bookmark() is some(bookmark) { keepsakes.keep_evening(bookmark) }
 }
 
-// An evening may be complete as the page opens, if a reload came before its last verdict.
+// An evening may be complete as the page opens, if a reload came before its last verdict. Behind
+// a link it has to wait, since opening one never changes the best score.
 task note_best_score {
+  run while not @house.is_linked
   restart on @evening.is_complete()
 
   if @evening.is_complete() { keepsakes.note_score(@evening) }

@@ -14,7 +14,12 @@ import ./quiz { Call, Quiz }
 import ./turn { Hand, Phase }
 import ./workshop { Choice, Workshop }
 
-pub type House { pub readonly game: Game, pub readonly workshop: Workshop? = none }
+// `is_linked` says that a link opened the workshop, and the player has yet to go to the evening.
+pub type House {
+  pub readonly game: Game,
+  pub readonly workshop: Workshop? = none,
+  pub readonly is_linked: Bool = false,
+}
   // Nobody has hold of the evening's piece meanwhile, so no bar can go into it.
   claim @workshop is none or @game.attempt.turn.phase is not :holding(_)
   // The workshop never has a frame that the evening has yet to let go.
@@ -37,7 +42,8 @@ pub fn House.new(take game: Game) -> House { House { game } }
 // A link opens the workshop in front of this game, unless that would give one of its frames away.
 pub fn House.from_link(take game: Game, link: Link) -> House {
   is_to_come = link.order == game.evening.order and link.piece >= game.evening.finished.size
-  House { game, workshop: if is_to_come { none } else { Workshop.from_link(link) } }
+  if is_to_come { return House { game } }
+  House { game, workshop: Workshop.from_link(link), is_linked: true }
 }
 
 // The piece that's in front of the player.
@@ -140,7 +146,9 @@ pub fn House.leave_workshop(edit self) {
   claim identical(@game, old @game)
   claim if not old @is_holding() { @workshop is none }
 
-  if not @is_holding() { @workshop = none }
+  if @is_holding() { return }
+  @workshop = none
+  @is_linked = false
 }
 
 pub fn House.take_hold(edit self, take hand: Hand) {
