@@ -43,6 +43,14 @@
 .on-wall { grid-area: stage; display: flex; align-items: center; align-self: start; gap: 0.4rem; margin: 0.4rem; }
 .on-wall button { background: var(--paper); color: var(--ink); }
 
+/* In a narrow room they do without their icons, so that they end short of the lamp. */
+.by-lamp { container-type: inline-size; }
+
+@container (max-width: 30rem) {
+  .by-lamp button { padding-inline: 0.5rem; }
+  .by-lamp svg { display: none; }
+}
+
 .workshop { --paper: #eef5fa; }
 .sign { margin-right: auto; padding: 0.2rem 0.7rem; border-radius: 0.3rem; background: #27455c; color: white; letter-spacing: 0.08em; text-transform: uppercase; }
 
@@ -62,6 +70,9 @@
   .game { grid-template: "masthead" auto "stage" min(85vw, 44dvh) "paper" minmax(0, 1fr) / minmax(0, 1fr); }
   .masthead { padding: 0.4rem 1rem; }
   .paper { gap: 0.6rem; padding: 0.5rem max(1rem, 50vw - 16rem) 0; }
+
+  /* Any lower, and a toast would cover the way back to the evening. */
+  .workshop .toasts { --toasts-inset: -0.45rem auto auto 1rem; }
 }
 
 /* The room leaves the height that the first lesson needs, unless the frame would be too small to read. */

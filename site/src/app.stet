@@ -38,7 +38,7 @@ view Page() {
     } else {
       <Stage/>
       <div class="paper"><Progress/><Leaflet/></div>
-      <div class="on-wall"><StartOver/><PracticeButton/></div>
+      <div class="on-wall by-lamp"><StartOver/><PracticeButton/></div>
     }
     <dialog.ConfirmDialog/>
     <toasts.ToastList/>

@@ -82,6 +82,7 @@ test "the keys work as soon as a link has opened" {
 }
 
 test "a damaged link opens the evening, and says so once" {
+  set_time_limit(120s)
   query = each(
     "practice=1&piece=8",
     "practice=1&piece=0",

@@ -1,6 +1,7 @@
 // The workshop in a real browser, mostly on a phone, where it has to fit without scrolling.
 import test_tabs { BoundingBox, BrowserTab, css, open_blank_tab, wait }
 import /site/src/playing { encloses, open_game, text_of, wait_for_bar }
+import ./tips { expect_whole_lesson }
 
 with test_tabs
 
@@ -61,6 +62,57 @@ test "a finger can call each bar, and the buttons never move from under it" {
   expect text_of(tab, ".tally") == "1 of 8 calls right. Bars 1, 2, 3, 4, 5, 6 and 7 were wrong."
   tab.tap("Bar 3, doubled up")
   expect_in_view(tab, ".tally, .chip, .story")
+}
+
+fn open_on_a_phone(link: Str) -> BrowserTab {
+  tab = open_blank_tab()
+  tab.add_touch_screen()
+  tab.resize(390, 800)
+  tab.visit(link)
+  tab.set_frame_rate(10)
+  tab.tap("Mute")
+  tab
+}
+
+// Copy link is among the choices, so `expect_in_view` covers it.
+fn copy_and_go_back(tab: BrowserTab) {
+  tab.tap(css(".choices button", text: "Copy link"))
+  wait(1s)
+  toast = tab.bounding_box(css(".toasts [data-kind=success]"))
+  for part in tab.bounding_boxes(css(".piece, .paper button, .on-wall button")) {
+    expect not toast.overlaps(part)
+  }
+
+  tab.tap("Back to the evening")
+  expect_whole_lesson(tab, 390, 800)
+}
+
+test "a link to Bar by bar fits a phone from start to end, and so does the evening behind it" {
+  set_time_limit(120s)
+  tab = open_on_a_phone("/?practice=1&piece=2&aids=4&way=bars")
+  for at, call in ["Helps", "Helps", "Doubles up", "Helps", "Doubles up", "Makes it rigid"] {
+    if at > 0 { tab.tap("Next bar") }
+    expect_in_view(tab, ".counts, .question")
+    tab.tap(call)
+    expect_in_view(tab, ".answer")
+  }
+
+  expect_in_view(tab, ".tally, .chip")
+  copy_and_go_back(tab)
+}
+
+test "so does a link to Hold" {
+  set_time_limit(120s)
+  tab = open_on_a_phone("/?practice=3&piece=5&aids=1&way=hold")
+  expect_in_view(tab, ".counts, .advice")
+  tab.finger_down(css("#hold"), 30.0, 30.0)
+  wait_for_bar(tab, 7)
+  expect_in_view(tab, ".counts, .advice")
+  tab.finger_up()
+  wait(1200ms)
+  expect text_of(tab, ".verdict h3") == "Right on time"
+  expect_in_view(tab, ".verdict, .chip")
+  copy_and_go_back(tab)
 }
 
 test "random presses in the workshop break nothing" {

@@ -5,4 +5,4 @@
 .segmented [aria-pressed="true"] { background: #27455c; color: white; }
 
 .last-row { display: grid; grid-template-columns: 1fr auto; gap: 0.5rem; }
-.last-row > :global(button) { height: auto; font-size: 0.85rem; }
+.last-row > :global(button) { height: auto; min-height: 0; font-size: 0.85rem; }

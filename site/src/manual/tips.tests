@@ -1,15 +1,19 @@
-// That the first lesson can be read without scrolling.
+// That the first lesson can be read without scrolling, in a room whose lamp shows whole.
 import test_tabs { BoundingBox, BrowserTab, css }
 import /site/src/playing { encloses, open_game, text_of }
 
 with test_tabs
 
-fn expect_whole_lesson(tab: BrowserTab, width: Int, height: Int) {
+pub fn expect_whole_lesson(tab: BrowserTab, width: Int, height: Int) {
   tab.resize(width, height)
   screen = BoundingBox { x: 0.0, y: 0.0, width: F64(width), height: F64(height) }
   (room, controls) = (tab.bounding_box(css(".stage")), tab.bounding_box(css(".controls")))
   expect encloses(screen, room) and encloses(room, tab.bounding_box(css(".piece")))
   expect encloses(screen, tab.bounding_box(css("#hold")))
+  for lamp in tab.bounding_boxes(css(".shade, .bulb")) {
+    expect encloses(room, lamp)
+    for button in tab.bounding_boxes(css("button")) { expect not button.overlaps(lamp) }
+  }
 
   // The controls stick to the foot of the screen, over whatever doesn't fit above them.
   expect text_of(tab, ".tips li").ends_with("An empty panel can be held by its neighbors.")
