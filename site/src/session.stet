@@ -168,6 +168,11 @@ fn opening_house() -> House {
 
 // `drawn` is the order to open if neither the address nor a kept evening has one.
 fn opening_game(drawn: Order) -> Game {
+  // Opening the page, by a link or not, never replaces an evening that could be brought back.
+  claim before keepsakes.keep_evening(_) {
+    keepsakes.kept_evening returned none or Game.resume returned none
+  }
+
   linked = order_in_address()
   kept = keepsakes.kept_evening()
   if kept is some(bookmark) and (linked is none or linked == bookmark.order) {
@@ -186,7 +191,11 @@ fn opening_game(drawn: Order) -> Game {
 task use_up_link {
   if router.query("practice") is none { return }
   if not @is_practicing { toasts.show(why_not_opened(), kind: :warning, duration: 10s) }
-  if order_in_address() is some(order) { router.replace("?order={order}") } else { router.replace("?") }
+  if order_in_address() is some(order) {
+    router.replace("?order={order}")
+  } else {
+    router.replace("?")
+  }
 }
 
 fn why_not_opened() -> Text {
@@ -194,7 +203,9 @@ fn why_not_opened() -> Text {
   "That link's frame is still to come in this evening. Open it again once you've let go of {designs[linked.piece].name}."
 }
 
-fn link_in_address() -> Link? { Link.from_query(try window.location.search.strip_prefix("?")) }
+fn link_in_address() -> Link? {
+  Link.from_query(try window.location.search.strip_prefix("?"))
+}
 
 fn order_in_address() -> Order? { Order.of(try router.query("order")?.to_int()) }
 

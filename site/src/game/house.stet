@@ -27,6 +27,9 @@ pub type House {
     workshop.order != @game.evening.order or workshop.attempt.piece < @game.evening.finished.size
   }
 
+  claim if @is_linked { @workshop is not none }
+  claim every method except [leave_workshop] { @is_linked == old @is_linked }
+
   // Nothing that's done in the workshop changes the evening. `tick` says what time does.
   claim every method except [tick] {
     if (old @workshop) is not none { identical(@game, old @game) }
@@ -41,6 +44,12 @@ pub fn House.new(take game: Game) -> House { House { game } }
 
 // A link opens the workshop in front of this game, unless that would give one of its frames away.
 pub fn House.from_link(take game: Game, link: Link) -> House {
+  require game.attempt.turn.phase is not :holding(_)
+  claim identical(result.game, game) and result.is_linked == (result.workshop is not none)
+  claim if link.order != game.evening.order or link.piece < game.evening.finished.size {
+    result.link() == link
+  }
+
   is_to_come = link.order == game.evening.order and link.piece >= game.evening.finished.size
   if is_to_come { return House { game } }
   House { game, workshop: Workshop.from_link(link), is_linked: true }
@@ -87,7 +96,26 @@ pub fn House.bookmark(self) -> Bookmark? {
 
 // A link to the workshop's frame, which can be had at any time but during a hold.
 pub fn House.link(self) -> Link? {
+  claim (result is not none) == (@workshop is not none and not @is_holding())
+
   if @workshop is some(workshop) and not @is_holding() { workshop.link() } else { none }
+}
+
+// Whatever the sender has played, and whichever evening the friend has, a link never brings them
+// another frame, other bars, or any of the sender's play.
+pub fn as_a_friend_opens_it(sender: House, take evening: Game) -> House {
+  require sender.link() is not none and evening.attempt.turn.phase is not :holding(_)
+  claim if result.workshop is some(theirs) {
+    sender.workshop is some(ours)
+      and identical(theirs.attempt.round, ours.attempt.round)
+      and theirs.attempt.help == ours.attempt.help
+      and theirs.way() == ours.way()
+      and theirs.attempt.turn.is_fresh()
+      and if theirs.quiz is some(quiz) { quiz.calls.is_empty() }
+  }
+
+  query = sender.link()?.query() else panic("the sender has a link")
+  House.from_link(evening, Link.from_query(query) else panic("a link reads back"))
 }
 
 // Opens the workshop with the evening's kind of piece. `drawn` is a random order.

@@ -10,6 +10,8 @@ import ./workshop { Way }
 pub data Link { order: Order, piece: Size, help: Help, way: Way } where piece < designs.size
 
 pub fn Link.query(self) -> Text {
+  claim Link.from_query(result) == self
+
   url.build_query([
     Param { name: "practice", value: "{@order}" },
     Param { name: "piece", value: "{@piece + 1}" },
@@ -20,6 +22,10 @@ pub fn Link.query(self) -> Text {
 
 // It's none unless the query names a frame. The aids and the way can be left out.
 pub fn Link.from_query(query: Str) -> Link? {
+  claim (result is not none)
+    == (url.find_param(query, "practice")?.to_int() is some(1..=99_999)
+      and url.find_param(query, "piece")?.to_int() is some(1..=7))
+
   order = try Order.of(try url.find_param(query, "practice")?.to_int())
   piece = try position_in(query, "piece", designs.size)
   help = position_in(query, "aids", Help.all.size).map(at => Help.all[at]) else designs[piece].help
