@@ -158,6 +158,18 @@ test("the longest evening comes back, and this says how long that takes", async 
   assert.equal(await textOf("#total"), "460 of 700");
 });
 
+test("a long link opens in front of the longest evening, and this says how long that takes", async context => {
+  await openGame();
+  const evening = { order: 1, releases: [6, 7, 6, 5, 8, 8, 7], place: "receipt" };
+  await tab.evaluate(`localStorage.setItem("evening", '${JSON.stringify(evening)}')`);
+  await visit(`${tab.origin}/?${"a=b&".repeat(1500)}practice=99999&piece=6&way=bars`, ".question");
+  context.diagnostic(`${await tab.evaluate("Math.round(performance.now())")} ms`);
+  assert.equal(await textOf("h2"), "SKÅL");
+  await tab.until(`location.search === ""`);
+  await click(".on-wall button");
+  assert.equal(await textOf("#total"), "460 of 700");
+});
+
 test("the last of the most bars is explained, and this says how long that takes", async context => {
   await openGame();
   const evening = { order: 3, releases: [1, 1, 1, 1, 1, 16], place: "verdict" };
