@@ -86,12 +86,12 @@ browser won't copy, the page shows the link. It's the page's address with just t
 
 - The link opens the workshop with the very frame that it was copied from, with the same bars in the
   same order, and those aids and that way. It starts afresh, with no calls and no result.
-- Behind it is the evening that the address would open without those parts. They leave the address
-  at once, so a reload goes to that evening, as Back to the evening does.
+- Behind it is the evening that the address would open without those parts. The address then keeps
+  just its `order`, if it had one, so a reload goes to that evening, as Back to the evening does.
 - A damaged link opens the evening instead, and says so once.
 - **So does a link to a frame that this evening has yet to let go,** since the workshop never shows
   one. The page says which piece to finish, and the link works after that. That can happen between
-  friends who are playing the same order. An evening that's drawn at random is never the link's order.
+  friends who are playing the same order. If there's no evening yet, the fresh one is of another order.
 - Copying or opening a link never loses or changes a kept evening, and never changes the best score.
   If the evening behind it was finished but not yet counted, it counts when you go back to it.
 
@@ -172,6 +172,12 @@ whole numbers. As with any claim, this covers the calls that return.
 - A call is marked right just when it's true of the frame's joints and bars. Each bar takes one call,
   nothing else lands a bar, and the round is over just when the frame is rigid. The frame that the
   aids are given leaves out the bar that's still to be called.
+- There's a link to copy just when the workshop is open and nobody has hold. Written out and read back,
+  it brings the very same joints and bars in the same order, with the same aids and way, and none of
+  the sender's play. It's refused only for a frame that the evening behind it has yet to let go.
+- A link names a frame just when its `practice` and `piece` are numbers in their ranges.
+- A link leaves the evening that it's opened in front of as it is. As the page opens, by a link or
+  not, it stores an evening only if none is kept or the kept one can't be brought back.
 - The places that are worked out for the bars' numbers are never nearer than the spacing asked for.
 
 **Checked each time, as it runs.** The physics uses floats and isn't proved. Instead, every pose of a
@@ -203,6 +209,9 @@ browser stores.
 - That each button of the workshop makes its own choice, that practice leaves the best score alone,
   and that at 390 by 800 the frame and the buttons show without scrolling. The keys under a replay, or
   the end of a long one, may need a scroll.
+- That Copy link copies that link and changes nothing, and that the page reads a link from its address
+  and then drops it. The fallbacks for `aids` and `way`, what's said of a damaged or refused link, and
+  that a link leaves the best score alone. At 390 by 800, Copy link shows without scrolling.
 - That each picture is drawn with its edges, so that a wide heap shows whole on the screen. That the
   view widens without a jump, and stays still for a fall that fits.
 - That the bookmark is stored and read back, which evening an address opens, two tabs at once,
@@ -210,7 +219,8 @@ browser stores.
 - That five orders bring the furniture, bars and falls that they always have. Links and bookmarks
   both depend on that.
 - That the first lesson shows without scrolling, on 13 screens from 360 by 780 up. An upright screen
-  under 760 pixels high, or a phone on its side, may still have to scroll to the captions.
+  under 760 pixels high, or a phone on its side, may still have to scroll to the captions. On those
+  13, no button covers the lamp. In a narrow room, Start over and Practice drop their icons for that.
 - Which aids each piece has, what each level shows in either way of playing, and that a frame that isn't rigid sways enough to see.
 - How long a beat is, what Slower does to it, and that a collapse plays to its end at the right speed.
 - The points for being late, the ending that a score brings, and the best score.
@@ -222,7 +232,7 @@ browser stores.
   that began before a verdict doesn't skip it.
 - In [test/real_browser.mjs](test/real_browser.mjs), what a page test has no step for: losing just
   the focus, two mouse buttons at once, keys that share or change a name, Mute, and a browser that
-  refuses all storage.
+  refuses all storage or won't copy.
 
 [slow/every_order.stet](slow/every_order.stet) deals all seven pieces of all 99,999 orders. In every
 one, dealing ended, each frame that wasn't rigid swayed enough to see, and up to the decisive bar, a
@@ -239,8 +249,8 @@ frame, so it can't be played with a screen reader alone.
 |-|-|
 | rules/ | Rigidity, hinges, firm parts, the holders of a redundant bar, lateness and points, with the lemmas in proofs/ |
 | physics/ | Collapses and sways, and the films that check them |
-| game/ | The furniture, the partner's choice of bars, a round, a turn, an attempt at a piece, an evening, the game in progress and its bookmark. Then the workshop and its quiz, and the house, which holds the game and the workshop |
-| session.stet | The var that holds the house, its clock, and when the evening is kept or brought back |
+| game/ | The furniture, the partner's choice of bars, a round, a turn, an attempt at a piece, an evening, the game in progress and its bookmark. Then the workshop, its quiz and a link to its frame, and the house, which holds the game and the workshop |
+| session.stet | The var that holds the house, its clock, what an address opens, and when the evening is kept or brought back |
 | keepsakes.stet | What's stored in the browser |
 | scene/ | The room and the workshop, in SVG, the bars' numbers, and how much each picture takes in |
 | manual/ | The leaflet beside it, in HTML |
