@@ -125,60 +125,83 @@ bar's length. Engineers call that first-order rigidity, and
 [rigidity.stet](site/src/rules/rigidity.stet) states it in a few lines.
 
 **Proved,** for any joints and bars, and whatever the player does. Rigidity is worked out in exact
-whole numbers. As with any claim, this covers the calls that return.
+whole numbers.
+
+The proofs are about the game's rules, and mostly stop short of the page around them. That the page
+passes each press to the rules, draws their answers, and stores and reads back the evening is only
+tested. The proofs also assume that each calculation ends, and that every visit deals the same
+furniture for an order number. Another version of the page could deal differently.
+
+*Standing and scoring*
 
 - A frame is judged to stand if it's rigid, and to fold if it isn't.
 - A redundant brace, which stops no motion that the frame allowed, never helps: it leaves the wobbles
   as they were. Any other brace takes away exactly one.
 - Lateness is the exact number of bars that were added after the frame became rigid.
-- The replay's labels are right by that definition: helped, doubled up (redundant), decisive, or one
-  too many.
 - Every round starts out wobbly, has a decisive bar, and has more bars after it.
 - Only the decisive bar earns full marks, waiting longer never earns more, and a collapse earns
   least.
-- A press takes hold unless something else has it, or the piece has been let go. Bars go in only
-  during a hold, one at a time, each when its beat is over.
-- The key or finger that took hold ends the turn by letting go, unless that was a quick click.
-  Nothing else ends a turn, and nothing changes it afterward.
-- An interruption pauses the hold, and is never a release. The window's losing the focus is one, and
-  so is hiding the tab. That part trusts Stet's model of a page, which is experimental, and it's only
-  tested that the page keeps listening for them.
-- After a pause, the next bar takes a whole beat again, so the player can still let go before it.
-- Each piece is the one that its order number deals. It's scored once, a second after the release,
-  for the bars that were in then, and its points go into the score. Nothing can be replayed or
-  skipped before that.
-- In the hand, in a fall and in a replay, the frame that the game gives the page is either at rest
-  or in a pose that its own bars allow. A rigid frame is always at rest.
-- A falling frame takes its poses from its own collapse, and the end of that collapse is the heap
-  that's kept for the strip and the portrait.
-- The edges that are worked out for the room, a portrait or a silhouette take in every joint of the
-  pose that they're given, with enough to spare for what's drawn around it.
-- A game's bookmark brings back the same order, piece and bars, and the same verdicts, heaps and
-  score. A release stays a release and is scored once, and a hold comes back as a pause, or as
-  waiting if no bar was in. A bookmark is refused just when it couldn't have been played.
-- The page asks to store its bookmark after each bar and each release of the evening, and only a
-  complete evening is offered as a best score.
-- A bar has holders, which are the bars to light, just when it was redundant. They're the frame's own
-  or earlier braces that took out a wobble, they're enough to make it redundant, and without any one
-  of them they aren't.
-- Nothing that's done in the workshop changes the evening. All that time brings it meanwhile is the
-  verdict on a piece that had been let go. The page asks to store no evening while the workshop is
-  open.
-- The workshop's frame is from another order than the evening's, or else it's a piece that has had its
-  verdict. Trying a piece again brings its very frame and bars, its usual aids, and Hold.
-- The workshop can't be opened, left or changed during a hold. Otherwise each choice starts afresh,
-  from a different order for Another or a piece, and from the same one for the rest.
-- Hold in the workshop follows the rules above for a hold, a pause, a fall and a verdict.
-- A call is marked right just when it's true of the frame's joints and bars. Each bar takes one call,
-  nothing else lands a bar, and the round is over just when the frame is rigid. The frame that the
-  aids are given leaves out the bar that's still to be called.
-- There's a link to copy just when the workshop is open and nobody has hold. Written out and read back,
-  it brings the very same joints and bars in the same order, with the same aids and way, and none of
-  the sender's play. It's refused only for a frame that the evening behind it has yet to let go.
+- Each piece of an evening is the one that its order number deals. It's scored once, a second after
+  the release, for the bars that were in then. It can't be replayed or skipped before that.
+
+*Holding,* in the evening or the workshop
+
+- A press takes hold, unless another key or finger has hold or the piece has been let go.
+- Bars go in only during a hold, one at a time. Each waits out its *beat*, the time that the partner
+  takes over a bar.
+- Only the key or finger that took hold can let go, and a quick click doesn't count. Once you've let
+  go, nothing changes the result.
+- Leaving the window or hiding the tab pauses the hold, and never counts as letting go. This trusts
+  Stet's experimental model of a page, and it's only tested that the page keeps listening.
+- A pause starts the next bar's beat over. That you still have the whole beat when you take hold
+  again is only tested.
+
+*Falls and pictures*
+
+- A frame is always at rest, or in a *pose* (a position of its joints) that its own bars allow. A
+  rigid frame is always at rest.
+- A piece that's let go too soon has a fall of its own, and the heap that's kept for the strip and
+  the portrait is the end of that fall. That the page plays the fall is only tested in the evening,
+  and neither proved nor tested in the workshop.
+- The edges that are worked out for the room, a portrait or a silhouette take in every joint, with
+  room to spare.
+
+*The replay*
+
+- Each bar's label is right: helped, doubled up (redundant), decisive, or one too many.
+- There are bars to light just when the picked one was redundant. They're the frame's own, or earlier
+  braces that took out a wobble. Together they make it redundant, and none can be spared.
+- The bars' numbers are kept a set distance apart. That it's far enough to read them is only tested.
+
+*The workshop*
+
+- Nothing that you do there changes the evening, though a verdict that was on its way still comes.
+  The page asks to store no evening while you're there.
+- Its frame is from another order than the evening's, or else it's a piece that has had its verdict.
+- Try it again brings that very frame and its bars, with its usual aids and Hold.
+- It can't be opened, left or changed during a hold. At other times each choice starts the round
+  afresh. Another, or a choice of piece, takes a different order, and the other choices keep the
+  order. That you get the piece, aids or way that you chose is only tested.
+- Bar by bar, a call is marked right just when it's true of the frame. Each bar lands by one call,
+  and the round ends just when the frame is rigid. The aids leave out the bar that's still to be called.
+
+*Links*
+
+- There's a link to copy just when the workshop is open and nobody has hold.
+- A copied link brings the same joints, the same bars in the same order, the same aids and way, and
+  none of the sender's play. It's refused only if the evening behind it has yet to let go of that frame.
 - A link names a frame just when its `practice` and `piece` are numbers in their ranges.
-- A link leaves the evening that it's opened in front of as it is. As the page opens, by a link or
-  not, it stores an evening only if none is kept or the kept one can't be brought back.
-- The places that are worked out for the bars' numbers are never nearer than the spacing asked for.
+- Opening the workshop from a link leaves the evening behind it as it is.
+
+*Coming back*
+
+- An evening is kept as a *bookmark*, which brings back the same order, piece, bars, verdicts, heaps
+  and score. A release stays a release and is scored once. A hold comes back paused, or waiting if
+  no bar was in.
+- A bookmark is refused just when it couldn't have been played.
+- Only a complete evening is offered as a best score.
+- It's only tested that the bookmark is stored after each bar and each release, and that opening the
+  page or a link never replaces a kept evening. The claims cover just some steps of each.
 
 **Checked each time, as it runs.** The physics uses floats and isn't proved. Instead, every pose of a
 collapse or a sway is checked before it's kept: the feet haven't moved, nothing is below the floor,
@@ -191,10 +214,11 @@ first instant of a motion. A bar across that part would count as redundant thoug
 a millimeter can be enough for the frame that it locked to fall anyway. So a round is also dealt only
 if every part that counts as firm is rigid by its own bars.
 
-It's proved that no film or round can be made without passing those checks, and that a film gives
-its poses in order. The claims about poses use [lawful.stet](site/src/physics/lawful.stet), which has
-its own figures and its own geometry, apart from the code that does the checking. The claim about
-flukes shares the code that finds each firm part and sets it apart, and that code is only tested.
+It's proved that no collapse, sway or round can be made without passing those checks, and that a
+collapse gives its poses in order. The claims about poses use
+[lawful.stet](site/src/physics/lawful.stet), which has its own figures and its own geometry, apart
+from the code that does the checking. The claim about flukes shares the code that finds each firm
+part and sets it apart, and that code is only tested.
 
 **Only tested.** No claim says what a view draws, which step a key or a finger leads to, or what the
 browser stores.
@@ -202,7 +226,7 @@ browser stores.
 - That the page shows what the rules decided: the bars, the counts, the verdict, the score and the
   receipt. Page tests read them back, and one rebuilds a frame from the drawing. Another measures a
   collapse of each of the seven pieces, and finds the same heap on the strip and in the portrait.
-- That the page lights the holders of the bar that was picked or called, and names them. That it shows
+- That the page lights and names the bars that held the one that was picked or called. That it shows
   each call's mark, and adds the marks up.
 - That the numbers are in type of 11 pixels or more, in view and clear of each other, on six small
   screens. They're enlarged only in a window under 1280 by 800, since a larger one doesn't need it.
