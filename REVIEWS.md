@@ -65,3 +65,57 @@ has none of them. README.md now says where the proofs stop.
 - After a pause, the next bar comes in a tenth of a beat.
 - Choosing a piece in the workshop brings the same piece again.
 - A frame in the workshop never moves. With only its fall left out, every test and script passed too.
+
+## 2027-01-09, a second look, at 3a035bb
+
+The code hasn't changed since the review above, so its two bugs are still open. This one looked
+elsewhere, again on the built page and in Chromium only. Phones and fingers were emulated.
+
+- Quitting the browser and killing it, full or refused storage, and damaged settings.
+- Double clicks and second taps, a second finger, turning the phone or leaving the page during a
+  hold, holding past the last bar, other keyboard layouts, and 17 odd addresses.
+- Short and sideways screens, the longest frame at 390 by 800, dark mode and forced colors.
+- The shading of 420 random frames before each of their 2,934 calls, against a separate rank
+  calculation. Every shaded part was firm and the right color, and no helpful bar lay wholly in shade.
+- 882 verdicts, on a phone or a desktop screen. Nothing covered the middle of a bar's number.
+- Speed and memory. The slowest of those 420 frames came in 0.4 seconds, a processor slowed six times
+  kept the beat, and three idle minutes used under a megabyte more.
+
+### Bugs
+
+**3. If the browser is killed or crashes soon after a release, the release is undone, and a new best
+score is lost.**
+
+- Input: in a new profile, at 390 by 800, open `/?order=1`. Let go of the seven pieces after bars 6, 6,
+  5, 4, 7, 8 and 7, and press "Call it a night". The receipt says 200 of 700. Wait 20 seconds, kill
+  the browser's processes with SIGKILL, start it on the same profile, and open `/`.
+- Right answer: the receipt, with a best score of 200. README.md says that a later visit in the same
+  browser brings back the finished pieces and the score, and "never undoes a release". It makes no
+  exception for a crash.
+- What it did: FÖRLÅT was back in hand with 3 bars in, to be played again though its verdict had been
+  seen. No best score was kept, and the page said nothing. It was the same in a second try, and
+  with a wait of 5 seconds.
+- A shorter input: let go of order 1's VINGLA after bar 2, and kill the browser 2 or 20 seconds after
+  "Too soon". It comes back paused with 1 bar in. Nothing was lost by a kill after 70 seconds, or by
+  quitting the browser at once in the usual way.
+
+### For the owner to decide
+
+All were seen.
+
+- **"Another" takes the place of "Next bar" when a round ends.** Open
+  `/?practice=1&piece=2&aids=4&way=bars`, and tap "Helps" and "Next bar" by turns. After the sixth call,
+  that same spot is "Another", so the tap throws away the tally and the frame before its link can be
+  copied. A player who missed the decisive bar doesn't expect the round to end there.
+- **"Order more furniture" takes the place of "Call it a night".** A double click is ignored, but a
+  second tap half a second later replaces the evening without asking. The ending, the receipt and its
+  link are gone, though the best score stays. README.md says that this button acts at once.
+- **On a short screen, the workshop's buttons hide the answer and the count.** Open
+  `/?practice=3&piece=5&aids=1&way=bars` and call "Helps". At 375 by 553, "Right." is wholly behind the
+  buttons, and in Hold so is most of "Wobbles left". At 375 by 667 and 740 by 360, the answer's second
+  line is. They need a scroll, and README.md promises only 390 by 800.
+- **A receipt's link that's damaged says nothing.** With order 2 kept, `/?order=5.` opens order 2, so a
+  friend can play other furniture in the belief that it's the challenge. A damaged link to a frame
+  does say so.
+- **If storage is refused, a notice covers the hold button.** At 390 by 800, press Slower. "Your changes
+  couldn't be saved on this device" lies over most of the button, with a Dismiss of its own.
