@@ -2,10 +2,11 @@
 // What a page test has no step for, tried on the built site in a real Chromium.
 import assert from "node:assert/strict";
 import { after, test } from "node:test";
-import { openTab } from "./support/chromium.mjs";
+import { openBrowser } from "./support/chromium.mjs";
 
-const tab = await openTab();
-after(tab.close);
+const browser = await openBrowser();
+const tab = await browser.openTab();
+after(browser.close);
 
 // Each test has a fresh page with nothing saved, which counts the notes that it starts.
 await tab.send("Page.addScriptToEvaluateOnNewDocument", {

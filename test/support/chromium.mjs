@@ -1,4 +1,4 @@
-// Serves the built site, and drives one tab of a real Chromium through its DevTools protocol.
+// Serves the built site, and drives a real Chromium through its DevTools protocol.
 import { spawn } from "node:child_process";
 import { once } from "node:events";
 import { mkdtempSync, readFileSync, rmSync } from "node:fs";
@@ -6,13 +6,26 @@ import { createServer } from "node:http";
 import { tmpdir } from "node:os";
 import { extname, join } from "node:path";
 
-const types = { ".html": "text/html", ".js": "text/javascript", ".css": "text/css" };
+const types = { ".html": "text/html", ".js": "text/javascript", ".css": "text/css", ".svg": "image/svg+xml" };
 
-export async function openTab() {
+export async function openBrowser() {
   const server = createServer(serve).listen(0, "127.0.0.1");
   await once(server, "listening");
   const origin = `http://127.0.0.1:${server.address().port}`;
   const profile = mkdtempSync(join(tmpdir(), "let-go-"));
+  const { chromium, call } = start(profile);
+
+  async function close() {
+    call("Browser.close");
+    await once(chromium, "exit");
+    server.close();
+    rmSync(profile, { recursive: true, force: true, maxRetries: 10 });
+  }
+
+  return { origin, openTab: () => openTab(call, origin), close };
+}
+
+function start(profile) {
   const flags = ["--headless", "--remote-debugging-pipe", `--user-data-dir=${profile}`];
 
   // This is the setting that stet's own page tests go by.
@@ -21,7 +34,10 @@ export async function openTab() {
     stdio: ["ignore", "ignore", "ignore", "pipe", "pipe"],
   });
 
-  const call = connect(chromium.stdio[3], chromium.stdio[4]);
+  return { chromium, call: connect(chromium.stdio[3], chromium.stdio[4]) };
+}
+
+async function openTab(call, origin) {
   const { targetId } = await call("Target.createTarget", { url: "about:blank" });
   const { sessionId } = await call("Target.attachToTarget", { targetId, flatten: true });
   const send = (method, params) => call(method, params, sessionId);
@@ -33,22 +49,16 @@ export async function openTab() {
     return reply.result.value;
   }
 
+  // A page that's on its way out can't answer, so it's asked again.
   async function until(condition) {
     const deadline = Date.now() + 60_000;
-    while (!(await evaluate(condition))) {
+    while (!(await evaluate(condition).catch(() => false))) {
       if (Date.now() > deadline) throw new Error(`This never came true: ${condition}`);
       await new Promise(resolve => setTimeout(resolve, 50));
     }
   }
 
-  async function close() {
-    call("Browser.close");
-    await once(chromium, "exit");
-    server.close();
-    rmSync(profile, { recursive: true, force: true, maxRetries: 10 });
-  }
-
-  return { origin, send, evaluate, until, close };
+  return { origin, send, evaluate, until };
 }
 
 function serve(request, response) {
