@@ -29,3 +29,57 @@ test("nor does it bring back an evening that was given up", async context => {
   await player.go(-1);
   assert.equal(await player.place(), "0 | VINGLA | Too soon");
 });
+
+// Each is an address, and what the player does there before leaving.
+const pagesLeft = {
+  "a pause": ["/", () => {}],
+  "a hold": ["/?order=2", player => player.holdUntil(4)],
+  "another order": ["/?order=1", () => {}],
+  "the workshop": [link, player => player.press("Helps")],
+  "the question about starting over": ["/", player => player.press("Start over")],
+};
+
+const changes = {
+  "a bar": player => player.holdUntil(5),
+  "a release": player => player.letGoAfter(5),
+  "starting over": player => player.startOver(),
+};
+
+// Leaves a page for another, does something there, and returns by Back (-1) or Forward (1).
+async function leaveAndReturn(context, [address, begin], meanwhile, step) {
+  const elsewhere = "/?from=chat";
+  const player = await openPlayer(await browserWith(context, { evening: order2 }), elsewhere);
+  await player.visit(address);
+  await begin(player);
+  await (step < 0 ? player.visit(elsewhere) : player.go(-1));
+  await meanwhile(player);
+  const cached = await player.evaluate("Number(sessionStorage.cached ?? 0)");
+  await player.go(step);
+  assert.equal(await player.evaluate("Number(sessionStorage.cached)"), cached + 1);
+  return player;
+}
+
+const kept = player => player.evaluate("localStorage.evening");
+
+for (const [at, [left, page]] of Object.entries(pagesLeft).entries()) {
+  for (const step of [-1, 1]) {
+    const [change, make] = Object.entries(changes).at((at + step) % 3);
+    test(`${step < 0 ? "Back" : "Forward"} to ${left}, after ${change}, is as a reload`, async context => {
+      let played;
+      const player = await leaveAndReturn(context, page, async it => {
+        await make(it);
+        played = await kept(it);
+      }, step);
+
+      const shown = await player.textOf("body");
+      await player.reload();
+      assert.equal(shown, await player.textOf("body"));
+      assert.equal(await kept(player), played);
+    });
+  }
+}
+
+test("while the kept evening stays the same, a page comes back as it was left", async context => {
+  const player = await leaveAndReturn(context, pagesLeft["the workshop"], it => it.press("Slower"), -1);
+  assert.match(await player.textOf(".answer"), /^Right. Bar 1 helps/);
+});
