@@ -111,6 +111,8 @@ and the score. It never undoes a release, makes one, or scores a piece twice.
   number, or with that evening's, brings it back.
 - A link to another order opens that order fresh, and replaces the kept evening only when you take
   hold. "Order more furniture" and "Start over" replace it at once.
+- If the kept evening has changed since a page was left, Back or Forward to that page reloads it.
+  Otherwise the page is as you left it.
 - Play in one tab never changes the evening that's open in another. But since only one is kept, a
   tab that's reloaded after play in another goes by its address, like any other visit.
 - If the kept evening is damaged, or couldn't have been played, a fresh one starts. If the browser
@@ -257,6 +259,7 @@ browser stores.
 - In [test/real_browser.mjs](test/real_browser.mjs), what a page test has no step for: losing just
   the focus, two mouse buttons at once, keys that share or change a name, Mute, and a browser that
   refuses all storage or won't copy.
+- In [test/going_back.mjs](test/going_back.mjs), Back and Forward to a page that the browser has cached.
 
 [slow/every_order.stet](slow/every_order.stet) deals all seven pieces of all 99,999 orders. In every
 one, dealing ended, each frame that wasn't rigid swayed enough to see, and up to the decisive bar, a

@@ -83,3 +83,18 @@ test("while the kept evening stays the same, a page comes back as it was left", 
   const player = await leaveAndReturn(context, pagesLeft["the workshop"], it => it.press("Slower"), -1);
   assert.match(await player.textOf(".answer"), /^Right. Bar 1 helps/);
 });
+
+test("a page that's out of date can't be played, however long its reload takes", async context => {
+  const player = await openPlayer(await browserWith(context, { evening: order2 }));
+  await player.evaluate(`navigation.onnavigate = event => {
+    if (event.navigationType === "reload") event.preventDefault();
+  }`);
+  await player.visit("/?from=chat");
+  await player.startOver();
+  const played = await kept(player);
+  await player.evaluate("history.back()");
+  await player.until(`sessionStorage.cached === "1"`);
+  await player.send("Input.dispatchKeyEvent", { type: "keyDown", key: " ", code: "Space" });
+  assert.equal(await player.place(), "");
+  assert.equal(await kept(player), played);
+});

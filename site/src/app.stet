@@ -28,21 +28,27 @@ view Page() {
     on.keyup={let_go_by_key(event)}
   >
     <Masthead/>
-    if session.is_practicing {
-      <Stage/>
-      <div class="paper"><Bench/></div>
-      <div class="on-wall"><strong class="sign">"Workshop"</strong><BackButton/></div>
-    } else if session.is_over {
-      <Epilogue evening={session.evening}/>
-      <div class="paper"><Receipt evening={session.evening}/></div>
-    } else {
-      <Stage/>
-      <div class="paper"><Progress/><Leaflet/></div>
-      <div class="on-wall by-lamp"><StartOver/><PracticeButton/></div>
+    if session.is_open {
+      <Rooms/>
+      <dialog.ConfirmDialog/>
     }
-    <dialog.ConfirmDialog/>
     <toasts.ToastList/>
   </main>
+}
+
+view Rooms() {
+  if session.is_practicing {
+    <Stage/>
+    <div class="paper"><Bench/></div>
+    <div class="on-wall"><strong class="sign">"Workshop"</strong><BackButton/></div>
+  } else if session.is_over {
+    <Epilogue evening={session.evening}/>
+    <div class="paper"><Receipt evening={session.evening}/></div>
+  } else {
+    <Stage/>
+    <div class="paper"><Progress/><Leaflet/></div>
+    <div class="on-wall by-lamp"><StartOver/><PracticeButton/></div>
+  }
 }
 
 fn hear_key(event: KeyEvent) {

@@ -16,6 +16,9 @@ import ./sounds
 
 var house = opening_house()
 
+// While the page isn't open, the house may be out of date, so it's neither shown nor played.
+pub var is_open = true
+
 // The game changes at every frame, so views read these, and are drawn only when their part does.
 pub live evening = @house.game.evening
 pub live is_over = @house.game.is_over
@@ -100,6 +103,17 @@ task note_best_score {
   if @evening.is_complete() { keepsakes.note_score(@evening) }
 }
 
+// Back and Forward can bring the page back just as it was left, however much has been played since.
+task reload_if_left_behind {
+  loop {
+    await Window.wait_for(["pagehide"])
+    left_with = keepsakes.kept_evening()
+    await Window.wait_for(["pageshow"])
+    if keepsakes.kept_evening() != left_with { @is_open = false }
+    if not @is_open { window.location.reload() }
+  }
+}
+
 task pause_when_away {
   loop { await pause_on_leaving() }
 }
@@ -116,6 +130,7 @@ fn pause_on_leaving() {
 }
 
 pub fn take_hold(hand: Hand) {
+  if not @is_open { return }
   sounds.wake()
   @house.take_hold(hand)
   if @house.attempt().turn.phase == :holding(hand) { keep() }
