@@ -1,0 +1,64 @@
+// One evening in several tabs. In order 2, the decisive bars of TYSTNAD and NÄHÄ are 9 and 5.
+import test_tabs { BrowserTab, css, open_tab }
+import ./playing { hold_for, open_saved, text_of }
+
+with test_tabs
+
+// Order 2's wardrobe was let go on time, and its clock was left with 3 bars in.
+const order_2 = `{"order":2,"releases":[6],"place":{"in_hand":3}}`
+const link = "/?practice=1&piece=2&aids=4&way=bars"
+
+// The score, the piece, and either the count of bars and the button, or the verdict.
+fn place(tab: BrowserTab) -> Text { text_of(tab, "#score, h2, #added, .verdict h3, #hold") }
+
+fn open_another(address: Str) -> BrowserTab {
+  tab = open_tab(address)
+  tab.set_frame_rate(10)
+  tab
+}
+
+fn play_on(tab: BrowserTab) {
+  hold_for(tab, 4)
+  tab.click("Next piece")
+  hold_for(tab, 3)
+}
+
+test "each tab has caught up with the other by the time that the player returns to it" {
+  set_time_limit(120s)
+  first = open_saved(order_2)
+  first.hide()
+  second = open_another(link)
+  second.click("Back to the evening")
+  play_on(second)
+  second.hide()
+  first.show()
+  expect place(first) == "100 | ENVIS | Too soon"
+  first.click("Next piece")
+  hold_for(first, 5)
+  second.show()
+  expect place(second) == "200 | NÄHÄ | Right on time"
+}
+
+test "catching up doesn't disturb a round in the workshop" {
+  set_time_limit(120s)
+  first = open_saved(order_2, address: link)
+  first.click("Helps")
+  first.hide()
+  play_on(open_another("/"))
+  first.show()
+  expect text_of(first, ".answer") == "Right. Bar 1 helps, but the frame can still move."
+  first.click("Back to the evening")
+  expect place(first) == "100 | ENVIS | Too soon"
+}
+
+test "tabs on different orders stay apart, and the one last played is kept" {
+  set_time_limit(120s)
+  first = open_saved(order_2)
+  first.hide()
+  hold_for(open_another("/?order=1"), 7)
+  first.show()
+  expect place(first) == "100 | TYSTNAD | 3 | Hold to carry on"
+  hold_for(first, 9)
+  first.reload()
+  expect place(first) == "200 | TYSTNAD | Right on time"
+}
