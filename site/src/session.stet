@@ -91,6 +91,12 @@ fn keep() {
   claim after House.bookmark(_) returned some(bookmark) { keepsakes.keep_evening(bookmark) called }
   claim before keepsakes.keep_evening(bookmark) { House.bookmark returned some(bookmark) }
 
+  // However far the page has fallen behind, it never stores its moment over a later one.
+  claim before keepsakes.keep_evening(bookmark) {
+    last keepsakes.kept_evening returned kept
+      and not (kept is some(other) and other.could_be_played() and other.is_later_than(bookmark))
+  }
+
   if @house.bookmark() is some(bookmark) { keepsakes.keep_evening(bookmark) }
 }
 

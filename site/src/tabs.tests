@@ -1,5 +1,5 @@
 // One evening in several tabs. In order 2, the decisive bars of TYSTNAD and NÄHÄ are 9 and 5.
-import test_tabs { BrowserTab, css, open_tab }
+import test_tabs { BrowserTab, css, open_tab, wait }
 import ./playing { hold_for, open_saved, text_of }
 
 with test_tabs
@@ -61,4 +61,74 @@ test "tabs on different orders stay apart, and the one last played is kept" {
   hold_for(first, 9)
   first.reload()
   expect place(first) == "200 | TYSTNAD | Right on time"
+}
+
+// Some moments of one evening, from first to last.
+const moments: List<Text> = [
+  `{"order":2,"releases":[],"place":{"in_hand":0}}`,
+  `{"order":2,"releases":[],"place":{"in_hand":2}}`,
+  `{"order":2,"releases":[6],"place":"verdict"}`,
+  `{"order":2,"releases":[6],"place":{"in_hand":0}}`,
+  `{"order":2,"releases":[6],"place":{"in_hand":3}}`,
+  `{"order":2,"releases":[6,4],"place":"verdict"}`,
+]
+
+fn stored(tab: BrowserTab) -> List<Text?> {
+  tab.stored_keys(:local).map(key => tab.stored(:local, key))
+}
+
+// What a new visit would show, if this evening were kept.
+fn shown_for(evening: Str) -> Text { open_saved(evening, browser: "another").screen() }
+
+test "a tab follows a later moment and never an earlier one, and stores nothing either way" {
+  set_time_limit(120s)
+  (own, kept) = (each(0..moments.size), each(0..moments.size))
+  tab = open_saved(moments[own])
+  tab.store(:local, "evening", moments[kept])
+  before = stored(tab)
+  wait(1200ms)
+  expect tab.screen() == shown_for(moments[max(own, kept)]) and stored(tab) == before
+}
+
+test "a tab that heard nothing catches up when it's shown or played, and loses no later play" {
+  set_time_limit(120s)
+  (own, step) =
+    each((0, "Space"), (1, "show"), (2, "Next piece"), (3, "Space"), (4, "Space"), (4, "let go"))
+  tab = open_saved(moments[own])
+  if step == "let go" { tab.key_down("space") }
+  if step == "show" { tab.hide() }
+  wait(1s)
+  tab.store(:local, "evening", moments[5], is_heard: false)
+  before = stored(tab)
+  match step {
+    "show" => tab.show()
+    "Space" => hold_and_lift(tab)
+    "let go" => tab.key_up("space")
+    else => tab.click(step)
+  }
+
+  wait(1200ms)
+  expect tab.screen() == shown_for(moments[5]) and stored(tab) == before
+}
+
+fn hold_and_lift(tab: BrowserTab) {
+  tab.key_down("space")
+  wait(4s)
+  tab.key_up("space")
+}
+
+test "a tab goes its own way if the kept evening is another, or couldn't have been played" {
+  set_time_limit(120s)
+  kept = each(
+    `{"order":1,"releases":[6,4],"place":"verdict"}`,
+    `{"order":2,"releases":[5,4],"place":"verdict"}`,
+    `{"order":2,"releases":[6,99],"place":"verdict"}`,
+    `{"order":2,"releases":[6],"place":{"in_hand":99}}`,
+    `{"order":2,"releases":[6,4`,
+  )
+  tab = open_saved(order_2)
+  tab.store(:local, "evening", kept)
+  expect place(tab) == "100 | TYSTNAD | 3 | Hold to carry on"
+  hold_for(tab, 4)
+  expect tab.stored(:local, "evening") == moments[5]
 }

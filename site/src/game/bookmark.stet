@@ -23,3 +23,19 @@ pub spec fn Bookmark.could_be_played(self) -> Bool {
       :receipt => @releases.size == designs.size
     }
 }
+
+// It's the same evening, with the same order and the same releases so far, and it has gone further.
+pub fn Bookmark.is_later_than(self, other: Bookmark) -> Bool {
+  if @order != other.order or @releases.size < other.releases.size { return false }
+  if @releases[..other.releases.size] != other.releases { return false }
+  @releases.size > other.releases.size or steps_on(@place) > steps_on(other.place)
+}
+
+// How far a place is from the last verdict.
+fn steps_on(place: Place) -> Int {
+  match place {
+    :verdict => 0
+    :receipt => 1
+    :in_hand(bars) => 1 + Int(bars)
+  }
+}
