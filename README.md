@@ -113,8 +113,13 @@ and the score. It never undoes a release, makes one, or scores a piece twice.
   hold. "Order more furniture" and "Start over" replace it at once.
 - If the kept evening has changed since a page was left, Back or Forward to that page reloads it.
   Otherwise the page is as you left it.
-- Play in one tab never changes the evening that's open in another. But since only one is kept, a
-  tab that's reloaded after play in another goes by its address, like any other visit.
+- If the kept evening is a later moment of a tab's own, with the same order and the same releases so
+  far, that tab has caught up by the time that you return to it. That stores nothing, and leaves a
+  round in the workshop as it is. A hold on the evening's piece ends, as it would at a reload.
+- If the evening that a tab caught up with was finished but not yet counted, it counts toward the best
+  score when you call it a night, start over, come back from the workshop or reload.
+- In no other case does play in one tab change the evening that's open in another. But since only one
+  is kept, a tab that's reloaded after play in another goes by its address, like any other visit.
 - If the kept evening is damaged, or couldn't have been played, a fresh one starts. If the browser
   won't store anything, the game still plays. If it stops storing midway, the kept evening is
   dropped, so that a reload can't bring back an earlier moment of it.
@@ -202,6 +207,11 @@ furniture for an order number. Another version of the page could deal differentl
   no bar was in.
 - A bookmark is refused just when it couldn't have been played.
 - Only a complete evening is offered as a best score.
+- Play never stores a bookmark over a later moment of the same evening, going by what the page has
+  just read from the browser.
+- Catching up happens just when the kept evening is such a later moment, and could have been played. It
+  brings what that bookmark would bring at a reload, loses or changes no verdict, stores no bookmark, and leaves the
+  workshop as it is. The claims share the code that says which moment is later, and that's only tested.
 - It's only tested that the bookmark is stored after each bar and each release, and that opening the
   page or a link never replaces a kept evening. The claims cover just some steps of each.
 
@@ -241,7 +251,7 @@ browser stores.
 - That each picture is drawn with its edges, so that a wide heap shows whole on the screen. That the
   view widens without a jump, and stays still for a fall that fits.
 - That the bookmark is stored and read back, which evening an address opens, two tabs at once,
-  damaged or refused storage, and Start over.
+  when a tab catches up, damaged or refused storage, and Start over.
 - That five orders bring the furniture, bars and falls that they always have. Links and bookmarks
   both depend on that.
 - That the first lesson shows without scrolling, on 13 screens from 360 by 780 up. An upright screen
@@ -277,7 +287,7 @@ frame, so it can't be played with a screen reader alone.
 | rules/ | Rigidity, hinges, firm parts, the holders of a redundant bar, lateness and points, with the lemmas in proofs/ |
 | physics/ | Collapses and sways, and the films that check them |
 | game/ | The furniture, the partner's choice of bars, a round, a turn, an attempt at a piece, an evening, the game in progress and its bookmark. Then the workshop, its quiz and a link to its frame, and the house, which holds the game and the workshop |
-| session.stet | The var that holds the house, its clock, what an address opens, and when the evening is kept or brought back |
+| session.stet | The var that holds the house, its clock, what an address opens, and when the evening is kept, brought back or caught up with |
 | keepsakes.stet | What's stored in the browser |
 | scene/ | The room and the workshop, in SVG, the bars' numbers, and how much each picture takes in |
 | manual/ | The leaflet beside it, in HTML |

@@ -20,11 +20,14 @@ pub fn note_score(evening: Evening) {
   @kept.change(it => it.best_score = max(it.best_score, score))
 }
 
+// A tab that was frozen doesn't hear of what another has saved.
+pub fn read_again() { @kept.read_again() }
+
 pub fn toggle_muted() { @kept.change(it => it.is_muted = not it.is_muted) }
 
 pub fn toggle_slow() { @kept.change(it => it.is_slow = not it.is_slow) }
 
-// The evening last played isn't in a slot, since an open tab mustn't follow what another one plays.
+// The evening last played isn't in a slot, since an open tab doesn't follow every other's play.
 const evening_key = "evening"
 
 pub fn kept_evening() -> Bookmark? {

@@ -176,7 +176,7 @@ test "a link that's played in one tab leaves the kept evening to another that's 
   wait_for_bar(linked, 3)
   linked.key_up("space")
   linked.click("Back to the evening")
-  expect place(linked) == in_order_2
+  expect place(linked) == "100 | TYSTNAD | Too soon"
   expect place(open_tab("/")) == "100 | TYSTNAD | Too soon"
 }
 

@@ -19,6 +19,9 @@ var house = opening_house()
 // While the page isn't open, the house may be out of date, so it's neither shown nor played.
 pub var is_open = true
 
+// The evening has caught up with another tab's play, and the player has yet to take it up here.
+var is_following = false
+
 // The game changes at every frame, so views read these, and are drawn only when their part does.
 pub live evening = @house.game.evening
 pub live is_over = @house.game.is_over
@@ -97,15 +100,40 @@ fn keep() {
       and not (kept is some(other) and other.could_be_played() and other.is_later_than(bookmark))
   }
 
-  if @house.bookmark() is some(bookmark) { keepsakes.keep_evening(bookmark) }
+  if catch_up() { return }
+  bookmark = @house.bookmark() else return
+  keepsakes.keep_evening(bookmark)
+  @is_following = false
+}
+
+// Returns true if the page had fallen behind the kept evening.
+fn catch_up() -> Bool {
+  claim never uses Storage.set
+
+  kept = keepsakes.kept_evening() else return false
+  if not @house.catch_up(kept) { return false }
+  @is_following = true
+  true
+}
+
+// A hidden tab waits until it's shown, since dealing its pieces again could stall the one in use.
+task follow_other_tabs {
+  loop {
+    await Window.wait_for(["storage", "visibilitychange", "focus"])
+    if Window.is_visible() and catch_up() { keepsakes.read_again() }
+  }
 }
 
 // An evening may be complete as the page opens, if a reload came before its last verdict. Behind
-// a link it has to wait, since opening one never changes the best score.
-task note_best_score {
-  run while not @house.is_linked
+// a link or after catching up it has to wait, since neither of those changes the best score.
+task count_when_complete {
+  run while not @house.is_linked and not @is_following
   restart on @evening.is_complete()
 
+  note_best_score()
+}
+
+fn note_best_score() {
   if @evening.is_complete() { keepsakes.note_score(@evening) }
 }
 
@@ -148,6 +176,9 @@ pub fn let_go(hand: Hand) {
   claim after House.let_go(_, _) returned true { keep called }
 
   sounds.wake()
+
+  // If the page has fallen behind unawares, this release mustn't take the place of one that's kept.
+  _ = catch_up()
   if not @house.let_go(hand) { return }
   keep()
   if @house.attempt().outcome() is some(outcome) { sounds.react_to(outcome) }
@@ -173,12 +204,18 @@ pub fn call(called: Call) {
 
 pub fn ask_next() { @house.ask_next() }
 
-pub fn leave_workshop() { @house.leave_workshop() }
+pub fn leave_workshop() {
+  @house.leave_workshop()
+  @is_following = false
+}
 
-// The old order leaves the address, so that a reload doesn't bring it back.
+// The old order leaves the address, so that a reload doesn't bring it back. The new one isn't the
+// kept evening's, or it would catch up with that.
 pub fn start_again() {
+  note_best_score()
   if router.query("order") is not none { router.replace("?") }
-  @house.start_again(random_order())
+  kept_order = keepsakes.kept_evening()?.order else @evening.order
+  @house.start_again(other_than([kept_order], random_order()))
   keep()
 }
 

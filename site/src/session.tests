@@ -145,10 +145,10 @@ fn kept_order(tab: BrowserTab) -> Int {
   json.parse(tab.stored(:local, "evening") else "").at("order").int()
 }
 
-test "two tabs play at once without changing each other, and the one last played is kept" {
+test "two orders play at once without changing each other, and the one last played is kept" {
   set_time_limit(120s)
   first = open_game(1)
-  second = open_tab(each("/?order=1", "/?order=2"))
+  second = open_tab("/?order=2")
   second.set_frame_rate(10)
   first.key_down("space")
   wait_for_bar(first, 6)
@@ -167,6 +167,25 @@ test "two tabs play at once without changing each other, and the one last played
   expect place(first) == "100 | VINGLA | Right on time | +100"
   expect place(second) == "0 | VINGLA | Too soon | +0"
   expect place(open_tab("/")) == place(second)
+}
+
+test "two tabs that hold the same piece at once make one release, and score it once" {
+  set_time_limit(120s)
+  first = open_game(1)
+  second = open_tab("/?order=1")
+  second.set_frame_rate(10)
+  first.key_down("space")
+  wait_for_bar(first, 6)
+  wait(1s)
+  expect place(second) == "0 | VINGLA | Hold to carry on" and text_of(second, "#added") == "6"
+  second.key_down("space")
+  wait_for_bar(first, 7)
+  first.key_up("space")
+  wait(4s)
+  second.key_up("space")
+  for tab in [first, second, open_tab("/")] {
+    expect place(tab) == "100 | VINGLA | Right on time | +100"
+  }
 }
 
 test "a first visit's order comes back, though nothing has been played" {

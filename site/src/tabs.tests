@@ -1,4 +1,5 @@
 // One evening in several tabs. In order 2, the decisive bars of TYSTNAD and NÄHÄ are 9 and 5.
+import json
 import test_tabs { BrowserTab, css, open_tab, wait }
 import ./playing { hold_for, open_saved, text_of }
 
@@ -6,6 +7,7 @@ with test_tabs
 
 // Order 2's wardrobe was let go on time, and its clock was left with 3 bars in.
 const order_2 = `{"order":2,"releases":[6],"place":{"in_hand":3}}`
+const let_go_early = `{"order":2,"releases":[6,4],"place":"verdict"}`
 const link = "/?practice=1&piece=2&aids=4&way=bars"
 
 // The score, the piece, and either the count of bars and the button, or the verdict.
@@ -63,42 +65,41 @@ test "tabs on different orders stay apart, and the one last played is kept" {
   expect place(first) == "200 | TYSTNAD | Right on time"
 }
 
-// Some moments of one evening, from first to last.
-const moments: List<Text> = [
-  `{"order":2,"releases":[],"place":{"in_hand":0}}`,
-  `{"order":2,"releases":[],"place":{"in_hand":2}}`,
-  `{"order":2,"releases":[6],"place":"verdict"}`,
-  `{"order":2,"releases":[6],"place":{"in_hand":0}}`,
-  `{"order":2,"releases":[6],"place":{"in_hand":3}}`,
-  `{"order":2,"releases":[6,4],"place":"verdict"}`,
+// Some moments of one evening, from first to last, as each is kept and as it's shown.
+const moments: List<(Text, Text)> = [
+  (`{"order":2,"releases":[],"place":{"in_hand":0}}`, "0 | VINGLA | 0 | Press and hold"),
+  (`{"order":2,"releases":[],"place":{"in_hand":2}}`, "0 | VINGLA | 2 | Hold to carry on"),
+  (`{"order":2,"releases":[6],"place":"verdict"}`, "100 | VINGLA | Right on time"),
+  (`{"order":2,"releases":[6],"place":{"in_hand":0}}`, "100 | TYSTNAD | 0 | Press and hold"),
+  (order_2, "100 | TYSTNAD | 3 | Hold to carry on"),
+  (let_go_early, "100 | TYSTNAD | Too soon"),
 ]
 
 fn stored(tab: BrowserTab) -> List<Text?> {
   tab.stored_keys(:local).map(key => tab.stored(:local, key))
 }
 
-// What a new visit would show, if this evening were kept.
-fn shown_for(evening: Str) -> Text { open_saved(evening, browser: "another").screen() }
-
 test "a tab follows a later moment and never an earlier one, and stores nothing either way" {
   set_time_limit(120s)
-  (own, kept) = (each(0..moments.size), each(0..moments.size))
-  tab = open_saved(moments[own])
-  tab.store(:local, "evening", moments[kept])
-  before = stored(tab)
-  wait(1200ms)
-  expect tab.screen() == shown_for(moments[max(own, kept)]) and stored(tab) == before
+  own = each(0..moments.size)
+  tab = open_saved(moments[own].0)
+  for at, (kept, _) in moments {
+    tab.store(:local, "evening", kept)
+    before = stored(tab)
+    wait(1200ms)
+    expect place(tab) == moments[max(own, at)].1 and stored(tab) == before
+  }
 }
 
 test "a tab that heard nothing catches up when it's shown or played, and loses no later play" {
   set_time_limit(120s)
   (own, step) =
     each((0, "Space"), (1, "show"), (2, "Next piece"), (3, "Space"), (4, "Space"), (4, "let go"))
-  tab = open_saved(moments[own])
+  tab = open_saved(moments[own].0)
   if step == "let go" { tab.key_down("space") }
   if step == "show" { tab.hide() }
   wait(1s)
-  tab.store(:local, "evening", moments[5], is_heard: false)
+  tab.store(:local, "evening", let_go_early, is_heard: false)
   before = stored(tab)
   match step {
     "show" => tab.show()
@@ -108,7 +109,7 @@ test "a tab that heard nothing catches up when it's shown or played, and loses n
   }
 
   wait(1200ms)
-  expect tab.screen() == shown_for(moments[5]) and stored(tab) == before
+  expect place(tab) == "100 | TYSTNAD | Too soon" and stored(tab) == before
 }
 
 fn hold_and_lift(tab: BrowserTab) {
@@ -130,5 +131,47 @@ test "a tab goes its own way if the kept evening is another, or couldn't have be
   tab.store(:local, "evening", kept)
   expect place(tab) == "100 | TYSTNAD | 3 | Hold to carry on"
   hold_for(tab, 4)
-  expect tab.stored(:local, "evening") == moments[5]
+  expect tab.stored(:local, "evening") == let_go_early
+}
+
+const last_bar_in = `{"order":1,"releases":[7,6,6,5,8,8],"place":{"in_hand":8}}`
+
+fn best_score(tab: BrowserTab) -> Int {
+  json.parse(tab.stored(:local, "keepsakes") else "").at("best_score").int()
+}
+
+// The other tab was closed in the second between the last release and its verdict.
+test "an evening that's caught up with counts toward the best score once the player takes it up" {
+  set_time_limit(120s)
+  (address, steps) = each(
+    ("/", "Call it a night"),
+    ("/", "Start over|Yes, start over"),
+    ("/?practice=2&piece=1", "Back to the evening"),
+  )
+  tab = open_saved(last_bar_in, address: address)
+  tab.store(:local, "evening", `{"order":1,"releases":[7,6,6,5,8,8,8],"place":"verdict"}`)
+  wait(2s)
+  expect best_score(tab) == 0
+  for step in steps.split('|') { tab.click(step) }
+  expect best_score(tab) == 700
+}
+
+test "a tab that catches up with the receipt has the best score too, heard or not" {
+  set_time_limit(120s)
+  is_heard = each(true, false)
+  tab = open_saved(last_bar_in)
+  tab.hide()
+  receipt = `{"order":1,"releases":[7,6,6,5,8,8,8],"place":"receipt"}`
+  tab.store(:local, "evening", receipt, is_heard: is_heard)
+  tab.store(:local, "keepsakes", `{"best_score":700,"is_muted":true}`, is_heard: is_heard)
+  tab.show()
+  expect text_of(tab, "#total, #best") == "700 of 700 | Your best evening so far: 700"
+}
+
+// In a test, the first order that's drawn at random is always 93104.
+test "starting over is afresh, even if the order that's drawn is the kept one" {
+  tab = open_saved(`{"order":93104,"releases":[1],"place":"verdict"}`)
+  tab.click("Start over")
+  tab.click("Yes, start over")
+  expect place(tab) == "0 | VINGLA | 0 | Press and hold"
 }

@@ -30,13 +30,14 @@ pub type House {
   claim if @is_linked { @workshop is not none }
   claim every method except [leave_workshop] { @is_linked == old @is_linked }
 
-  // Nothing that's done in the workshop changes the evening. `tick` says what time does.
-  claim every method except [tick] {
+  // Nothing that's done in the workshop changes the evening. `tick` says what time does, and
+  // `catch_up` what play in another tab does.
+  claim every method except [tick, catch_up] {
     if (old @workshop) is not none { identical(@game, old @game) }
   }
 
-  // Nothing ends a hold but letting go or an interruption.
-  claim every method except [let_go, interrupt, tick, start_again] {
+  // Nothing ends a hold but letting go, an interruption, or later play in another tab.
+  claim every method except [let_go, interrupt, tick, start_again, catch_up] {
     if old @is_holding() { identical(self, old self) }
   }
 
@@ -92,6 +93,24 @@ pub fn House.bookmark(self) -> Bookmark? {
   claim result == if @workshop is none { some(@game.bookmark()) } else { none }
 
   if @workshop is none { @game.bookmark() } else { none }
+}
+
+// Returns true if the kept evening is a later moment of this one, which then goes on from there.
+pub fn House.catch_up(edit self, kept: Bookmark) -> Bool {
+  claim result == (kept.could_be_played() and kept.is_later_than((old @game).bookmark()))
+  claim if result { identical(some(@game), Game.resume(kept)) } else { identical(self, old self) }
+  claim identical(@workshop, old @workshop)
+
+  // It loses no verdict, and it changes none.
+  claim every at, piece in old @game.evening.finished {
+    @game.evening.finished.get(at) is some(same)
+      and same.added == piece.added
+      and same.outcome == piece.outcome
+  }
+
+  if not kept.is_later_than(@game.bookmark()) { return false }
+  @game = Game.resume(kept) else return false
+  true
 }
 
 // A link to the workshop's frame, which can be had at any time but during a hold.

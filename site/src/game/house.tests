@@ -18,3 +18,13 @@ test "a piece that's still to be let go can't be tried again" {
   house.try_again(each(0, 1, 7))
   expect house.workshop is none
 }
+
+test "the receipt is later than the last verdict, which is later than the last piece in hand" {
+  moments = [
+    Bookmark { order: 1, releases: [1; 6], place: :in_hand(3) },
+    Bookmark { order: 1, releases: [1; 7], place: :verdict },
+    Bookmark { order: 1, releases: [1; 7], place: :receipt },
+  ]
+  (own, kept) = (each(0..3), each(0..3))
+  expect moments[kept].is_later_than(moments[own]) == (kept > own)
+}
