@@ -13,16 +13,37 @@ export async function openBrowser() {
   await once(server, "listening");
   const origin = `http://127.0.0.1:${server.address().port}`;
   const profile = mkdtempSync(join(tmpdir(), "let-go-"));
-  const { chromium, call } = start(profile);
+  let { chromium, call } = start(profile);
 
-  async function close() {
+  async function quit() {
     call("Browser.close");
     await once(chromium, "exit");
+  }
+
+  // Its processes are a group of their own, so they all go at once, with no time to save anything.
+  async function kill() {
+    process.kill(-chromium.pid, "SIGKILL");
+    await once(chromium, "exit");
+  }
+
+  async function restartAfter(stop) {
+    await stop();
+    ({ chromium, call } = start(profile));
+  }
+
+  async function close() {
+    await quit();
     server.close();
     rmSync(profile, { recursive: true, force: true, maxRetries: 10 });
   }
 
-  return { origin, openTab: () => openTab(call, origin), close };
+  return {
+    origin,
+    openTab: () => openTab(call, origin),
+    quitAndRestart: () => restartAfter(quit),
+    killAndRestart: () => restartAfter(kill),
+    close,
+  };
 }
 
 function start(profile) {
@@ -32,6 +53,7 @@ function start(profile) {
   if (process.env.STET_NO_BROWSER_SANDBOX === "1") flags.push("--no-sandbox");
   const chromium = spawn(process.env.CHROME_PATH ?? "chromium", flags, {
     stdio: ["ignore", "ignore", "ignore", "pipe", "pipe"],
+    detached: true,
   });
 
   return { chromium, call: connect(chromium.stdio[3], chromium.stdio[4]) };
