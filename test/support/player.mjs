@@ -5,13 +5,19 @@ import { openBrowser } from "./chromium.mjs";
 export const order2 = { order: 2, releases: [6], place: { in_hand: 3 } };
 export const link = "/?practice=1&piece=2&aids=4&way=bars";
 
+const place = "#score, h2, #added, .verdict h3, #hold, #total, #best";
+
 // Each frame counts as a tenth of a second, until `lastBar` is in. The tab also counts the pages
-// that it has shown, and those that came out of the browser's back/forward cache.
+// that it has shown, and those that came out of the browser's back/forward cache, and notes the
+// first place that each one drew.
 const setUp = `
   let now = 0;
   const request = requestAnimationFrame;
   window.hasLastBar = () => document.querySelector("#added")?.textContent >= window.lastBar;
   window.requestAnimationFrame = draw => request(() => draw(now += hasLastBar() ? 0 : 100));
+  window.textOf = selector => [...document.querySelectorAll(selector)].map(it => it.textContent).join(" | ");
+  new MutationObserver(() => window.firstPlace ||= textOf("${place}"))
+    .observe(document, { childList: true, subtree: true });
   addEventListener("pageshow", ({ persisted }) => {
     for (const count of persisted ? ["shown", "cached"] : ["shown"]) {
       sessionStorage[count] = Number(sessionStorage[count] ?? 0) + 1;
@@ -51,7 +57,7 @@ export async function openPlayer(browser, address = "/") {
 
   async function textOf(selector) {
     await tab.evaluate(drawn);
-    return tab.evaluate(`[...document.querySelectorAll("${selector}")].map(it => it.textContent).join(" | ")`);
+    return tab.evaluate(`textOf("${selector}")`);
   }
 
   async function press(label) {
@@ -83,7 +89,7 @@ export async function openPlayer(browser, address = "/") {
     letGoAfter,
     visit: address => navigate("Page.navigate", { url: browser.origin + address }),
     reload: () => navigate("Page.reload"),
-    place: () => textOf("#score, h2, #added, .verdict h3, #hold, #total, #best"),
+    place: () => textOf(place),
     async playOn() {
       await letGoAfter(4);
       await press("Next piece");
