@@ -120,6 +120,11 @@ and the score. It never undoes a release, makes one, or scores a piece twice.
   score when you call it a night, start over, come back from the workshop or reload.
 - In no other case does play in one tab change the evening that's open in another. But since only one
   is kept, a tab that's reloaded after play in another goes by its address, like any other visit.
+- If the browser is killed or crashes, whatever happened two seconds or more before comes back, for
+  the evening and the best score. Slower and Mute can lose the last minute's changes.
+- That takes a backup, which the page reads before it shows or stores any evening. If the browser
+  refuses, or hasn't answered in five seconds, the page opens without it, and may be up to a minute
+  behind a kill. The backup is then still there for the next visit, unless you play first.
 - If the kept evening is damaged, or couldn't have been played, a fresh one starts. If the browser
   won't store anything, the game still plays. If it stops storing midway, the kept evening is
   dropped, so that a reload can't bring back an earlier moment of it.
@@ -270,6 +275,9 @@ browser stores.
   the focus, two mouse buttons at once, keys that share or change a name, Mute, and a browser that
   refuses all storage or won't copy.
 - In [test/going_back.mjs](test/going_back.mjs), Back and Forward to a page that the browser has cached.
+- In [test/killed_browser.mjs](test/killed_browser.mjs) and
+  [test/killed_evening.mjs](test/killed_evening.mjs), what comes back when Chromium is killed two
+  seconds after play. Page tests cover a backup that's behind, damaged or missing. A power cut isn't tried.
 
 [slow/every_order.stet](slow/every_order.stet) deals all seven pieces of all 99,999 orders. In every
 one, dealing ended, each frame that wasn't rigid swayed enough to see, and up to the decisive bar, a
@@ -288,7 +296,7 @@ frame, so it can't be played with a screen reader alone.
 | physics/ | Collapses and sways, and the films that check them |
 | game/ | The furniture, the partner's choice of bars, a round, a turn, an attempt at a piece, an evening, the game in progress and its bookmark. Then the workshop, its quiz and a link to its frame, and the house, which holds the game and the workshop |
 | session.stet | The var that holds the house, its clock, what an address opens, and when the evening is kept, brought back or caught up with |
-| keepsakes.stet | What's stored in the browser |
+| keepsakes.stet | What's stored in the browser, and its backups |
 | scene/ | The room and the workshop, in SVG, the bars' numbers, and how much each picture takes in |
 | manual/ | The leaflet beside it, in HTML |
 
@@ -298,3 +306,5 @@ look's segmented buttons. It leaves out widgets/tabs and widgets/menus for them,
 would restart the round at each tab, and a menu would hide the choices behind a second press. It also leaves out extra/data_table, since the
 receipt is a list of seven lines in a fixed order, with no headings and nothing to sort or select.
 And it leaves out extra/zoomable, which is for a person to zoom in, since this view widens by itself.
+The backups are files, and not storage's `:unsent` area, which doesn't say when it has put everything
+back, so the page couldn't tell when a fresh evening was safe to store.

@@ -208,6 +208,31 @@ test("a browser that won't copy shows the link, all of it within a phone's scree
   }`));
 });
 
+// IndexedDB is where the backups are.
+const brokenDatabases = {
+  refuses: `() => { throw new DOMException("", "UnknownError"); }`,
+  "never answers": "() => new EventTarget()",
+};
+
+for (const [fault, open] of Object.entries(brokenDatabases)) {
+  test(`the page opens if IndexedDB ${fault}, and what it backed up is there next time`, async () => {
+    await openGame();
+    await keyDown(space);
+    await waitForBar(1);
+    await keyUp(space);
+    await tab.until(`!!document.querySelector(".verdict")`);
+    await tab.evaluate("localStorage.clear()");
+    const { identifier } = await tab.send("Page.addScriptToEvaluateOnNewDocument", {
+      source: `indexedDB.open = ${open}`,
+    });
+
+    await visit(tab.origin, "#hold");
+    await tab.send("Page.removeScriptToEvaluateOnNewDocument", { identifier });
+    await visit(tab.origin, "h2");
+    assert.equal(await textOf(".verdict h3"), "Too soon");
+  });
+}
+
 test("the game plays in a browser that refuses all storage", async () => {
   const { identifier } = await tab.send("Page.addScriptToEvaluateOnNewDocument", {
     source: `

@@ -17,7 +17,12 @@ import ./session
 
 // The evening is kept only as the page opens and by `keep`, which does nothing in the workshop.
 // The best score follows the evening alone.
-claim never uses keepsakes.keep_evening except [session.keep, session.opening_game]
+claim never uses keepsakes.keep_evening except [
+  session.keep,
+  session.opening_game,
+  keepsakes.recover,
+]
+
 claim never uses keepsakes.note_score except [session.note_best_score]
 
 view Page() {

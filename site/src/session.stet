@@ -14,10 +14,10 @@ import ./keepsakes
 import ./rules/holders { holders_of }
 import ./sounds
 
-var house = opening_house()
-
-// While the page isn't open, the house may be out of date, so it's neither shown nor played.
-pub var is_open = true
+// While the page isn't open, the house is a stand-in or out of date, and is neither shown nor
+// played.
+var house = House(Game(1))
+pub var is_open = false
 
 // The evening has caught up with another tab's play, and the player has yet to take it up here.
 var is_following = false
@@ -93,6 +93,7 @@ fn tick(elapsed: F64) {
 fn keep() {
   claim after House.bookmark(_) returned some(bookmark) { keepsakes.keep_evening(bookmark) called }
   claim before keepsakes.keep_evening(bookmark) { House.bookmark returned some(bookmark) }
+  claim after keepsakes.keep_evening(_) returned _ { keepsakes.back_up_evening called }
 
   // However far the page has fallen behind, it never stores its moment over a later one.
   claim before keepsakes.keep_evening(bookmark) {
@@ -103,6 +104,7 @@ fn keep() {
   if catch_up() { return }
   bookmark = @house.bookmark() else return
   keepsakes.keep_evening(bookmark)
+  keepsakes.back_up_evening()
   @is_following = false
 }
 
@@ -120,7 +122,7 @@ fn catch_up() -> Bool {
 task follow_other_tabs {
   loop {
     await Window.wait_for(["storage", "visibilitychange", "focus"])
-    if Window.is_visible() and catch_up() { keepsakes.read_again() }
+    if @is_open and Window.is_visible() and catch_up() { keepsakes.read_again() }
   }
 }
 
@@ -219,6 +221,27 @@ pub fn start_again() {
   keep()
 }
 
+// Nothing is decided until whatever a killed browser lost is back. A browser that never answers
+// is taken to have refused, so that the game still plays.
+task open_page {
+  recovered = await race(
+    () => await keepsakes.recover(),
+    () => {
+      await sleep(5s)
+      none
+    },
+  )
+
+  @house = opening_house()
+  @is_open = true
+  use_up_link()
+
+  // A backup that couldn't be read may still be there, and a fresh evening mustn't take its place.
+  if recovered is some(backup) and backup.evening != keepsakes.kept_evening() {
+    keepsakes.back_up_evening()
+  }
+}
+
 fn opening_house() -> House {
   linked = link_in_address() else return House(opening_game(random_order()))
   House.from_link(opening_game(other_than([linked.order], random_order())), linked)
@@ -246,7 +269,7 @@ fn opening_game(drawn: Order) -> Game {
 }
 
 // A link to a frame is used once. It leaves the address, so that a reload goes to the evening.
-task use_up_link {
+fn use_up_link() {
   if router.query("practice") is none { return }
   if not @is_practicing { toasts.show(why_not_opened(), kind: :warning, duration: 10s) }
   if order_in_address() is some(order) {

@@ -1,4 +1,5 @@
 // Someone playing in a tab of a real Chromium, with a clock that hurries.
+import { setTimeout } from "node:timers/promises";
 import { openBrowser } from "./chromium.mjs";
 
 // Order 2's wardrobe was let go on time, and its clock was left with 3 bars in.
@@ -103,4 +104,11 @@ export async function openPlayer(browser, address = "/") {
 
   await player.visit(address);
   return player;
+}
+
+// README.md promises whatever happened two seconds before.
+export async function killAndOpen(browser, address = "/") {
+  await setTimeout(2000);
+  await browser.killAndRestart();
+  return openPlayer(browser, address);
 }
