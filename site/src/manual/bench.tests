@@ -1,6 +1,6 @@
 // The workshop in a real browser, mostly on a phone, where it has to fit without scrolling.
 import test_tabs { BoundingBox, BrowserTab, css, open_blank_tab, wait }
-import /site/src/playing { encloses, open_game, text_of, wait_for_bar }
+import /site/src/playing { encloses, is_frame_of, open_game, text_of, wait_for_bar }
 import ./tips { expect_whole_lesson }
 
 with test_tabs
@@ -64,10 +64,10 @@ test "a finger can call each bar, and the buttons never move from under it" {
   expect_in_view(tab, ".tally, .chip, .story")
 }
 
-fn open_on_a_phone(link: Str) -> BrowserTab {
+fn open_on_a_phone(link: Str, width: Int = 390, height: Int = 800) -> BrowserTab {
   tab = open_blank_tab()
   tab.add_touch_screen()
-  tab.resize(390, 800)
+  tab.resize(width, height)
   tab.visit(link)
   tab.set_frame_rate(10)
   tab.tap("Mute")
@@ -121,4 +121,31 @@ test "random presses in the workshop break nothing" {
   tab.click("Practice")
   tab.click("Bar by bar")
   tab.run_random_steps(30)
+}
+
+test "when a round ends, a tap where Next bar was changes nothing, and the others stay put" {
+  set_time_limit(120s)
+  (width, height) = each((390, 800), (1280, 800))
+  tab = open_on_a_phone("/?practice=1&piece=2&aids=4&way=bars", width: width, height: height)
+  (spot, restarts) = (tab.bounding_box("Next bar"), ["Same again", "Another"])
+  places = restarts.map(label => tab.bounding_box(label))
+  for number in 1..=6 {
+    if number > 1 { tab.tap("Next bar") }
+    tab.tap("Helps")
+  }
+
+  wait(1s)
+  row = tab.bounding_box(css(".actions"))
+  for across in [spot.width / 2.0, 4.0, spot.width - 4.0] {
+    tab.finger_down(css(".actions"), spot.x - row.x + across, spot.y - row.y + spot.height / 2.0)
+    tab.finger_up()
+    expect text_of(tab, ".tally") == "3 of 6 calls right. Bars 3, 5 and 6 were wrong."
+  }
+
+  tab.tap("Copy link")
+  expect (tab.copied() else "").ends_with("/?practice=1&piece=2&aids=4&way=bars")
+  expect restarts.map(label => tab.bounding_box(label)) == places
+  restart = each("Same again", "Another")
+  tab.tap(restart)
+  expect text_of(tab, "#added") == "0" and is_frame_of(tab, 1, 1) == (restart == "Same again")
 }
