@@ -149,3 +149,21 @@ test "when a round ends, a tap where Next bar was changes nothing, and the other
   tab.tap(restart)
   expect text_of(tab, "#added") == "0" and is_frame_of(tab, 1, 1) == (restart == "Same again")
 }
+
+// This wine rack has 12 bars up to the decisive one, so its replay makes a short leaflet scroll.
+test "on any screen, each control keeps its place from the first call to the replay" {
+  set_time_limit(120s)
+  (width, height) = each((320, 568), (375, 553), (390, 800), (740, 360), (1280, 500), (1280, 800))
+  tab = open_on_a_phone("/?practice=99999&piece=6&aids=1&way=bars", width: width, height: height)
+  buttons = css(".controls button")
+  places = tab.bounding_boxes(buttons)
+  for _ in 1..=12 {
+    for key in ["n", "h"] {
+      tab.press(key)
+      expect tab.bounding_boxes(buttons) == places
+    }
+  }
+
+  tab.fire_event(css(".chip", text: "11"), "click")
+  expect tab.count(css(".tally")) == 1 and tab.bounding_boxes(buttons) == places
+}
