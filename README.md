@@ -60,6 +60,7 @@ to play.
   Makes it rigid, by its button or by H, D or R. Only the replay's label is right, so "Helps" is wrong
   for the decisive bar. The bar lands, and the answer stays until you ask for the next bar, by its
   button or by N. The round ends on the decisive bar, with your right and wrong calls and the replay.
+  The buttons stay where they were, and Next bar then does nothing.
 - Until a call, the aids describe the frame without that bar. Only the aids tell the wobbles left, so
   the frame keeps still unless they include its wobble.
 - **Same again,** or a change of aids or way, restarts the same frame. **Another,** or a change of
@@ -249,7 +250,7 @@ browser stores.
   screens. They're enlarged only in a window under 1280 by 800, since a larger one doesn't need it.
 - That each button of the workshop makes its own choice, that practice leaves the best score alone,
   and that at 390 by 800 the frame and the buttons show without scrolling. The keys under a replay, or
-  the end of a long one, may need a scroll.
+  the end of a long one, may need a scroll. Bar by bar, no button at the foot moves, on six screens.
 - That Copy link copies that link and changes nothing, and that the page reads a link from its address
   and then drops it. The fallbacks for `aids` and `way`, what's said of a damaged or refused link, and
   that a link leaves the best score alone. At 390 by 800, Copy link shows without scrolling.

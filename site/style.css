@@ -56,6 +56,9 @@
 
 .paper { grid-area: paper; display: flex; flex-direction: column; gap: 0.9rem; padding: 0.4rem 1.6rem 0; overflow-y: auto; }
 
+/* A scroll bar that came with the replay would shift the buttons. */
+.workshop .paper { scrollbar-gutter: stable; }
+
 /* A toast in its usual corner would cover the buttons. */
 .toasts { --toasts-inset: 1rem auto auto 1rem; }
 

@@ -185,6 +185,23 @@ test("the last of the most bars is explained, and this says how long that takes"
 const press = label =>
   tab.evaluate(`[...document.querySelectorAll("button")].find(it => it.textContent.startsWith("${label}")).click()`);
 
+test("the workshop's buttons stay put when the replay brings a scroll bar", async context => {
+  await tab.send("Emulation.setDeviceMetricsOverride", { width: 1280, height: 500, deviceScaleFactor: 1, mobile: false });
+  context.after(() => tab.send("Emulation.clearDeviceMetricsOverride"));
+  await openGame();
+  await visit(`${tab.origin}/?practice=1&piece=2&aids=4&way=bars`, ".question");
+  const places = () =>
+    tab.evaluate(`[...document.querySelectorAll(".controls button")].map(it => it.getBoundingClientRect().toJSON())`);
+  const scrolls = () => tab.evaluate(`(it => it.scrollHeight > it.clientHeight)(document.querySelector(".paper"))`);
+  const before = await places();
+  assert.ok(!(await scrolls()));
+  for (const label of Array(6).fill(["Next bar", "Helps"]).flat()) await press(label);
+  await press("3");
+  assert.match(await textOf(".tally"), /^3 of 6 calls right/);
+  assert.ok(await scrolls());
+  assert.deepEqual(await places(), before);
+});
+
 test("a browser that won't copy shows the link, all of it within a phone's screen", async context => {
   await tab.send("Emulation.setDeviceMetricsOverride", { width: 390, height: 800, deviceScaleFactor: 1, mobile: true });
   context.after(() => tab.send("Emulation.clearDeviceMetricsOverride"));

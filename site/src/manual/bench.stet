@@ -18,7 +18,7 @@ pub view Bench() {
       }
       <div class="actions">
         <Restarts/>
-        if session.way == :bar_by_bar and not session.is_judged { <NextBarButton/> }
+        if session.way == :bar_by_bar { <NextBarButton/> }
       </div>
     }
   </Sheet>
