@@ -59,3 +59,25 @@ for (const link of links) {
     }
   });
 }
+
+// No line can break between these letters, and they're the widest.
+const pathOf = letters => `/${"W".repeat(letters)}/`;
+
+for (const link of links) {
+  test(`so does the one after ${link[1]}, however wide the page's address is`, async context => {
+    const player = await openPlayer(await browserWith(context, { evening: receipt }));
+    for (const screen of [...screens, [1280, 800]]) {
+      for (const letters of [25, 250]) {
+        await failToCopy(player, screen, link, pathOf(letters));
+        await assertReadable(player);
+        await assertCloses(player, screen);
+      }
+    }
+  });
+}
+
+test("a link that's more than a screenful still leaves the × in reach", async context => {
+  const player = await openPlayer(await browserWith(context));
+  await failToCopy(player, screens[0], links[0], pathOf(2000));
+  await assertCloses(player, screens[0]);
+});
