@@ -74,7 +74,9 @@ to play.
 ### A link to one frame
 
 **Copy link,** in the workshop, works except during a hold, and leaves the round as it is. If the
-browser won't copy, the page shows the link. It's the page's address with just these four parts:
+browser won't copy, the page shows the link in a notice, as it does for the receipt's. From 320 pixels
+wide, the whole link and the notice's × are on the screen, and a link that's more than a screenful
+scrolls. The link is the page's address with just these four parts:
 
     ?practice=3&piece=5&aids=1&way=hold
 
@@ -279,6 +281,7 @@ browser stores.
 - In [test/killed_browser.mjs](test/killed_browser.mjs) and
   [test/killed_evening.mjs](test/killed_evening.mjs), what comes back when Chromium is killed two
   seconds after play. Page tests cover a backup that's behind, damaged or missing. A power cut isn't tried.
+- In [test/notices.mjs](test/notices.mjs), that a link that wasn't copied fits its notice, which closes.
 
 [slow/every_order.stet](slow/every_order.stet) deals all seven pieces of all 99,999 orders. In every
 one, dealing ended, each frame that wasn't rigid swayed enough to see, and up to the decisive bar, a

@@ -62,6 +62,9 @@
 /* A toast in its usual corner would cover the buttons. */
 .toasts { --toasts-inset: 1rem auto auto 1rem; }
 
+/* A link may have no place to break, and mustn't push a toast's × off the screen. */
+.toast > span { max-height: calc(100dvh - 3.5rem); overflow-y: auto; overflow-wrap: anywhere; }
+
 .onward { height: 3.4rem; border-radius: 0.9rem; font-size: 1.1rem; font-weight: 700; }
 
 .tone-exact { --tone: var(--exact); }
