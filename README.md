@@ -217,9 +217,12 @@ furniture for an order number. Another version of the page could deal differentl
 - Only a complete evening is offered as a best score.
 - Play never stores a bookmark over a later moment of the same evening, going by what the page has
   just read from the browser.
-- Catching up happens just when the kept evening is such a later moment, and could have been played. It
-  brings what that bookmark would bring at a reload, loses or changes no verdict, stores no bookmark, and leaves the
-  workshop as it is. The claims share the code that says which moment is later, and that's only tested.
+- Asked to catch up, an evening does so just when the kept one is such a later moment, and could have
+  been played. It becomes what that bookmark brings back, and loses or changes no verdict. That stores
+  nothing, and leaves the workshop as it is. These claims share the code that says which moment is
+  later, which is only tested.
+- Each bookmark that play stores is also sent to be backed up. That it reaches the disk, and that the
+  right one comes back after a kill, is only tested.
 - It's only tested that the bookmark is stored after each bar and each release, and that opening the
   page or a link never replaces a kept evening. The claims cover just some steps of each.
 
@@ -276,7 +279,7 @@ browser stores.
   that began before a verdict doesn't skip it.
 - In [test/real_browser.mjs](test/real_browser.mjs), what a page test has no step for: losing just
   the focus, two mouse buttons at once, keys that share or change a name, Mute, and a browser that
-  refuses all storage or won't copy.
+  refuses all storage or won't copy. Also a scroll bar, and backups that can't be read.
 - In [test/going_back.mjs](test/going_back.mjs), Back and Forward to a page that the browser has cached.
 - In [test/killed_browser.mjs](test/killed_browser.mjs) and
   [test/killed_evening.mjs](test/killed_evening.mjs), what comes back when Chromium is killed two

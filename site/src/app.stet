@@ -16,13 +16,13 @@ import ./scene/stage { Stage }
 import ./session
 
 // The evening is kept only as the page opens and by `keep`, which does nothing in the workshop.
-// The best score follows the evening alone.
 claim never uses keepsakes.keep_evening except [
   session.keep,
   session.opening_game,
   keepsakes.recover,
 ]
 
+// The best score follows the evening alone.
 claim never uses keepsakes.note_score except [session.note_best_score]
 
 view Page() {
