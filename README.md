@@ -60,7 +60,7 @@ to play.
   Makes it rigid, by its button or by H, D or R. Only the replay's label is right, so "Helps" is wrong
   for the decisive bar. The bar lands, and the answer stays until you ask for the next bar, by its
   button or by N. The round ends on the decisive bar, with your right and wrong calls and the replay.
-  The buttons stay where they were, and Next bar then does nothing.
+  Next bar then leaves a gap, where a tap does nothing, and the other buttons stay where they were.
 - Until a call, the aids describe the frame without that bar. Only the aids tell the wobbles left, so
   the frame keeps still unless they include its wobble.
 - **Same again,** or a change of aids or way, restarts the same frame. **Another,** or a change of

@@ -54,10 +54,8 @@
 .workshop { --paper: #eef5fa; }
 .sign { margin-right: auto; padding: 0.2rem 0.7rem; border-radius: 0.3rem; background: #27455c; color: white; letter-spacing: 0.08em; text-transform: uppercase; }
 
-.paper { grid-area: paper; display: flex; flex-direction: column; gap: 0.9rem; padding: 0.4rem 1.6rem 0; overflow-y: auto; }
-
-/* A scroll bar that came with the replay would shift the buttons. */
-.workshop .paper { scrollbar-gutter: stable; }
+/* --leaflet-width is what its padding leaves, when it has no scroll bar. */
+.paper { --leaflet-width: 21.8rem; grid-area: paper; display: flex; flex-direction: column; gap: 0.9rem; padding: 0.4rem 1.6rem 0; overflow-y: auto; }
 
 /* A toast in its usual corner would cover the buttons. */
 .toasts { --toasts-inset: 1rem auto auto 1rem; }
@@ -75,7 +73,7 @@
 @media (max-aspect-ratio: 1/1) {
   .game { grid-template: "masthead" auto "stage" min(85vw, 44dvh) "paper" minmax(0, 1fr) / minmax(0, 1fr); }
   .masthead { padding: 0.4rem 1rem; }
-  .paper { gap: 0.6rem; padding: 0.5rem max(1rem, 50vw - 16rem) 0; }
+  .paper { --leaflet-width: min(100vw - 2rem, 32rem); gap: 0.6rem; padding: 0.5rem max(1rem, 50vw - 16rem) 0; }
 
   /* Any lower, and a toast would cover the way back to the evening. */
   .workshop .toasts { --toasts-inset: -0.45rem auto auto 1rem; }
@@ -89,7 +87,7 @@
 @media (max-height: 640px) and (min-aspect-ratio: 1/1) {
   .game { grid-template-columns: minmax(0, 1fr) min(25rem, 48vw); }
   .masthead { padding: 0.3rem 1rem 0; }
-  .paper { gap: 0.5rem; padding: 0.2rem 1rem 0; }
+  .paper { --leaflet-width: min(23rem, 48vw - 2rem); gap: 0.5rem; padding: 0.2rem 1rem 0; }
 }
 
 @media (min-width: 1600px) and (min-height: 900px) {

@@ -191,7 +191,7 @@ test("the workshop's buttons stay put when the replay brings a scroll bar", asyn
   await openGame();
   await visit(`${tab.origin}/?practice=1&piece=2&aids=4&way=bars`, ".question");
   const places = () =>
-    tab.evaluate(`[...document.querySelectorAll(".controls button")].map(it => it.getBoundingClientRect().toJSON())`);
+    tab.evaluate(`[...document.querySelectorAll(".calls button, .actions > *")].map(it => it.getBoundingClientRect().toJSON())`);
   const scrolls = () => tab.evaluate(`(it => it.scrollHeight > it.clientHeight)(document.querySelector(".paper"))`);
   const before = await places();
   assert.ok(!(await scrolls()));
@@ -200,6 +200,26 @@ test("the workshop's buttons stay put when the replay brings a scroll bar", asyn
   assert.match(await textOf(".tally"), /^3 of 6 calls right/);
   assert.ok(await scrolls());
   assert.deepEqual(await places(), before);
+});
+
+// A phone gives a tap to the nearest button that the finger covers, if there's none at its middle.
+test("a broad finger at the edge of where Next bar was doesn't press a neighbor", async context => {
+  await tab.send("Emulation.setDeviceMetricsOverride", { width: 390, height: 800, deviceScaleFactor: 1, mobile: true });
+  await tab.send("Emulation.setTouchEmulationEnabled", { enabled: true });
+  context.after(() => tab.send("Emulation.clearDeviceMetricsOverride"));
+  context.after(() => tab.send("Emulation.setTouchEmulationEnabled", { enabled: false }));
+  await openGame();
+  await visit(`${tab.origin}/?practice=1&piece=2&aids=4&way=bars`, ".question");
+  const spot = await tab.evaluate(`document.querySelector("[aria-label='Next bar']").getBoundingClientRect().toJSON()`);
+  for (const label of Array(6).fill(["Next bar", "Helps"]).flat()) await press(label);
+  await tab.evaluate(`window.taps = 0; addEventListener("click", () => taps += 1)`);
+  for (const [at, y] of [spot.top + 2, spot.top + 20, spot.bottom - 2].entries()) {
+    const finger = { x: spot.left + 1, y, radiusX: 20, radiusY: 20 };
+    await tab.send("Input.dispatchTouchEvent", { type: "touchStart", touchPoints: [finger] });
+    await tab.send("Input.dispatchTouchEvent", { type: "touchEnd", touchPoints: [] });
+    await tab.until(`taps > ${at}`);
+    assert.match((await textOf(".tally")) ?? "", /^3 of 6 calls right/);
+  }
 });
 
 test("a browser that won't copy shows the link, all of it within a phone's screen", async context => {

@@ -18,8 +18,14 @@ pub view Bench() {
       }
       <div class="actions">
         <Restarts/>
-        if session.way == :bar_by_bar { <NextBarButton/> }
+        if session.way == :bar_by_bar {
+          if session.is_judged { <Gap/> } else { <NextBarButton/> }
+        }
       </div>
     }
   </Sheet>
 }
+
+// It keeps Next bar's place, since a player who didn't expect the round to end will tap there
+// again. It can take the focus, or a phone would give a tap near its edge to the button beside it.
+view Gap() { <span tabindex="-1"></span> }

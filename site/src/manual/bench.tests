@@ -155,7 +155,7 @@ test "on any screen, each control keeps its place from the first call to the rep
   set_time_limit(120s)
   (width, height) = each((320, 568), (375, 553), (390, 800), (740, 360), (1280, 500), (1280, 800))
   tab = open_on_a_phone("/?practice=99999&piece=6&aids=1&way=bars", width: width, height: height)
-  buttons = css(".controls button")
+  buttons = css(".calls button, .actions > *")
   places = tab.bounding_boxes(buttons)
   for _ in 1..=12 {
     for key in ["n", "h"] {

@@ -83,13 +83,8 @@ pub view CallButtons() {
   </div>
 }
 
-// It stays when the round ends, since a player who didn't expect that will press it again.
 pub view NextBarButton() {
-  <StepButton
-    step={:ask_next}
-    class.primary={not session.is_judged}
-    aria-disabled={session.asked is not none or session.is_judged}
-  />
+  <StepButton step={:ask_next} class="primary" aria-disabled={session.asked is not none}/>
 }
 
 view StepButton(step: Step, ...button) {

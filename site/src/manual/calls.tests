@@ -52,7 +52,7 @@ test "each call is answered once, and the round ends with a tally and the replay
   }
 
   expect text_of(tab, ".tally") == "4 of 6 calls right. Bars 3 and 6 were wrong."
-  expect text_of(tab, ".chip") == "1 | 2 | 3 | 4 | 5 | 6" and tab.is_disabled("Next bar")
+  expect text_of(tab, ".chip") == "1 | 2 | 3 | 4 | 5 | 6" and not tab.is_visible("Next bar")
   tab.click("Bar 3, doubled up")
   expect text_of(tab, ".tag.lit") == "1 | 2" and tab.count(css(".piece .brace")) == 3
 

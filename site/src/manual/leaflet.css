@@ -18,6 +18,10 @@ hgroup p { margin: 0; color: var(--muted-foreground); font-size: 1rem; }
 
 /* However short the window, the button stays in reach. */
 .controls { position: sticky; bottom: 0; display: grid; margin: auto -0.5rem 0; padding: 0.8rem 0.5rem 0.9rem; background: linear-gradient(transparent, var(--paper) 0.8rem); }
+
+/* A scroll bar that comes with the replay mustn't shift the workshop's buttons. */
+.is-practice .controls { grid-template-columns: var(--leaflet-width); }
+
 .ways-on { display: grid; grid-template-columns: auto 1fr; gap: 0.5rem; }
 .again { height: 3.4rem; border-radius: 0.9rem; font-size: 1rem; font-weight: 700; }
 .hint { min-height: 1.3rem; margin: 0.7rem 0 -0.4rem; color: var(--muted-foreground); text-align: center; }
