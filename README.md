@@ -295,6 +295,16 @@ moved as much as 3 cm from one pose of a fall to the next. It takes about an hou
 Tests see that the sounds start, but nobody has listened to them. The game depends on seeing the
 frame, so it can't be played with a screen reader alone.
 
+## Known limits
+
+- A second tap on "Call it a night" lands on "Order more furniture", which replaces the evening.
+- One tap on the hold button at another order's link replaces the kept evening, even a finished one
+  that wasn't yet counted.
+- On a short screen the workshop's buttons can hide the answer and the counts, and at 320 pixels wide
+  its choices scroll sideways.
+- Notices of uncopied links pile up, and the notice of refused storage covers the hold button.
+- A damaged `order` in the address is ignored without a word.
+
 ## The code
 
 | In site/src | |
