@@ -4,7 +4,7 @@ import test_tabs { css, becomes_true, open_blank_tab, open_tab, wait }
 import ./game/round { deal }
 import ./physics/film { rest_pose }
 import ./physics/point { Point }
-import ./playing { drawn_bars, hold_for, open_game, text_of, wait_for_bar }
+import ./playing { drawn_bars, hold_for, open_at, open_game, text_of, wait_for_bar }
 import ./rules/frame { Frame }
 import ./rules/rigidity { Joint }
 import ./rules/samples { built }
@@ -139,6 +139,25 @@ test "someone who's interrupted just before a spare bar lands can still let go o
   tab.key_up("space")
   wait(1200ms)
   expect text_of(tab, ".verdict h3") == "Right on time"
+}
+
+test "after a pause the next bar takes a whole beat, in the evening or the workshop" {
+  set_time_limit(120s)
+  tab = open_at(each("/?order=1", "/?practice=1&piece=1"))
+  (is_slow, nearly, just_after) = each((false, 2500ms, 3100ms), (true, 5300ms, 5900ms))
+  if is_slow { tab.click("Slower") }
+  tab.key_down("space")
+  wait_for_bar(tab, 2)
+  wait(2500ms)
+  tab.hide()
+  tab.show()
+  tab.key_up("space")
+
+  tab.key_down("space")
+  wait(nearly)
+  expect text_of(tab, "#added") == "2"
+  wait(just_after - nearly)
+  expect text_of(tab, "#added") == "3"
 }
 
 test "a touch that the browser takes away pauses the hold, and isn't judged" {

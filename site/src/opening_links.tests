@@ -99,6 +99,15 @@ test "a damaged link opens the evening, and says so once" {
   expect place(tab) == in_order_2 and notices(tab) == ""
 }
 
+test "the notice of a damaged link goes by itself after ten seconds" {
+  tab = open_tab("/?practice=1&piece=8")
+  tab.set_frame_rate(10)
+  wait(9s)
+  expect notices(tab) == "That link was damaged, so here's the evening instead."
+  wait(2s)
+  expect notices(tab) == ""
+}
+
 test "the other parts alone are no link" {
   tab = open_saved(order_2, address: "/?piece=3&aids=1&way=bars")
   expect place(tab) == in_order_2 and notices(tab) == ""

@@ -12,6 +12,13 @@ pub fn open_game(order: Int, has_sound: Bool = false) -> BrowserTab {
   tab
 }
 
+pub fn open_at(address: Str) -> BrowserTab {
+  tab = open_tab(address)
+  tab.set_frame_rate(10)
+  tab.click("Mute")
+  tab
+}
+
 // Comes back to an evening, which is quicker than playing up to it.
 pub fn open_saved(evening: Str, address: Str = "/", browser: Str = "tab") -> BrowserTab {
   tab = open_blank_tab(browser: browser)

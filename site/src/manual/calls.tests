@@ -1,6 +1,6 @@
 // In order 1's clock, bars 3 and 5 double up, and bar 6 is decisive. It starts with 4 wobbles.
 import test_tabs { BrowserTab, css, wait }
-import /site/src/playing { drawn_bars, is_frame_of, open_saved, place_of, text_of }
+import /site/src/playing { drawn_bars, is_frame_of, open_at, open_saved, place_of, text_of }
 
 with test_tabs
 
@@ -62,6 +62,30 @@ test "each call is answered once, and the round ends with a tally and the replay
   expect text_of(tab, "#score, h2, .verdict h3") == "200 | TYSTNAD | Right on time"
 }
 
+test "a finished round's replay shades and sways with no aids, until the bar is picked again" {
+  tab = open_at("/?practice=1&piece=2&aids=4&way=bars")
+  for number in 1..=6 {
+    if number > 1 { tab.click("Next bar") }
+    tab.click("Helps")
+  }
+
+  tab.click("Bar 5, doubled up")
+  expect tab.count(css(".piece .brace")) == 5 and is_swaying(tab)
+  for part in [".shaded", ".firm path", ".lit", ".dim"] { expect tab.count(css(part)) > 0 }
+  expect text_of(tab, ".story").starts_with("Bar 5 doubled up on a firm part, leaving 1 wobble.")
+
+  tab.click("Bar 5, doubled up")
+  expect tab.count(css(".piece .brace")) == 6 and not is_swaying(tab)
+  expect tab.count(css(".shaded, .firm, .lit, .dim")) == 0
+  expect text_of(tab, ".tally").starts_with("3 of 6 calls right.")
+}
+
+fn is_swaying(tab: BrowserTab) -> Bool {
+  before = drawn_bars(tab)
+  wait(700ms)
+  drawn_bars(tab) != before
+}
+
 test "the aids describe the frame without the bar, until it's called" {
   (aids, is_shaded, sways, before, after) = each(
     ("Every aid", true, true, "4", "3"),
@@ -70,9 +94,7 @@ test "the aids describe the frame without the bar, until it's called" {
     ("No aids", false, false, "?", "?"),
   )
   tab = call_the_clock(aids)
-  waiting = drawn_bars(tab)
-  wait(700ms)
-  expect (drawn_bars(tab) != waiting) == sways
+  expect is_swaying(tab) == sways
   expect text_of(tab, "#wobbles") == before and tab.count(css(".firm.grounded path")) == 0
   shaded = tab.count(css(".firm path"))
   tab.click("Doubles up")

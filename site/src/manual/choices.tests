@@ -1,5 +1,5 @@
 import test_tabs { BrowserTab, css, wait }
-import /site/src/playing { drawn_bars, is_frame_of, open_saved, text_of, wait_for_bar }
+import /site/src/playing { drawn_bars, is_frame_of, open_at, open_saved, text_of, wait_for_bar }
 
 with test_tabs
 
@@ -31,6 +31,20 @@ test "each level of aid restarts the same frame, and shows just what it should" 
     wait(1s)
     expect (drawn_bars(tab) != landed) == wobbles_in_hand
     tab.key_up("space")
+  }
+}
+
+test "each level of aid has its own advice, and the cat has the page only when there's none" {
+  tab = open_at("/?practice=1&piece=1")
+  page = css(".cat .page")
+  expect text_of(tab, ".advice").starts_with("You two aren't speaking") and tab.count(page) == 0
+  for (aids, advice, pages) in [
+    ("No shading", "No shading this time", 0),
+    ("Count only", "Your grip is too steady", 0),
+    ("No aids", "The cat has eaten this page", 1),
+  ] {
+    tab.click(aids)
+    expect text_of(tab, ".advice").starts_with(advice) and tab.count(page) == pages
   }
 }
 

@@ -42,6 +42,20 @@ test "each piece's points go on the strip and into the score, and the aids fall 
   expect text_of(tab, ".done span") == "60 | 100 | 0" and text_of(tab, "#score") == "160"
 }
 
+test "a release that's four bars late adds 10 to the score" {
+  set_time_limit(120s)
+  tab = open_game(1)
+  for bars in [7, 6] {
+    hold_for(tab, bars)
+    tab.click("Next piece")
+  }
+
+  hold_for(tab, 10)
+  expect text_of(tab, "#score, h2") == "210 | ENVIS"
+  expect text_of(tab, ".verdict > *")
+    == "4 bars late | +10 | Bar 6 made it rigid. You were still holding it after bar 10."
+}
+
 test "pressing Next twice skips nothing, and the keyboard alone can play on" {
   set_time_limit(120s)
   tab = open_game(1)

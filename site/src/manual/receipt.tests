@@ -38,3 +38,16 @@ test "the receipt, the ending and the challenge tell of the whole evening" {
   expect text_of(tab, "#total") == "0 of 700" and text_of(tab, "h2") == "Separate rooms"
   expect text_of(tab, "#best") == "Your best evening so far: 395"
 }
+
+test "the score decides the receipt's heading, and what the partner says" {
+  set_time_limit(240s)
+  (releases, total, heading, said) = each(
+    ([1, 1, 1, 1, 1, 1, 8], 100, "Separate rooms", "I'll take the sofa."),
+    ([7, 7, 1, 1, 1, 1, 1], 160, "An uneasy truce", "Good night, then."),
+    ([7, 6, 6, 5, 8, 11, 1], 520, "All is forgiven", "I'm sorry too."),
+    ([7, 6, 6, 5, 8, 8, 8], 700, "Structurally sound", "Don't let go."),
+  )
+  tab = open_game(1)
+  play_evening(tab, releases)
+  expect text_of(tab, ".bubble, h2, #total") == "{said} | {heading} | {total} of 700"
+}

@@ -2,7 +2,9 @@
 import test_tabs { css, wait }
 import /site/src/game/round { deal }
 import /site/src/physics/point { Point }
-import /site/src/playing { drawn_bars, drawn_panels, go_on, open_game, text_of, wait_for_bar }
+import /site/src/playing {
+  drawn_bars, drawn_panels, go_on, hold_for, open_at, open_game, text_of, wait_for_bar,
+}
 import /site/src/rules/frame { Frame }
 
 with test_tabs
@@ -62,10 +64,7 @@ test "every piece falls as its bars allow, and the strip and its portrait keep t
     }
 
     heap = drawn_bars(tab)
-    expect any at in 0..heap.size {
-      max(heap[at].0.distance_to(upright[at].0), heap[at].1.distance_to(upright[at].1)) >= 40.0
-    }
-
+    expect furthest_move(heap, upright) >= 40.0
     expect drawn_panels(tab, ".progress li:nth-child({piece + 1}) svg")
       == drawn_panels(tab, ".piece")
     heaps.push(heap)
@@ -78,6 +77,38 @@ test "every piece falls as its bars allow, and the strip and its portrait keep t
   }
 
   expect text_of(tab, ".receipt hgroup p") == "Order no. 2"
+}
+
+test "a frame in the workshop hangs, falls, and ends in the heap that the evening's would" {
+  set_time_limit(120s)
+  upright = at_rest(deal(1, 0).assembly.stages[6])
+  tab = open_at("/?practice=1&piece=1")
+  tab.key_down("space")
+  wait_for_bar(tab, 6)
+  tab.key_up("space")
+  wait(200ms)
+  expect drawn_bars(tab) == upright
+  wait(600ms)
+  falling = drawn_bars(tab)
+  expect_lawful(falling, upright)
+  wait(6s)
+  heap = drawn_bars(tab)
+  expect text_of(tab, ".verdict h3") == "Too soon" and furthest_move(heap, upright) >= 40.0
+  expect 1.0 < furthest_move(falling, upright) < furthest_move(heap, upright)
+
+  tab.visit("/?order=1")
+  hold_for(tab, 6)
+  wait(6s)
+  expect drawn_bars(tab) == heap
+}
+
+fn furthest_move(drawn: Drawing, upright: Drawing) -> F64 {
+  var furthest = 0.0
+  for at, (from, to) in drawn {
+    furthest = max(furthest, max(from.distance_to(upright[at].0), to.distance_to(upright[at].1)))
+  }
+
+  furthest
 }
 
 fn at_rest(frame: Frame) -> Drawing {
