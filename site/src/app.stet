@@ -15,9 +15,9 @@ import ./scene/epilogue { Epilogue }
 import ./scene/stage { Stage }
 import ./session
 
-// The evening is kept only as the page opens and by `keep`, which does nothing in the workshop.
+// The evening is kept only as the page opens and by play, which keeps nothing in the workshop.
 claim never uses keepsakes.keep_evening except [
-  session.keep,
+  session.keep_or_catch_up,
   session.opening_game,
   keepsakes.recover,
 ]

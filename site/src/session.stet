@@ -19,9 +19,6 @@ import ./sounds
 var house = House(Game(1))
 pub var is_open = false
 
-// The evening has caught up with another tab's play, and the player has yet to take it up here.
-var is_following = false
-
 // The game changes at every frame, so views read these, and are drawn only when their part does.
 pub live evening = @house.game.evening
 pub live is_over = @house.game.is_over
@@ -82,15 +79,17 @@ task keep_time {
 }
 
 fn tick(elapsed: F64) {
-  claim after House.tick(_, _, _) returned true { keep called }
+  claim after House.tick(_, _, _) returned true { keep_or_catch_up called }
 
   if not @house.tick(elapsed, keepsakes.is_slow) { return }
-  keep()
+  keep_or_catch_up()
   sounds.knock()
 }
 
-// Only play calls this, so a tab that's merely open never replaces another's evening.
-fn keep() {
+// Keeps this moment of the evening. If another tab has kept a later one, it catches up with that
+// instead, and in the workshop there's nothing to keep. Only play calls this, so a tab that's
+// merely open never replaces another's evening.
+fn keep_or_catch_up() {
   claim after House.bookmark(_) returned some(bookmark) { keepsakes.keep_evening(bookmark) called }
   claim before keepsakes.keep_evening(bookmark) { House.bookmark returned some(bookmark) }
   claim after keepsakes.keep_evening(_) returned _ { keepsakes.back_up_evening called }
@@ -105,7 +104,7 @@ fn keep() {
   bookmark = @house.bookmark() else return
   keepsakes.keep_evening(bookmark)
   keepsakes.back_up_evening()
-  @is_following = false
+  @house.take_up()
 }
 
 // Returns true if the page had fallen behind the kept evening.
@@ -113,9 +112,7 @@ fn catch_up() -> Bool {
   claim never uses Storage.set
 
   kept = keepsakes.kept_evening() else return false
-  if not @house.catch_up(kept) { return false }
-  @is_following = true
-  true
+  @house.catch_up(kept)
 }
 
 // A hidden tab waits until it's shown, since dealing its pieces again could stall the one in use.
@@ -129,8 +126,7 @@ task follow_other_tabs {
 // An evening may be complete as the page opens, if a reload came before its last verdict. Behind
 // a link or after catching up it has to wait, since neither of those changes the best score.
 task count_when_complete {
-  run while not @house.is_linked and not @is_following
-  restart on @evening.is_complete()
+  run while @house.has_score_to_count()
 
   note_best_score()
 }
@@ -169,20 +165,20 @@ pub fn take_hold(hand: Hand) {
   if not @is_open { return }
   sounds.wake()
   @house.take_hold(hand)
-  if @house.attempt().turn.phase == :holding(hand) { keep() }
+  if @house.attempt().turn.phase == :holding(hand) { keep_or_catch_up() }
 }
 
 pub fn interrupt() { @house.interrupt() }
 
 pub fn let_go(hand: Hand) {
-  claim after House.let_go(_, _) returned true { keep called }
+  claim after House.let_go(_, _) returned true { keep_or_catch_up called }
 
   sounds.wake()
 
   // If the page has fallen behind unawares, this release mustn't take the place of one that's kept.
   _ = catch_up()
   if not @house.let_go(hand) { return }
-  keep()
+  keep_or_catch_up()
   if @house.attempt().outcome() is some(outcome) { sounds.react_to(outcome) }
 }
 
@@ -190,7 +186,7 @@ pub fn replay(number: Size) { @house.replay(number) }
 
 pub fn move_on() {
   @house.move_on()
-  keep()
+  keep_or_catch_up()
 }
 
 pub fn practice() { @house.practice(random_order()) }
@@ -206,10 +202,7 @@ pub fn call(called: Call) {
 
 pub fn ask_next() { @house.ask_next() }
 
-pub fn leave_workshop() {
-  @house.leave_workshop()
-  @is_following = false
-}
+pub fn leave_workshop() { @house.leave_workshop() }
 
 // The old order leaves the address, so that a reload doesn't bring it back. The new one isn't the
 // kept evening's, or it would catch up with that.
@@ -218,7 +211,7 @@ pub fn start_again() {
   if router.query("order") is not none { router.replace("?") }
   kept_order = keepsakes.kept_evening()?.order else @evening.order
   @house.start_again(other_than([kept_order], random_order()))
-  keep()
+  keep_or_catch_up()
 }
 
 // Nothing is decided until whatever a killed browser lost is back. A browser that never answers

@@ -156,6 +156,20 @@ test "an evening that's caught up with counts toward the best score once the pla
   expect best_score(tab) == 700
 }
 
+test "a press on Back to the evening that's refused during a hold takes nothing up" {
+  set_time_limit(120s)
+  tab = open_saved(last_bar_in, address: each("/", "/?practice=2&piece=1"))
+  if tab.is_visible("Practice") { tab.click("Practice") }
+  tab.key_down("space")
+  tab.store(:local, "evening", `{"order":1,"releases":[7,6,6,5,8,8,8],"place":"verdict"}`)
+  wait(1s)
+  tab.fire_event("Back to the evening", "click")
+  tab.key_up("space")
+  expect best_score(tab) == 0
+  tab.click("Back to the evening")
+  expect best_score(tab) == 700
+}
+
 test "a tab that catches up with the receipt has the best score too, heard or not" {
   set_time_limit(120s)
   is_heard = each(true, false)

@@ -14,11 +14,12 @@ import ./quiz { Call, Quiz }
 import ./turn { Hand, Phase }
 import ./workshop { Choice, Workshop }
 
-// `is_linked` says that a link opened the workshop, and the player has yet to go to the evening.
+// An evening that's behind a link, or has caught up with another tab, isn't *taken up* until the
+// player goes back to it or plays it here. Until then it can't count toward the best score.
 pub type House {
   pub readonly game: Game,
   pub readonly workshop: Workshop? = none,
-  pub readonly is_linked: Bool = false,
+  pub readonly is_taken_up: Bool = true,
 }
   // Nobody has hold of the evening's piece meanwhile, so no bar can go into it.
   claim @workshop is none or @game.attempt.turn.phase is not :holding(_)
@@ -27,8 +28,7 @@ pub type House {
     workshop.order != @game.evening.order or workshop.attempt.piece < @game.evening.finished.size
   }
 
-  claim if @is_linked { @workshop is not none }
-  claim every method except [leave_workshop] { @is_linked == old @is_linked }
+  claim every method except [catch_up, take_up, leave_workshop] { @is_taken_up == old @is_taken_up }
 
   // Nothing that's done in the workshop changes the evening. `tick` says what time does, and
   // `catch_up` what play in another tab does.
@@ -37,7 +37,7 @@ pub type House {
   }
 
   // Nothing ends a hold but letting go, an interruption, or later play in another tab.
-  claim every method except [let_go, interrupt, tick, start_again, catch_up] {
+  claim every method except [let_go, interrupt, tick, start_again, catch_up, take_up] {
     if old @is_holding() { identical(self, old self) }
   }
 
@@ -46,14 +46,14 @@ pub fn House.new(take game: Game) -> House { House { game } }
 // A link opens the workshop in front of this game, unless that would give one of its frames away.
 pub fn House.from_link(take game: Game, link: Link) -> House {
   require game.attempt.turn.phase is not :holding(_)
-  claim identical(result.game, game) and result.is_linked == (result.workshop is not none)
+  claim identical(result.game, game) and result.is_taken_up == (result.workshop is none)
   claim if link.order != game.evening.order or link.piece < game.evening.finished.size {
     result.link() == link
   }
 
   is_to_come = link.order == game.evening.order and link.piece >= game.evening.finished.size
   if is_to_come { return House { game } }
-  House { game, workshop: Workshop.from_link(link), is_linked: true }
+  House { game, workshop: Workshop.from_link(link), is_taken_up: false }
 }
 
 // The piece that's in front of the player.
@@ -99,7 +99,7 @@ pub fn House.bookmark(self) -> Bookmark? {
 pub fn House.catch_up(edit self, kept: Bookmark) -> Bool {
   claim result == (kept.could_be_played() and kept.is_later_than((old @game).bookmark()))
   claim if result { identical(some(@game), Game.resume(kept)) } else { identical(self, old self) }
-  claim identical(@workshop, old @workshop)
+  claim identical(@workshop, old @workshop) and if result { not @is_taken_up }
 
   // It loses no verdict, and it changes none.
   claim every at, piece in old @game.evening.finished {
@@ -110,8 +110,18 @@ pub fn House.catch_up(edit self, kept: Bookmark) -> Bool {
 
   if not kept.is_later_than(@game.bookmark()) { return false }
   @game = Game.resume(kept) else return false
+  @is_taken_up = false
   true
 }
+
+pub fn House.take_up(edit self) {
+  claim identical(self, House { ..old self, is_taken_up: old @is_taken_up or @workshop is none })
+
+  if @workshop is none { @is_taken_up = true }
+}
+
+// Whether the evening's score is ready to count toward the best.
+pub fn House.has_score_to_count(self) -> Bool { @is_taken_up and @game.evening.is_complete() }
 
 // A link to the workshop's frame, which can be had at any time but during a hold.
 pub fn House.link(self) -> Link? {
@@ -191,11 +201,11 @@ pub fn other_than(taken: [Order], drawn: Order) -> Order {
 
 pub fn House.leave_workshop(edit self) {
   claim identical(@game, old @game)
-  claim if not old @is_holding() { @workshop is none }
+  claim if not old @is_holding() { @workshop is none and @is_taken_up }
 
   if @is_holding() { return }
   @workshop = none
-  @is_linked = false
+  @is_taken_up = true
 }
 
 pub fn House.take_hold(edit self, take hand: Hand) {
