@@ -15,15 +15,20 @@ import ./scene/epilogue { Epilogue }
 import ./scene/stage { Stage }
 import ./session
 
+// Nothing here calls these. Their tasks start with the page.
+import ./visit/counting
+import ./visit/falling_behind
+import ./visit/opening
+
 // The evening is kept only as the page opens and by play, which keeps nothing in the workshop.
 claim never uses keepsakes.keep_evening except [
   session.keep_or_catch_up,
-  session.opening_game,
+  opening.opening_game,
   keepsakes.recover,
 ]
 
 // The best score follows the evening alone.
-claim never uses keepsakes.note_score except [session.note_best_score]
+claim never uses keepsakes.note_score except [counting.count_if_complete]
 
 view Page() {
   <main

@@ -1,18 +1,16 @@
-// The game in progress, and the clock that moves it. Its rules are in game/house.stet.
+// The game in progress, and the clock that moves it. Its rules are in game/house.stet, and visit/
+// has how the page opens it and keeps it up to date.
 import browser
-import router
-import widgets/toasts
 import ./game/catalogue { designs }
 import ./game/evening { Order, last_order }
-import ./game/game { Game }
-import ./game/house { House, other_than }
-import ./game/link { Link }
+import ./game/house { House }
 import ./game/quiz { Call }
 import ./game/turn { Hand }
 import ./game/workshop { Choice, Way }
 import ./keepsakes
 import ./rules/holders { holders_of }
 import ./sounds
+import ./game/game { Game }
 
 // While the page isn't open, the house is a stand-in or out of date, and is neither shown nor
 // played.
@@ -23,6 +21,7 @@ pub var is_open = false
 pub live evening = @house.game.evening
 pub live is_over = @house.game.is_over
 pub live is_practicing = @house.workshop is not none
+pub live has_score_to_count = @house.has_score_to_count()
 pub live link = @house.link()
 
 // These are about the piece in front of the player, in the evening or in the workshop.
@@ -67,6 +66,13 @@ pub live holders = if @explained is some(number) {
   none
 }
 
+pub fn open(take opened: House) {
+  @house = opened
+  @is_open = true
+}
+
+pub fn shut() { @is_open = false }
+
 task keep_time {
   var last_frame = await Window.next_frame()
   loop {
@@ -108,42 +114,11 @@ fn keep_or_catch_up() {
 }
 
 // Returns true if the page had fallen behind the kept evening.
-fn catch_up() -> Bool {
+pub fn catch_up() -> Bool {
   claim never uses Storage.set
 
   kept = keepsakes.kept_evening() else return false
   @house.catch_up(kept)
-}
-
-// A hidden tab waits until it's shown, since dealing its pieces again could stall the one in use.
-task follow_other_tabs {
-  loop {
-    await Window.wait_for(["storage", "visibilitychange", "focus"])
-    if @is_open and Window.is_visible() and catch_up() { keepsakes.read_again() }
-  }
-}
-
-// An evening may be complete as the page opens, if a reload came before its last verdict. Behind
-// a link or after catching up it has to wait, since neither of those changes the best score.
-task count_when_complete {
-  run while @house.has_score_to_count()
-
-  note_best_score()
-}
-
-fn note_best_score() {
-  if @evening.is_complete() { keepsakes.note_score(@evening) }
-}
-
-// Back and Forward can bring the page back just as it was left, however much has been played since.
-task reload_if_left_behind {
-  loop {
-    await Window.wait_for(["pagehide"])
-    left_with = keepsakes.kept_evening()
-    await Window.wait_for(["pageshow"])
-    if keepsakes.kept_evening() != left_with { @is_open = false }
-    if not @is_open { window.location.reload() }
-  }
 }
 
 task pause_when_away {
@@ -204,83 +179,9 @@ pub fn ask_next() { @house.ask_next() }
 
 pub fn leave_workshop() { @house.leave_workshop() }
 
-// The old order leaves the address, so that a reload doesn't bring it back. The new one isn't the
-// kept evening's, or it would catch up with that.
-pub fn start_again() {
-  note_best_score()
-  if router.query("order") is not none { router.replace("?") }
-  kept_order = keepsakes.kept_evening()?.order else @evening.order
-  @house.start_again(other_than([kept_order], random_order()))
+pub fn start_again(order: Order) {
+  @house.start_again(order)
   keep_or_catch_up()
 }
 
-// Nothing is decided until whatever a killed browser lost is back. A browser that never answers
-// is taken to have refused, so that the game still plays.
-task open_page {
-  recovered = await race(
-    () => await keepsakes.recover(),
-    () => {
-      await sleep(5s)
-      none
-    },
-  )
-
-  @house = opening_house()
-  @is_open = true
-  use_up_link()
-
-  // A backup that couldn't be read may still be there, and a fresh evening mustn't take its place.
-  if recovered is some(backup) and backup.evening != keepsakes.kept_evening() {
-    keepsakes.back_up_evening()
-  }
-}
-
-fn opening_house() -> House {
-  linked = link_in_address() else return House(opening_game(random_order()))
-  House.from_link(opening_game(other_than([linked.order], random_order())), linked)
-}
-
-// `drawn` is the order to open if neither the address nor a kept evening has one.
-fn opening_game(drawn: Order) -> Game {
-  // Opening the page, by a link or not, never replaces an evening that could be brought back.
-  claim before keepsakes.keep_evening(_) {
-    keepsakes.kept_evening returned none or Game.resume returned none
-  }
-
-  linked = order_in_address()
-  kept = keepsakes.kept_evening()
-  if kept is some(bookmark) and (linked is none or linked == bookmark.order) {
-    if Game.resume(bookmark) is some(resumed) { return resumed }
-  }
-
-  if linked is some(order) { return Game(order) }
-
-  // There's no evening to lose, and the address doesn't have this one's number.
-  fresh = Game(drawn)
-  keepsakes.keep_evening(fresh.bookmark())
-  fresh
-}
-
-// A link to a frame is used once. It leaves the address, so that a reload goes to the evening.
-fn use_up_link() {
-  if router.query("practice") is none { return }
-  if not @is_practicing { toasts.show(why_not_opened(), kind: :warning, duration: 10s) }
-  if order_in_address() is some(order) {
-    router.replace("?order={order}")
-  } else {
-    router.replace("?")
-  }
-}
-
-fn why_not_opened() -> Text {
-  linked = link_in_address() else return "That link was damaged, so here's the evening instead."
-  "That link's frame is still to come in this evening. Open it again once you've let go of {designs[linked.piece].name}."
-}
-
-fn link_in_address() -> Link? {
-  Link.from_query(try window.location.search.strip_prefix("?"))
-}
-
-fn order_in_address() -> Order? { Order.of(try router.query("order")?.to_int()) }
-
-fn random_order() -> Order { 1 + Random.below(last_order) }
+pub fn random_order() -> Order { 1 + Random.below(last_order) }

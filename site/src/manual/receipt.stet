@@ -5,7 +5,7 @@ import /site/src/game/ending { ending_for }
 import /site/src/game/evening { Evening, perfect_score }
 import /site/src/keepsakes
 import /site/src/rules/assembly { points }
-import /site/src/session
+import /site/src/visit/opening
 import ./doors { PracticeButton, TryAgainButton }
 import ./sharing { copy_or_show, link_to }
 import ./words
@@ -37,7 +37,7 @@ pub view Receipt(evening: Evening) {
       <button on.click={share(evening)}>
         <Icon name={icons.copy_icon}/>"Copy a challenge for a friend"
       </button>
-      <button class="primary onward" on.click={session.start_again()}>
+      <button class="primary onward" on.click={opening.start_again()}>
         "Order more furniture"
       </button>
     </div>

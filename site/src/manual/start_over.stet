@@ -2,6 +2,7 @@
 import icons { Icon }
 import widgets/dialog
 import /site/src/session
+import /site/src/visit/opening
 
 // It's only marked as disabled, since it may have the focus when Space takes hold, and some
 // browsers lose the keys of a button that really is.
@@ -28,5 +29,5 @@ action ask_to_start_over() {
     is_destructive: true,
   )
 
-  if is_sure { session.start_again() }
+  if is_sure { opening.start_again() }
 }

@@ -1,7 +1,9 @@
-// What the page says about a turn.
+// What the page says about a turn, an evening or a link.
+import /site/src/game/catalogue { designs }
 import /site/src/game/ending { ending_for }
 import /site/src/game/evening { Evening, perfect_score }
 import /site/src/game/furniture { Help }
+import /site/src/game/link { Link }
 import /site/src/game/round { Round }
 import /site/src/game/workshop { Way }
 import /site/src/rules/assembly { Outcome, Role }
@@ -125,4 +127,10 @@ table emoji(outcome: Outcome) -> Str {
 pub fn boast(evening: Evening) -> Text {
   marks = evening.finished.map(piece => emoji(piece.outcome)).join("")
   "You Can Let Go Now: {ending_for(evening.score()).title}\n{marks} {evening.score()} of {perfect_score}"
+}
+
+// `link` is none if it was damaged.
+pub fn why_not_opened(link: Link?) -> Text {
+  refused = link else return "That link was damaged, so here's the evening instead."
+  "That link's frame is still to come in this evening. Open it again once you've let go of {designs[refused.piece].name}."
 }
