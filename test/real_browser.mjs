@@ -270,6 +270,27 @@ for (const [fault, open] of Object.entries(brokenDatabases)) {
   });
 }
 
+test("until the page has opened, the keys, the settings and leaving the window do no harm", async () => {
+  await openGame();
+  const { identifier } = await tab.send("Page.addScriptToEvaluateOnNewDocument", {
+    source: `indexedDB.open = ${brokenDatabases["never answers"]}`,
+  });
+
+  await visit(tab.origin, "h1");
+  await tab.send("Page.removeScriptToEvaluateOnNewDocument", { identifier });
+  const masthead = await textOf("body");
+  for (const key of [space, { key: "h", code: "KeyH" }]) {
+    await keyDown(key);
+    await keyUp(key);
+  }
+
+  await press("Slower");
+  await tab.evaluate(`for (const type of ["blur", "focus"]) dispatchEvent(new Event(type))`);
+  assert.equal(await textOf("body"), masthead);
+  await tab.until(`!!document.querySelector("#hold")`);
+  assert.equal(await textOf("#hold"), "Press and hold");
+});
+
 test("the game plays in a browser that refuses all storage", async () => {
   const { identifier } = await tab.send("Page.addScriptToEvaluateOnNewDocument", {
     source: `

@@ -5,56 +5,63 @@ import ./game/catalogue { designs }
 import ./game/evening { Order, last_order }
 import ./game/house { House }
 import ./game/quiz { Call }
-import ./game/turn { Hand }
+import ./game/turn { Hand, Phase }
 import ./game/workshop { Choice, Way }
 import ./keepsakes
 import ./rules/holders { holders_of }
 import ./sounds
-import ./game/game { Game }
 
-// While the page isn't open, the house is a stand-in or out of date, and is neither shown nor
-// played.
-var house = House(Game(1))
-pub var is_open = false
+// There's no house until the page has opened.
+var house: House? = none
+
+// Back or Forward has found the page behind the kept evening, and it's waiting for its reload.
+var is_out_of_date = false
+
+// Unless the page is open, the house is neither shown nor played.
+pub live is_open = @house is not none and not @is_out_of_date
+
+// These can be read before the page opens, as its keys and its tasks need to.
+pub live is_practicing = @house?.workshop is not none
+pub live has_score_to_count = @house?.has_score_to_count() else false
+pub live way = @house?.workshop?.way() else Way.hold
+pub live phase = @house?.attempt().turn.phase else Phase.ready
+pub live verdict = @house?.attempt().verdict()
+
+live shown = @house else panic("the rest are read only once the page has opened")
 
 // The game changes at every frame, so views read these, and are drawn only when their part does.
-pub live evening = @house.game.evening
-pub live is_over = @house.game.is_over
-pub live is_practicing = @house.workshop is not none
-pub live has_score_to_count = @house.has_score_to_count()
-pub live link = @house.link()
+pub live evening = @shown.game.evening
+pub live is_over = @shown.game.is_over
+pub live link = @shown.link()
 
 // These are about the piece in front of the player, in the evening or in the workshop.
-pub live piece = @house.attempt().piece
-pub live help = @house.attempt().help
-pub live round = @house.attempt().round
+pub live piece = @shown.attempt().piece
+pub live help = @shown.attempt().help
+pub live round = @shown.attempt().round
 pub live design = designs[@piece]
-pub live turn = @house.attempt().turn
-pub live added = @house.quiz()?.calls.size else @turn.added
-pub live phase = @turn.phase
-pub live is_holding = @house.is_holding()
+pub live turn = @shown.attempt().turn
+pub live added = @shown.quiz()?.calls.size else @turn.added
+pub live is_holding = @shown.is_holding()
 
-pub live replayed = if @house.quiz() is some(quiz) {
+pub live replayed = if @shown.quiz() is some(quiz) {
   quiz.replayed
 } else {
-  @house.attempt().replayed
+  @shown.attempt().replayed
 }
 
-pub live bars_shown = @house.quiz()?.bars_shown() else @house.attempt().bars_shown()
-pub live frame = @house.frame()
-pub live pose = @house.pose()
-pub live steps_fallen = @house.attempt().steps_fallen()
-pub live reaction = @house.attempt().reaction()
-pub live verdict = @house.attempt().verdict()
+pub live bars_shown = @shown.quiz()?.bars_shown() else @shown.attempt().bars_shown()
+pub live frame = @shown.frame()
+pub live pose = @shown.pose()
+pub live steps_fallen = @shown.attempt().steps_fallen()
+pub live reaction = @shown.attempt().reaction()
 
 // Once the round is over, there's nothing left to give away.
-pub live is_judged = @verdict is not none or @house.quiz()?.is_over() == true
+pub live is_judged = @verdict is not none or @shown.quiz()?.is_over() == true
 
 // Bar by bar, these are the calls so far, which were right, and the bar that's waiting for its own.
-pub live way = @house.workshop?.way() else Way.hold
-pub live calls = @house.quiz()?.calls else []
-pub live marks = @house.quiz()?.marks() else []
-pub live asked = if @house.quiz()?.is_asking == true { some(@added + 1) } else { none }
+pub live calls = @shown.quiz()?.calls else []
+pub live marks = @shown.quiz()?.marks() else []
+pub live asked = if @shown.quiz()?.is_asking == true { some(@added + 1) } else { none }
 
 // The bars that held the ends of the one that's picked or has just been called, if it was
 // redundant.
@@ -66,12 +73,9 @@ pub live holders = if @explained is some(number) {
   none
 }
 
-pub fn open(take opened: House) {
-  @house = opened
-  @is_open = true
-}
+pub fn open(take opened: House) { @house = opened }
 
-pub fn shut() { @is_open = false }
+pub fn mark_out_of_date() { @is_out_of_date = true }
 
 task keep_time {
   var last_frame = await Window.next_frame()
@@ -87,7 +91,7 @@ task keep_time {
 fn tick(elapsed: F64) {
   claim after House.tick(_, _, _) returned true { keep_or_catch_up called }
 
-  if not @house.tick(elapsed, keepsakes.is_slow) { return }
+  if @house?.tick(elapsed, keepsakes.is_slow) != true { return }
   keep_or_catch_up()
   sounds.knock()
 }
@@ -107,10 +111,10 @@ fn keep_or_catch_up() {
   }
 
   if catch_up() { return }
-  bookmark = @house.bookmark() else return
+  bookmark = @house?.bookmark() else return
   keepsakes.keep_evening(bookmark)
   keepsakes.back_up_evening()
-  @house.take_up()
+  @house?.take_up()
 }
 
 // Returns true if the page had fallen behind the kept evening.
@@ -118,7 +122,7 @@ pub fn catch_up() -> Bool {
   claim never uses Storage.set
 
   kept = keepsakes.kept_evening() else return false
-  @house.catch_up(kept)
+  @house?.catch_up(kept) == true
 }
 
 task pause_when_away {
@@ -129,7 +133,7 @@ task pause_when_away {
 // sends both events, so it takes a claim to say that either is enough.
 fn pause_on_leaving() {
   claim before Window.wait_for(events) { events.has("blur") and events.has("visibilitychange") }
-  claim after Window.wait_for(_) returned _ { House.interrupt called }
+  claim after Window.wait_for(_) returned _ { interrupt called }
   claim House.let_go never called
 
   await Window.wait_for(["blur", "visibilitychange"])
@@ -139,11 +143,15 @@ fn pause_on_leaving() {
 pub fn take_hold(hand: Hand) {
   if not @is_open { return }
   sounds.wake()
-  @house.take_hold(hand)
-  if @house.attempt().turn.phase == :holding(hand) { keep_or_catch_up() }
+  @house?.take_hold(hand)
+  if @phase == :holding(hand) { keep_or_catch_up() }
 }
 
-pub fn interrupt() { @house.interrupt() }
+pub fn interrupt() {
+  claim @house is none or House.interrupt called
+
+  @house?.interrupt()
+}
 
 pub fn let_go(hand: Hand) {
   claim after House.let_go(_, _) returned true { keep_or_catch_up called }
@@ -152,35 +160,35 @@ pub fn let_go(hand: Hand) {
 
   // If the page has fallen behind unawares, this release mustn't take the place of one that's kept.
   _ = catch_up()
-  if not @house.let_go(hand) { return }
+  if @house?.let_go(hand) != true { return }
   keep_or_catch_up()
-  if @house.attempt().outcome() is some(outcome) { sounds.react_to(outcome) }
+  if @house?.attempt().outcome() is some(outcome) { sounds.react_to(outcome) }
 }
 
-pub fn replay(number: Size) { @house.replay(number) }
+pub fn replay(number: Size) { @house?.replay(number) }
 
 pub fn move_on() {
-  @house.move_on()
+  @house?.move_on()
   keep_or_catch_up()
 }
 
-pub fn practice() { @house.practice(random_order()) }
+pub fn practice() { @house?.practice(random_order()) }
 
-pub fn try_again(piece: Size) { @house.try_again(piece) }
+pub fn try_again(piece: Size) { @house?.try_again(piece) }
 
-pub fn choose(choice: Choice) { @house.choose(choice, random_order()) }
+pub fn choose(choice: Choice) { @house?.choose(choice, random_order()) }
 
 pub fn call(called: Call) {
   sounds.wake()
-  if @house.call(called) { sounds.knock() }
+  if @house?.call(called) == true { sounds.knock() }
 }
 
-pub fn ask_next() { @house.ask_next() }
+pub fn ask_next() { @house?.ask_next() }
 
-pub fn leave_workshop() { @house.leave_workshop() }
+pub fn leave_workshop() { @house?.leave_workshop() }
 
 pub fn start_again(order: Order) {
-  @house.start_again(order)
+  @house?.start_again(order)
   keep_or_catch_up()
 }
 

@@ -17,7 +17,7 @@ task reload_if_left_behind {
     await Window.wait_for(["pagehide"])
     left_with = keepsakes.kept_evening()
     await Window.wait_for(["pageshow"])
-    if keepsakes.kept_evening() != left_with { session.shut() }
+    if keepsakes.kept_evening() != left_with { session.mark_out_of_date() }
     if not session.is_open { window.location.reload() }
   }
 }
