@@ -1,7 +1,9 @@
 // You Can Let Go Now: hold a wobbly frame while bars are added, and let go as soon as it's rigid.
 import widgets/dialog
 import widgets/toasts
-import ./keepsakes
+import ./keeping/best_score
+import ./keeping/keepsakes
+import ./keeping/kept_evening
 import ./manual/bench { Bench }
 import ./manual/calls { call_by_key }
 import ./manual/doors { BackButton, PracticeButton }
@@ -21,14 +23,15 @@ import ./visit/falling_behind
 import ./visit/opening
 
 // The evening is kept only as the page opens and by play, which keeps nothing in the workshop.
-claim never uses keepsakes.keep_evening except [
+claim never uses kept_evening.store except [
   session.keep_or_catch_up,
   opening.opening_game,
-  keepsakes.recover,
+  kept_evening.settle_with_backup,
 ]
 
-// The best score follows the evening alone.
-claim never uses keepsakes.note_score except [counting.count_if_complete]
+// The best score follows the evening alone, and its own backup.
+claim never uses best_score.count except [counting.count_if_complete]
+claim never uses keepsakes.raise_best_score except [best_score.count, best_score.settle_with_backup]
 
 view Page() {
   <main

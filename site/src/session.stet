@@ -7,7 +7,8 @@ import ./game/house { House }
 import ./game/quiz { Call }
 import ./game/turn { Hand, Phase }
 import ./game/workshop { Choice, Way }
-import ./keepsakes
+import ./keeping/keepsakes
+import ./keeping/kept_evening
 import ./rules/holders { holders_of }
 import ./sounds
 
@@ -100,20 +101,19 @@ fn tick(elapsed: F64) {
 // instead, and in the workshop there's nothing to keep. Only play calls this, so a tab that's
 // merely open never replaces another's evening.
 fn keep_or_catch_up() {
-  claim after House.bookmark(_) returned some(bookmark) { keepsakes.keep_evening(bookmark) called }
-  claim before keepsakes.keep_evening(bookmark) { House.bookmark returned some(bookmark) }
-  claim after keepsakes.keep_evening(_) returned _ { keepsakes.back_up_evening called }
+  claim after House.bookmark(_) returned some(bookmark) { kept_evening.store(bookmark) called }
+  claim before kept_evening.store(bookmark) { House.bookmark returned some(bookmark) }
+  claim after kept_evening.store(_) returned _ { kept_evening.back_up called }
 
   // However far the page has fallen behind, it never stores its moment over a later one.
-  claim before keepsakes.keep_evening(bookmark) {
-    last keepsakes.kept_evening returned kept
+  claim before kept_evening.store(bookmark) {
+    last kept_evening.load returned kept
       and not (kept is some(other) and other.could_be_played() and other.is_later_than(bookmark))
   }
 
   if catch_up() { return }
   bookmark = @house?.bookmark() else return
-  keepsakes.keep_evening(bookmark)
-  keepsakes.back_up_evening()
+  kept_evening.keep(bookmark)
   @house?.take_up()
 }
 
@@ -121,7 +121,7 @@ fn keep_or_catch_up() {
 pub fn catch_up() -> Bool {
   claim never uses Storage.set
 
-  kept = keepsakes.kept_evening() else return false
+  kept = kept_evening.load() else return false
   @house?.catch_up(kept) == true
 }
 

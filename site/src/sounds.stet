@@ -1,7 +1,7 @@
 // The game's few noises, which are made on the spot. Every bar knocks alike, whatever it does.
 import browser
 import random
-import ./keepsakes
+import ./keeping/keepsakes
 import ./rules/assembly { Outcome }
 
 var audio: AudioContext? = none

@@ -1,6 +1,6 @@
 // The title, and the two settings.
 import icons { Icon }
-import /site/src/keepsakes
+import /site/src/keeping/keepsakes
 import /site/src/sounds
 
 pub view Masthead() {

@@ -3,7 +3,7 @@ import icons { Icon }
 import /site/src/game/catalogue { designs }
 import /site/src/game/ending { ending_for }
 import /site/src/game/evening { Evening, perfect_score }
-import /site/src/keepsakes
+import /site/src/keeping/keepsakes
 import /site/src/rules/assembly { points }
 import /site/src/visit/opening
 import ./doors { PracticeButton, TryAgainButton }

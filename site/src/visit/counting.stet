@@ -1,5 +1,5 @@
 // When an evening counts toward the best score.
-import /site/src/keepsakes
+import /site/src/keeping/best_score
 import /site/src/session
 
 // That may be as the page opens, if a reload came before the last verdict.
@@ -10,5 +10,5 @@ task count_when_ready {
 }
 
 pub fn count_if_complete() {
-  if session.evening.is_complete() { keepsakes.note_score(session.evening) }
+  if session.evening.is_complete() { best_score.count(session.evening) }
 }

@@ -1,6 +1,7 @@
 // What the page does about play that happened elsewhere: in another tab, or before Back or Forward.
 import browser
-import /site/src/keepsakes
+import /site/src/keeping/keepsakes
+import /site/src/keeping/kept_evening
 import /site/src/session
 
 // A hidden tab waits until it's shown, since dealing its pieces again could stall the one in use.
@@ -15,9 +16,9 @@ task follow_other_tabs {
 task reload_if_left_behind {
   loop {
     await Window.wait_for(["pagehide"])
-    left_with = keepsakes.kept_evening()
+    left_with = kept_evening.load()
     await Window.wait_for(["pageshow"])
-    if keepsakes.kept_evening() != left_with { session.mark_out_of_date() }
+    if kept_evening.load() != left_with { session.mark_out_of_date() }
     if not session.is_open { window.location.reload() }
   }
 }

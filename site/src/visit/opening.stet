@@ -3,7 +3,8 @@ import widgets/toasts
 import /site/src/game/evening { Order }
 import /site/src/game/game { Game }
 import /site/src/game/house { House, other_than }
-import /site/src/keepsakes
+import /site/src/keeping/best_score
+import /site/src/keeping/kept_evening
 import /site/src/manual/words
 import /site/src/session { random_order }
 import ./address
@@ -12,21 +13,14 @@ import ./counting
 // Nothing is decided until whatever a killed browser lost is back. A browser that never answers
 // is taken to have refused, so that the game still plays.
 task open_page {
-  recovered = await race(
-    () => await keepsakes.recover(),
-    () => {
-      await sleep(5s)
-      none
-    },
-  )
-
+  await race(() => await recover(), () => await sleep(5s))
   session.open(opening_house())
   use_up_link()
+}
 
-  // A backup that couldn't be read may still be there, and a fresh evening mustn't take its place.
-  if recovered is some(backup) and backup.evening != keepsakes.kept_evening() {
-    keepsakes.back_up_evening()
-  }
+fn recover() {
+  await best_score.settle_with_backup()
+  await kept_evening.settle_with_backup()
 }
 
 fn opening_house() -> House {
@@ -37,12 +31,12 @@ fn opening_house() -> House {
 // `drawn` is the order to open if neither the address nor a kept evening has one.
 fn opening_game(drawn: Order) -> Game {
   // Opening the page, by a link or not, never replaces an evening that could be brought back.
-  claim before keepsakes.keep_evening(_) {
-    keepsakes.kept_evening returned none or Game.resume returned none
+  claim before kept_evening.store(_) {
+    kept_evening.load returned none or Game.resume returned none
   }
 
   linked = address.order()
-  kept = keepsakes.kept_evening()
+  kept = kept_evening.load()
   if kept is some(bookmark) and (linked is none or linked == bookmark.order) {
     if Game.resume(bookmark) is some(resumed) { return resumed }
   }
@@ -51,7 +45,7 @@ fn opening_game(drawn: Order) -> Game {
 
   // There's no evening to lose, and the address doesn't have this one's number.
   fresh = Game(drawn)
-  keepsakes.keep_evening(fresh.bookmark())
+  kept_evening.keep_unplayed(fresh.bookmark())
   fresh
 }
 
@@ -70,6 +64,6 @@ fn use_up_link() {
 pub fn start_again() {
   counting.count_if_complete()
   address.drop_order()
-  kept_order = keepsakes.kept_evening()?.order else session.evening.order
+  kept_order = kept_evening.load()?.order else session.evening.order
   session.start_again(other_than([kept_order], random_order()))
 }

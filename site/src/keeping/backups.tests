@@ -1,6 +1,6 @@
 // The backups. A simulated browser can't be killed, so these put local storage back by hand.
 import test_tabs { BrowserTab }
-import ./playing { hold_for, open_saved, text_of }
+import /site/src/playing { hold_for, open_saved, text_of }
 
 with test_tabs
 
