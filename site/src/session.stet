@@ -36,22 +36,16 @@ pub live is_over = @shown.game.is_over
 pub live link = @shown.link()
 
 // These are about the piece in front of the player, in the evening or in the workshop.
-pub live piece = @shown.attempt().piece
-pub live help = @shown.attempt().help
-pub live round = @shown.attempt().round
+pub live piece = @shown.kit().piece
+pub live help = @shown.kit().help
+pub live round = @shown.kit().round
 pub live design = designs[@piece]
 pub live turn = @shown.attempt().turn
-pub live added = @shown.quiz()?.calls.size else @turn.added
+pub live added = @shown.kit().added
 pub live is_holding = @shown.is_holding()
-
-pub live replayed = if @shown.quiz() is some(quiz) {
-  quiz.replayed
-} else {
-  @shown.attempt().replayed
-}
-
-pub live bars_shown = @shown.quiz()?.bars_shown() else @shown.attempt().bars_shown()
-pub live frame = @shown.frame()
+pub live replayed = @shown.kit().replayed
+pub live bars_shown = @shown.kit().bars_shown()
+pub live frame = @shown.kit().frame()
 pub live pose = @shown.pose()
 pub live steps_fallen = @shown.attempt().steps_fallen()
 pub live reaction = @shown.attempt().reaction()

@@ -5,6 +5,7 @@ import ./attempt { Attempt, beats_in }
 import ./bookmark { Bookmark, Place }
 import ./catalogue { designs }
 import ./evening { Evening, Order, scores_alike }
+import ./kit { Kit }
 import ./round { deal }
 import ./turn { Hand, Phase }
 
@@ -14,13 +15,14 @@ pub type Game {
   pub readonly is_over: Bool = false,
 }
   // The piece in hand is the one that the order number brings, with its usual aids.
-  claim identical(@attempt.round, deal(@evening.order, @attempt.piece))
-    and @attempt.help == designs[@attempt.piece].help
+  claim identical(@attempt.kit.round, deal(@evening.order, @attempt.kit.piece))
+    and @attempt.kit.help == designs[@attempt.kit.piece].help
   // Each piece is scored once and in its place, and only after it's been let go.
-  claim @evening.finished.size == @attempt.piece or @evening.finished.size == @attempt.piece + 1
+  claim @evening.finished.size == @attempt.kit.piece
+    or @evening.finished.size == @attempt.kit.piece + 1
   claim every at, finished in @evening.finished { finished.is_of(deal(@evening.order, at)) }
   claim if @is_judged() {
-    @is_let_go() and @evening.finished[@attempt.piece].added == @attempt.turn.added
+    @is_let_go() and @evening.finished[@attempt.kit.piece].added == @attempt.turn.added
   }
   claim @is_judged() == @attempt.is_judged
   claim if @is_over { @evening.finished.size == designs.size }
@@ -29,10 +31,10 @@ pub type Game {
   claim every method except [tick] { identical(@evening, old @evening) }
   claim every method except [tick, move_on] { @attempt.turn.added == old @attempt.turn.added }
   claim every method except [move_on] {
-    @attempt.piece == old @attempt.piece and @is_over == old @is_over
+    @attempt.kit.piece == old @attempt.kit.piece and @is_over == old @is_over
   }
   claim every method except [let_go, move_on] { @is_let_go() == old @is_let_go() }
-  claim every method except [replay, move_on] { @attempt.replayed == old @attempt.replayed }
+  claim every method except [replay, move_on] { @attempt.kit.replayed == old @attempt.kit.replayed }
 
   // No bar goes in after the release, so the bars that are scored are the ones that were in then.
   claim every method except [move_on] {
@@ -41,11 +43,11 @@ pub type Game {
 
 pub spec fn Game.is_let_go(self) -> Bool { @attempt.turn.phase == :released }
 
-spec fn Game.is_judged(self) -> Bool { @evening.finished.size > @attempt.piece }
+spec fn Game.is_judged(self) -> Bool { @evening.finished.size > @attempt.kit.piece }
 
 pub fn Game.new(order: Order) -> Game {
   claim result.evening.order == order and result.evening.finished.is_empty()
-  claim result.attempt.piece == 0 and result.attempt.turn.is_fresh() and not result.is_over
+  claim result.attempt.kit.piece == 0 and result.attempt.turn.is_fresh() and not result.is_over
 
   unpacked(Evening(order), 0)
 }
@@ -54,18 +56,18 @@ fn unpacked(take evening: Evening, piece: Size) -> Game {
   proved require piece == evening.finished.size < designs.size
   proved require every at, finished in evening.finished { finished.is_of(deal(evening.order, at)) }
 
-  attempt = Attempt(piece, designs[piece].help, deal(evening.order, piece))
+  attempt = Attempt(Kit(piece, designs[piece].help, deal(evening.order, piece)))
   Game { evening, attempt }
 }
 
 spec fn Game.is_marked_by(self, bookmark: Bookmark) -> Bool {
   bookmark.order == @evening.order
-    and bookmark.releases.size == @attempt.piece + (if @is_let_go() { 1 } else { 0 })
-    and (every at in 0..@attempt.piece { bookmark.releases[at] == @evening.finished[at].added })
+    and bookmark.releases.size == @attempt.kit.piece + (if @is_let_go() { 1 } else { 0 })
+    and (every at in 0..@attempt.kit.piece { bookmark.releases[at] == @evening.finished[at].added })
     and match bookmark.place {
       :in_hand(bars) => not @is_let_go() and bars == @attempt.turn.added
       :verdict | :receipt =>
-        @is_let_go() and bookmark.releases[@attempt.piece] == @attempt.turn.added
+        @is_let_go() and bookmark.releases[@attempt.kit.piece] == @attempt.turn.added
     }
     and @is_over == (bookmark.place == :receipt)
 }
@@ -74,7 +76,7 @@ spec fn Game.is_marked_by(self, bookmark: Bookmark) -> Bool {
 pub fn Game.bookmark(self) -> Bookmark {
   claim result.could_be_played() and @is_marked_by(result)
 
-  var releases = @evening.finished[..@attempt.piece].map(piece => piece.added)
+  var releases = @evening.finished[..@attempt.kit.piece].map(piece => piece.added)
   if @attempt.turn.phase != :released {
     return Bookmark { order: @evening.order, releases, place: :in_hand(@attempt.turn.added) }
   }
@@ -123,7 +125,7 @@ pub fn Game.resume(bookmark: Bookmark) -> Game? {
 // let go only if it was before, and then it's scored once. Every earlier piece is as it was left.
 pub fn after_a_reload(before: Game) -> Game {
   claim result.evening.order == before.evening.order
-    and result.attempt.piece == before.attempt.piece
+    and result.attempt.kit.piece == before.attempt.kit.piece
   claim result.attempt.turn.added == before.attempt.turn.added and result.is_over == before.is_over
   claim result.attempt.turn.phase == match before.attempt.turn.phase {
     :released => Phase.released
@@ -201,7 +203,7 @@ pub fn Game.tick(edit self, elapsed: F64, is_slow: Bool) -> Bool {
   claim result
     == (@attempt.turn.phase is :holding(_)
       and old @attempt.turn.added < @attempt.turn.bar_count
-      and old @attempt.turn.progress + beats_in(elapsed, @attempt.piece, is_slow) >= 1.0)
+      and old @attempt.turn.progress + beats_in(elapsed, @attempt.kit.piece, is_slow) >= 1.0)
 
   // The verdict comes a second after the release, and only then does the score change.
   claim if @is_let_go() {
@@ -212,7 +214,7 @@ pub fn Game.tick(edit self, elapsed: F64, is_slow: Bool) -> Bool {
   claim @evening.score()
     == old @evening.score()
       + if @is_judged() and not old @is_judged() {
-        points(@attempt.round.assembly.let_go(@attempt.turn.added))
+        points(@attempt.kit.round.assembly.let_go(@attempt.turn.added))
       } else {
         0
       }
@@ -220,17 +222,17 @@ pub fn Game.tick(edit self, elapsed: F64, is_slow: Bool) -> Bool {
   claim @evening.order == old @evening.order
 
   has_landed = @attempt.tick(elapsed, is_slow)
-  if @attempt.is_judged and @evening.finished.size == @attempt.piece {
-    @evening.finish(@attempt.round, @attempt.turn.added)
+  if @attempt.is_judged and @evening.finished.size == @attempt.kit.piece {
+    @evening.finish(@attempt.kit.round, @attempt.turn.added)
   }
 
   has_landed
 }
 
 pub fn Game.replay(edit self, number: Size) {
-  require number <= @attempt.round.assembly.braces.size
-  claim @attempt.replayed
-    == if @is_judged() and (old @attempt.replayed) != number { some(number) } else { none }
+  require number <= @attempt.kit.round.assembly.braces.size
+  claim @attempt.kit.replayed
+    == if @is_judged() and (old @attempt.kit.replayed) != number { some(number) } else { none }
 
   @attempt.replay(number)
 }
@@ -240,15 +242,15 @@ pub fn Game.verdict(self) -> Outcome? {
   claim result == if @is_judged() { @attempt.outcome() } else { none }
   claim result == @attempt.verdict()
 
-  @evening.finished.get(@attempt.piece)?.outcome
+  @evening.finished.get(@attempt.kit.piece)?.outcome
 }
 
 // Goes on from a verdict, to the next piece or to the end.
 pub fn Game.move_on(edit self) {
   claim if not old @is_judged() {
     identical(self, old self)
-  } else if old @attempt.piece + 1 < designs.size {
-    @attempt.piece == old @attempt.piece + 1 and @attempt.turn.is_fresh() and not @is_over
+  } else if old @attempt.kit.piece + 1 < designs.size {
+    @attempt.kit.piece == old @attempt.kit.piece + 1 and @attempt.turn.is_fresh() and not @is_over
   } else {
     identical(self, Game { ..old self, is_over: true })
   }
@@ -257,6 +259,6 @@ pub fn Game.move_on(edit self) {
   if @evening.is_complete() {
     @is_over = true
   } else {
-    self = unpacked(@evening, @attempt.piece + 1)
+    self = unpacked(@evening, @attempt.kit.piece + 1)
   }
 }

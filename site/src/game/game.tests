@@ -29,7 +29,7 @@ fn at_piece(piece: Int) -> Game {
 }
 
 fn is_upright(game: Game) -> Bool {
-  game.attempt.pose() == rest_pose(game.attempt.frame().joints)
+  game.attempt.pose() == rest_pose(game.attempt.kit.frame().joints)
 }
 
 test "each piece has its own pace, which Slower halves at no cost in points" {
@@ -43,7 +43,7 @@ test "each piece has its own pace, which Slower halves at no cost in points" {
   pass(edit game, 40ms, is_slow: is_slow)
   expect game.attempt.turn.added == 1
 
-  hold_until(edit game, game.attempt.round.decisive, is_slow: is_slow)
+  hold_until(edit game, game.attempt.kit.round.decisive, is_slow: is_slow)
   expect game.let_go(thumb)
   pass(edit game, 2s, is_slow: is_slow)
   expect game.evening.score() == 100
@@ -60,7 +60,7 @@ test "only the first two pieces wobble in the hand, and they do until they're ri
       if not is_upright(game) { has_wobbled = true }
     }
 
-    expect has_wobbled == (piece < 2 and bars < game.attempt.round.decisive)
+    expect has_wobbled == (piece < 2 and bars < game.attempt.kit.round.decisive)
   }
 }
 
@@ -78,18 +78,18 @@ test "a pause gives nothing away, since the frame keeps still" {
 
 test "a frame that's let go too soon hangs, falls, and ends as the heap that's kept" {
   var game = at_piece(each(0..7))
-  hold_until(edit game, game.attempt.round.decisive - 1)
+  hold_until(edit game, game.attempt.kit.round.decisive - 1)
   expect game.let_go(thumb)
   pass(edit game, 250ms)
   expect is_upright(game) and game.attempt.reaction() is none
 
   // Half a second into the fall, at 60 poses a second.
   pass(edit game, 560ms)
-  expect game.attempt.pose() == game.attempt.round.collapses[game.attempt.turn.added].poses[29]
+  expect game.attempt.pose() == game.attempt.kit.round.collapses[game.attempt.turn.added].poses[29]
   expect game.attempt.reaction() == :folded and game.verdict() is none
   pass(edit game, 6s)
   expect game.verdict() == :folded
-    and game.attempt.pose() == game.evening.finished[game.attempt.piece].pose
+    and game.attempt.pose() == game.evening.finished[game.attempt.kit.piece].pose
 }
 
 // What a reload does, from the text that's kept to the game that comes back.
@@ -139,7 +139,7 @@ test "a frame that was falling comes back as its heap" {
   expect game.let_go(thumb)
   game = reloaded(game)
   expect game.attempt.reaction() == :folded
-    and game.attempt.pose() == game.attempt.round.collapses[2].ending()
+    and game.attempt.pose() == game.attempt.kit.round.collapses[2].ending()
 }
 
 // Order 1's wardrobe has 10 bars to add.

@@ -3,12 +3,12 @@
 import /site/src/physics/film { Pose }
 import /site/src/physics/lawful { is_at_rest, is_pose_of }
 import /site/src/rules/assembly { points }
-import /site/src/rules/frame { Frame }
 import ./attempt { Attempt, beats_in }
 import ./bookmark { Bookmark }
 import ./catalogue { designs }
 import ./evening { Order, last_order }
 import ./game { Game }
+import ./kit { Kit }
 import ./link { Link }
 import ./quiz { Call, Quiz }
 import ./turn { Hand, Phase }
@@ -25,7 +25,8 @@ pub type House {
   claim @workshop is none or @game.attempt.turn.phase is not :holding(_)
   // The workshop never has a frame that the evening has yet to let go.
   claim if @workshop is some(workshop) {
-    workshop.order != @game.evening.order or workshop.attempt.piece < @game.evening.finished.size
+    workshop.order != @game.evening.order
+      or workshop.attempt.kit.piece < @game.evening.finished.size
   }
 
   claim every method except [catch_up, take_up, leave_workshop] { @is_taken_up == old @is_taken_up }
@@ -65,25 +66,15 @@ pub fn House.quiz(self) -> read Quiz? {
   if @workshop is some(workshop) and workshop.quiz is some(quiz) { quiz } else { none }
 }
 
-pub fn House.frame(self) -> read Frame {
-  spec assembly = @attempt().round.assembly
-  spec shown = if @quiz() is some(quiz) {
-    quiz.replayed else quiz.calls.size
-  } else {
-    @attempt().replayed else @attempt().turn.added
-  }
-
-  claim result.joints == assembly.stages[0].joints
-  claim result.bars == assembly.stages[0].bars + assembly.braces[..shown]
-
-  if @quiz() is some(quiz) { quiz.frame() } else { @attempt().frame() }
+pub fn House.kit(self) -> read Kit {
+  if @quiz() is some(quiz) { quiz.kit } else { @attempt().kit }
 }
 
 pub fn House.pose(self) -> Pose {
-  claim is_pose_of(@frame(), result)
-  claim if @frame().stands() { is_at_rest(@frame().joints, result) }
+  claim is_pose_of(@kit().frame(), result)
+  claim if @kit().frame().stands() { is_at_rest(@kit().frame().joints, result) }
 
-  if @quiz() is some(quiz) { quiz.pose(@attempt().help.wobbles_in_hand) } else { @attempt().pose() }
+  if @quiz() is some(quiz) { quiz.pose() } else { @attempt().pose() }
 }
 
 pub fn House.is_holding(self) -> Bool { @attempt().turn.phase is :holding(_) }
@@ -136,8 +127,8 @@ pub fn as_a_friend_opens_it(sender: House, take evening: Game) -> House {
   require sender.link() is not none and evening.attempt.turn.phase is not :holding(_)
   claim if result.workshop is some(theirs) {
     sender.workshop is some(ours)
-      and identical(theirs.attempt.round, ours.attempt.round)
-      and theirs.attempt.help == ours.attempt.help
+      and identical(theirs.attempt.kit.round, ours.attempt.kit.round)
+      and theirs.attempt.kit.help == ours.attempt.kit.help
       and theirs.way() == ours.way()
       and theirs.attempt.turn.is_fresh()
       and if theirs.quiz is some(quiz) { quiz.calls.is_empty() }
@@ -153,7 +144,7 @@ pub fn House.practice(edit self, drawn: Order) {
   claim if not old @is_holding() { @workshop is not none }
 
   if @is_holding() or @workshop is not none { return }
-  @workshop = Workshop(other_than([@game.evening.order], drawn), @game.attempt.piece)
+  @workshop = Workshop(other_than([@game.evening.order], drawn), @game.attempt.kit.piece)
 }
 
 // Opens the workshop with the very frame of a piece that's had its verdict.
@@ -163,10 +154,10 @@ pub fn House.try_again(edit self, piece: Size) {
       and not old @is_holding()
       and piece < @game.evening.finished.size {
     @workshop is some(workshop)
-      and @game.evening.finished[piece].is_of(workshop.attempt.round)
+      and @game.evening.finished[piece].is_of(workshop.attempt.kit.round)
       and workshop.order == @game.evening.order
-      and workshop.attempt.piece == piece
-      and workshop.attempt.help == designs[piece].help
+      and workshop.attempt.kit.piece == piece
+      and workshop.attempt.kit.help == designs[piece].help
       and workshop.way() == :hold
       and workshop.attempt.turn.is_fresh()
   }
@@ -240,7 +231,7 @@ pub fn House.tick(edit self, elapsed: F64, is_slow: Bool) -> Bool {
   claim result
     == (@is_holding()
       and old @attempt().turn.added < @attempt().turn.bar_count
-      and old @attempt().turn.progress + beats_in(elapsed, @attempt().piece, is_slow) >= 1.0)
+      and old @attempt().turn.progress + beats_in(elapsed, @attempt().kit.piece, is_slow) >= 1.0)
   claim if @attempt().is_let_go() {
     identical(@attempt().seconds_alone, old @attempt().seconds_alone + elapsed)
   }
@@ -250,7 +241,7 @@ pub fn House.tick(edit self, elapsed: F64, is_slow: Bool) -> Bool {
   // While the workshop is open, all that time can bring the evening is a verdict that was due.
   claim if @workshop is not none {
     identical(@game.attempt.turn, old @game.attempt.turn)
-      and @game.attempt.piece == old @game.attempt.piece
+      and @game.attempt.kit.piece == old @game.attempt.kit.piece
       and @game.is_over == old @game.is_over
       and (identical(@game.evening, old @game.evening)
         or ((old @game).verdict() is none
@@ -263,7 +254,7 @@ pub fn House.tick(edit self, elapsed: F64, is_slow: Bool) -> Bool {
 }
 
 pub fn House.replay(edit self, number: Size) {
-  require number <= @attempt().round.assembly.braces.size
+  require number <= @attempt().kit.round.assembly.braces.size
 
   if edit @workshop is some(workshop) { workshop.replay(number) } else { @game.replay(number) }
 }

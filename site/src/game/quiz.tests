@@ -2,7 +2,7 @@ import ./round { deal }
 
 // In order 1's clock, bars 3 and 5 double up, and bar 6 is decisive.
 fn called(calls: [Call]) -> Quiz {
-  var quiz = Quiz(deal(1, 1))
+  var quiz = Quiz(Kit(1, :wobble, deal(1, 1)))
   for call in calls {
     quiz.ask_next()
     expect quiz.call(call)

@@ -3,6 +3,7 @@ import ./attempt { Attempt }
 import ./catalogue { designs }
 import ./evening { Order }
 import ./furniture { Help }
+import ./kit { Kit }
 import ./link { Link }
 import ./quiz { Call, Quiz }
 import ./round { deal }
@@ -18,12 +19,12 @@ pub type Workshop {
   pub readonly attempt: Attempt,
   pub readonly quiz: Quiz? = none,
 }
-  claim identical(@attempt.round, deal(@order, @attempt.piece))
+  claim identical(@attempt.kit.round, deal(@order, @attempt.kit.piece))
   claim if @quiz is some(quiz) {
-    identical(quiz.round, @attempt.round) and @attempt.turn.is_fresh()
+    identical(quiz.kit.round, @attempt.kit.round) and @attempt.turn.is_fresh()
   }
   claim every method except [choose] {
-    @order == old @order and @attempt.piece == old @attempt.piece and @way() == old @way()
+    @order == old @order and @attempt.kit.piece == old @attempt.kit.piece and @way() == old @way()
   }
 
   // There's no clock bar by bar, so only a call lands one.
@@ -32,15 +33,15 @@ pub type Workshop {
 // It begins with the piece's usual aids, and Hold.
 pub fn Workshop.new(order: Order, piece: Size) -> Workshop {
   require piece < designs.size
-  claim result.order == order and result.attempt.piece == piece and result.way() == :hold
-  claim result.attempt.help == designs[piece].help and result.attempt.turn.is_fresh()
+  claim result.order == order and result.attempt.kit.piece == piece and result.way() == :hold
+  claim result.attempt.kit.help == designs[piece].help and result.attempt.turn.is_fresh()
 
-  Workshop { order, attempt: Attempt(piece, designs[piece].help, deal(order, piece)) }
+  Workshop { order, attempt: Attempt(Kit(piece, designs[piece].help, deal(order, piece))) }
 }
 
 pub fn Workshop.from_link(link: Link) -> Workshop {
-  attempt = Attempt(link.piece, link.help, deal(link.order, link.piece))
-  quiz = if link.way == :bar_by_bar { some(Quiz(attempt.round)) } else { none }
+  attempt = Attempt(Kit(link.piece, link.help, deal(link.order, link.piece)))
+  quiz = if link.way == :bar_by_bar { some(Quiz(attempt.kit)) } else { none }
   Workshop { order: link.order, attempt, quiz }
 }
 
@@ -49,7 +50,7 @@ pub fn Workshop.way(self) -> Way {
 }
 
 pub fn Workshop.link(self) -> Link {
-  Link { order: @order, piece: @attempt.piece, help: @attempt.help, way: @way() }
+  Link { order: @order, piece: @attempt.kit.piece, help: @attempt.kit.help, way: @way() }
 }
 
 // Starts afresh. If the choice calls for a new frame, that comes from the order `other`.
@@ -57,17 +58,17 @@ pub fn Workshop.choose(edit self, choice: Choice, other: Order) {
   require if choice is :piece(piece) { piece < designs.size }
   claim @attempt.turn.is_fresh() and if @quiz is some(quiz) { quiz.calls.is_empty() }
   claim @order == if choice is :another | :piece(_) { other } else { old @order }
-  claim @attempt.piece == if choice is :piece(piece) { piece } else { old @attempt.piece }
-  claim @attempt.help == if choice is :help(help) { help } else { old @attempt.help }
+  claim @attempt.kit.piece == if choice is :piece(piece) { piece } else { old @attempt.kit.piece }
+  claim @attempt.kit.help == if choice is :help(help) { help } else { old @attempt.kit.help }
   claim @way() == if choice is :way(way) { way } else { old @way() }
 
-  piece = if choice is :piece(chosen) { chosen } else { @attempt.piece }
-  help = if choice is :help(chosen) { chosen } else { @attempt.help }
+  piece = if choice is :piece(chosen) { chosen } else { @attempt.kit.piece }
+  help = if choice is :help(chosen) { chosen } else { @attempt.kit.help }
   way = if choice is :way(chosen) { chosen } else { @way() }
   is_new = choice is :another | :piece(_)
   if is_new { @order = other }
-  @attempt = Attempt(piece, help, if is_new { deal(other, piece) } else { @attempt.round })
-  @quiz = if way == :bar_by_bar { Quiz(@attempt.round) } else { none }
+  @attempt = Attempt(Kit(piece, help, if is_new { deal(other, piece) } else { @attempt.kit.round }))
+  @quiz = if way == :bar_by_bar { Quiz(@attempt.kit) } else { none }
 }
 
 pub fn Workshop.take_hold(edit self, take hand: Hand) {
@@ -86,7 +87,7 @@ pub fn Workshop.tick(edit self, elapsed: F64, is_slow: Bool) -> Bool {
 }
 
 pub fn Workshop.replay(edit self, number: Size) {
-  require number <= @attempt.round.assembly.braces.size
+  require number <= @attempt.kit.round.assembly.braces.size
 
   if edit @quiz is some(quiz) { quiz.replay(number) } else { @attempt.replay(number) }
 }
