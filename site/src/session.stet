@@ -25,8 +25,8 @@ pub live is_open = @house is not none and not @is_out_of_date
 pub live is_practicing = @house?.workshop is not none
 pub live has_score_to_count = @house?.has_score_to_count() else false
 pub live way = @house?.workshop?.way() else Way.hold
-pub live phase = @house?.attempt().turn.phase else Phase.ready
-pub live verdict = @house?.attempt().verdict()
+pub live phase = @house?.phase() else Phase.ready
+pub live verdict = @house?.attempt()?.verdict()
 
 live shown = @house else panic("the rest are read only once the page has opened")
 
@@ -40,27 +40,30 @@ pub live piece = @shown.kit().piece
 pub live help = @shown.kit().help
 pub live round = @shown.kit().round
 pub live design = designs[@piece]
-pub live turn = @shown.attempt().turn
 pub live added = @shown.kit().added
-pub live is_holding = @shown.is_holding()
 pub live replayed = @shown.kit().replayed
 pub live bars_shown = @shown.kit().bars_shown()
 pub live frame = @shown.kit().frame()
 pub live pose = @shown.pose()
-pub live steps_fallen = @shown.attempt().steps_fallen()
-pub live reaction = @shown.attempt().reaction()
 
 // Once the round is over, there's nothing left to give away.
-pub live is_judged = @verdict is not none or @shown.quiz()?.is_over() == true
+pub live is_round_over = @shown.is_round_over()
+
+// These are about a hold.
+pub live is_holding = @shown.is_holding()
+pub live turn = @shown.attempt()?.turn
+pub live steps_fallen = @shown.attempt()?.steps_fallen() else 0
+pub live reaction = @shown.attempt()?.reaction()
 
 // Bar by bar, these are the calls so far, which were right, and the bar that's waiting for its own.
-pub live calls = @shown.quiz()?.calls else []
-pub live marks = @shown.quiz()?.marks() else []
-pub live asked = if @shown.quiz()?.is_asking == true { some(@added + 1) } else { none }
+live quiz = @shown.quiz()
+pub live calls = @quiz?.calls else []
+pub live marks = @quiz?.marks() else []
+pub live asked = @quiz?.asked()
 
 // The bars that held the ends of the one that's picked or has just been called, if it was
 // redundant.
-live explained = if @way == :bar_by_bar and @asked is none { some(@bars_shown) } else { @replayed }
+live explained = if @replayed is none { @quiz?.answered() } else { @replayed }
 
 pub live holders = if @explained is some(number) {
   holders_of(@round.assembly, number)
@@ -156,7 +159,7 @@ pub fn let_go(hand: Hand) {
   _ = catch_up()
   if @house?.let_go(hand) != true { return }
   keep_or_catch_up()
-  if @house?.attempt().outcome() is some(outcome) { sounds.react_to(outcome) }
+  if @house?.attempt()?.outcome() is some(outcome) { sounds.react_to(outcome) }
 }
 
 pub fn replay(number: Size) { @house?.replay(number) }

@@ -25,8 +25,7 @@ pub type House {
   claim @workshop is none or @game.attempt.turn.phase is not :holding(_)
   // The workshop never has a frame that the evening has yet to let go.
   claim if @workshop is some(workshop) {
-    workshop.order != @game.evening.order
-      or workshop.attempt.kit.piece < @game.evening.finished.size
+    workshop.order != @game.evening.order or workshop.kit().piece < @game.evening.finished.size
   }
 
   claim every method except [catch_up, take_up, leave_workshop] { @is_taken_up == old @is_taken_up }
@@ -54,30 +53,36 @@ pub fn House.from_link(take game: Game, link: Link) -> House {
 
   is_to_come = link.order == game.evening.order and link.piece >= game.evening.finished.size
   if is_to_come { return House { game } }
-  House { game, workshop: Workshop.from_link(link), is_taken_up: false }
+  House { game, workshop: Workshop(link), is_taken_up: false }
 }
 
 // The piece that's in front of the player.
-pub fn House.attempt(self) -> read Attempt {
-  if @workshop is some(workshop) { workshop.attempt } else { @game.attempt }
-}
-
-pub fn House.quiz(self) -> read Quiz? {
-  if @workshop is some(workshop) and workshop.quiz is some(quiz) { quiz } else { none }
-}
-
 pub fn House.kit(self) -> read Kit {
-  if @quiz() is some(quiz) { quiz.kit } else { @attempt().kit }
+  if @workshop is some(workshop) { workshop.kit() } else { @game.attempt.kit }
 }
+
+// That piece has an attempt or a quiz, depending on the way that it's played.
+pub fn House.attempt(self) -> read Attempt? {
+  if @workshop is some(workshop) { workshop.attempt() } else { @game.attempt }
+}
+
+pub fn House.quiz(self) -> read Quiz? { @workshop?.quiz() }
 
 pub fn House.pose(self) -> Pose {
   claim is_pose_of(@kit().frame(), result)
   claim if @kit().frame().stands() { is_at_rest(@kit().frame().joints, result) }
 
-  if @quiz() is some(quiz) { quiz.pose() } else { @attempt().pose() }
+  if @workshop is some(workshop) { workshop.pose() } else { @game.attempt.pose() }
 }
 
-pub fn House.is_holding(self) -> Bool { @attempt().turn.phase is :holding(_) }
+pub fn House.is_round_over(self) -> Bool {
+  if @workshop is some(workshop) { workshop.is_round_over() } else { @game.attempt.is_judged }
+}
+
+// Bar by bar, nobody ever takes hold.
+pub fn House.phase(self) -> Phase { @attempt()?.turn.phase else :ready }
+
+pub fn House.is_holding(self) -> Bool { @phase() is :holding(_) }
 
 // Practice isn't kept, and it mustn't put this evening in the place of one that is.
 pub fn House.bookmark(self) -> Bookmark? {
@@ -127,11 +132,10 @@ pub fn as_a_friend_opens_it(sender: House, take evening: Game) -> House {
   require sender.link() is not none and evening.attempt.turn.phase is not :holding(_)
   claim if result.workshop is some(theirs) {
     sender.workshop is some(ours)
-      and identical(theirs.attempt.kit.round, ours.attempt.kit.round)
-      and theirs.attempt.kit.help == ours.attempt.kit.help
+      and identical(theirs.kit().round, ours.kit().round)
+      and theirs.kit().help == ours.kit().help
       and theirs.way() == ours.way()
-      and theirs.attempt.turn.is_fresh()
-      and if theirs.quiz is some(quiz) { quiz.calls.is_empty() }
+      and theirs.is_fresh()
   }
 
   query = sender.link()?.query() else panic("the sender has a link")
@@ -144,7 +148,8 @@ pub fn House.practice(edit self, drawn: Order) {
   claim if not old @is_holding() { @workshop is not none }
 
   if @is_holding() or @workshop is not none { return }
-  @workshop = Workshop(other_than([@game.evening.order], drawn), @game.attempt.kit.piece)
+  @workshop =
+    Workshop(Link.usual(other_than([@game.evening.order], drawn), @game.attempt.kit.piece))
 }
 
 // Opens the workshop with the very frame of a piece that's had its verdict.
@@ -154,16 +159,16 @@ pub fn House.try_again(edit self, piece: Size) {
       and not old @is_holding()
       and piece < @game.evening.finished.size {
     @workshop is some(workshop)
-      and @game.evening.finished[piece].is_of(workshop.attempt.kit.round)
+      and @game.evening.finished[piece].is_of(workshop.kit().round)
       and workshop.order == @game.evening.order
-      and workshop.attempt.kit.piece == piece
-      and workshop.attempt.kit.help == designs[piece].help
+      and workshop.kit().piece == piece
+      and workshop.kit().help == designs[piece].help
       and workshop.way() == :hold
-      and workshop.attempt.turn.is_fresh()
+      and workshop.is_fresh()
   }
 
   if @is_holding() or @workshop is not none or piece >= @game.evening.finished.size { return }
-  @workshop = Workshop(@game.evening.order, piece)
+  @workshop = Workshop(Link.usual(@game.evening.order, piece))
 }
 
 pub fn House.choose(edit self, choice: Choice, drawn: Order) {
@@ -171,7 +176,7 @@ pub fn House.choose(edit self, choice: Choice, drawn: Order) {
   claim identical(@game, old @game)
   claim if (old @workshop) is some(before) and not old @is_holding() {
     @workshop is some(after)
-      and after.attempt.turn.is_fresh()
+      and after.is_fresh()
       and (after.order != before.order) == (choice is :another | :piece(_))
   }
 
@@ -200,43 +205,47 @@ pub fn House.leave_workshop(edit self) {
 }
 
 pub fn House.take_hold(edit self, take hand: Hand) {
-  claim @attempt().turn.phase == match old @attempt().turn.phase {
-    :ready | :paused if @quiz() is none => Phase.holding(hand)
-    else => old @attempt().turn.phase
+  claim @phase() == match old @phase() {
+    :ready | :paused if @attempt() is not none => Phase.holding(hand)
+    else => old @phase()
   }
 
   if edit @workshop is some(workshop) { workshop.take_hold(hand) } else { @game.take_hold(hand) }
 }
 
 pub fn House.interrupt(edit self) {
-  claim @attempt().turn.phase
-    == if old @is_holding() { Phase.paused } else { old @attempt().turn.phase }
+  claim @phase() == if old @is_holding() { Phase.paused } else { old @phase() }
 
   if edit @workshop is some(workshop) { workshop.interrupt() } else { @game.interrupt() }
 }
 
 // Returns true if that ended the turn.
 pub fn House.let_go(edit self, hand: Hand) -> Bool {
-  spec turn = old @attempt().turn
-  claim result == (turn.phase == :holding(hand) and not turn.is_mere_click())
-  claim @attempt().is_let_go() == (result or turn.phase == :released)
+  claim result
+    == ((old self).attempt() is some(before)
+      and before.turn.phase == :holding(hand)
+      and not before.turn.is_mere_click())
+  claim (@phase() == :released) == (result or (old @phase()) == :released)
 
   if edit @workshop is some(workshop) { workshop.let_go(hand) } else { @game.let_go(hand) }
 }
 
 // Returns true if a bar went in.
 pub fn House.tick(edit self, elapsed: F64, is_slow: Bool) -> Bool {
-  claim @attempt().turn.phase == old @attempt().turn.phase
-  claim @attempt().turn.added == old @attempt().turn.added + if result { 1 } else { 0 }
+  claim @phase() == old @phase()
+  claim @kit().added == old @kit().added + if result { 1 } else { 0 }
   claim result
-    == (@is_holding()
-      and old @attempt().turn.added < @attempt().turn.bar_count
-      and old @attempt().turn.progress + beats_in(elapsed, @attempt().kit.piece, is_slow) >= 1.0)
-  claim if @attempt().is_let_go() {
-    identical(@attempt().seconds_alone, old @attempt().seconds_alone + elapsed)
+    == ((old self).attempt() is some(before)
+      and @is_holding()
+      and before.turn.added < before.turn.bar_count
+      and before.turn.progress + beats_in(elapsed, @kit().piece, is_slow) >= 1.0)
+  claim if (old self).attempt() is some(before) {
+    @attempt() is some(after)
+      and after.is_judged == (before.is_judged or after.seconds_alone >= 1.0)
+      and if after.is_let_go() {
+        identical(after.seconds_alone, before.seconds_alone + elapsed)
+      }
   }
-
-  claim @attempt().is_judged == (old @attempt().is_judged or @attempt().seconds_alone >= 1.0)
 
   // While the workshop is open, all that time can bring the evening is a verdict that was due.
   claim if @workshop is not none {
@@ -254,7 +263,7 @@ pub fn House.tick(edit self, elapsed: F64, is_slow: Bool) -> Bool {
 }
 
 pub fn House.replay(edit self, number: Size) {
-  require number <= @attempt().kit.round.assembly.braces.size
+  require number <= @kit().round.assembly.braces.size
 
   if edit @workshop is some(workshop) { workshop.replay(number) } else { @game.replay(number) }
 }

@@ -3,7 +3,7 @@ test "the workshop's order is never the evening's, even if that's the one that's
   var house = House(Game(order))
   house.practice(order)
   expect house.workshop?.order == next
-  expect house.attempt().kit.frame().joints != house.game.attempt.kit.frame().joints
+  expect house.kit().frame().joints != house.game.attempt.kit.frame().joints
 }
 
 test "nor does Another, or a change of piece, bring the evening's order or the last one" {

@@ -9,6 +9,13 @@ import ./workshop { Way }
 // `piece` counts from 0 here, and from 1 in the address.
 pub data Link { order: Order, piece: Size, help: Help, way: Way } where piece < designs.size
 
+// With the piece's usual aids, and Hold.
+pub fn Link.usual(order: Order, piece: Size) -> Link {
+  require piece < designs.size
+
+  Link { order, piece, help: designs[piece].help, way: :hold }
+}
+
 pub fn Link.query(self) -> Text {
   claim Link.from_query(result) == self
 

@@ -81,6 +81,16 @@ pub fn Quiz.is_over(self) -> Bool {
   @calls.size == @kit.round.decisive
 }
 
+// The number of the bar that's waiting for its call.
+pub fn Quiz.asked(self) -> Size? {
+  if @is_asking { @calls.size + 1 } else { none }
+}
+
+// The number of the bar whose answer is on show.
+pub fn Quiz.answered(self) -> Size? {
+  if @is_asking { none } else { @calls.size }
+}
+
 // Whether each call was right, in order.
 pub fn Quiz.marks(self) -> List<Bool> {
   claim result.size == @calls.size

@@ -1,4 +1,5 @@
 // A piece that's being practiced on. It belongs to no evening, and earns nothing.
+import /site/src/physics/film { Pose }
 import ./attempt { Attempt }
 import ./catalogue { designs }
 import ./evening { Order }
@@ -6,97 +7,146 @@ import ./furniture { Help }
 import ./kit { Kit }
 import ./link { Link }
 import ./quiz { Call, Quiz }
-import ./round { deal }
+import ./round { Round, deal }
 import ./turn { Hand }
 
 pub type Way = hold | bar_by_bar
 
 pub type Choice = same_again | another | piece(Size) | help(Help) | way(Way)
 
-// The attempt has the piece and the aids. Bar by bar, it's left waiting, and the quiz is played.
-pub type Workshop {
-  pub readonly order: Order,
-  pub readonly attempt: Attempt,
-  pub readonly quiz: Quiz? = none,
+// The round, in the way that it's being played. A step that belongs to the other way does nothing.
+type Play = hold(Attempt) | bar_by_bar(Quiz)
+
+fn Play.kit(self) -> read Kit {
+  match self {
+    :hold(attempt) => attempt.kit
+    :bar_by_bar(quiz) => quiz.kit
+  }
 }
-  claim identical(@attempt.kit.round, deal(@order, @attempt.kit.piece))
-  claim if @quiz is some(quiz) {
-    identical(quiz.kit.round, @attempt.kit.round) and @attempt.turn.is_fresh()
-  }
-  claim every method except [choose] {
-    @order == old @order and @attempt.kit.piece == old @attempt.kit.piece and @way() == old @way()
-  }
+
+pub type Workshop { pub readonly order: Order, play: Play }
+  claim identical(@play.kit().round, deal(@order, @play.kit().piece))
+  claim every method except [choose] { @link() == old @link() }
 
   // There's no clock bar by bar, so only a call lands one.
-  claim every method except [choose, call] { @quiz?.calls == old @quiz?.calls }
+  claim every method except [choose, call] { @quiz()?.calls == old @quiz()?.calls }
 
-// It begins with the piece's usual aids, and Hold.
-pub fn Workshop.new(order: Order, piece: Size) -> Workshop {
-  require piece < designs.size
-  claim result.order == order and result.attempt.kit.piece == piece and result.way() == :hold
-  claim result.attempt.kit.help == designs[piece].help and result.attempt.turn.is_fresh()
-
-  Workshop { order, attempt: Attempt(Kit(piece, designs[piece].help, deal(order, piece))) }
+// Nothing has been played yet.
+pub spec fn Workshop.is_fresh(self) -> Bool {
+  match @play {
+    :hold(attempt) => attempt.turn.is_fresh()
+    :bar_by_bar(quiz) => quiz.calls.is_empty()
+  }
 }
 
-pub fn Workshop.from_link(link: Link) -> Workshop {
-  attempt = Attempt(Kit(link.piece, link.help, deal(link.order, link.piece)))
-  quiz = if link.way == :bar_by_bar { some(Quiz(attempt.kit)) } else { none }
-  Workshop { order: link.order, attempt, quiz }
+// A link has all that it takes to set up a round, whether or not it came from an address.
+pub fn Workshop.new(link: Link) -> Workshop {
+  claim result.link() == link and result.is_fresh()
+
+  set_up(link, deal(link.order, link.piece))
 }
 
-pub fn Workshop.way(self) -> Way {
-  if @quiz is none { :hold } else { :bar_by_bar }
-}
+fn set_up(link: Link, take round: Round) -> Workshop {
+  proved require identical(round, deal(link.order, link.piece))
 
-pub fn Workshop.link(self) -> Link {
-  Link { order: @order, piece: @attempt.kit.piece, help: @attempt.kit.help, way: @way() }
+  kit = Kit(link.piece, link.help, round)
+  play: Play = match link.way {
+    :hold => :hold(Attempt(kit))
+    :bar_by_bar => :bar_by_bar(Quiz(kit))
+  }
+
+  Workshop { order: link.order, play }
 }
 
 // Starts afresh. If the choice calls for a new frame, that comes from the order `other`.
 pub fn Workshop.choose(edit self, choice: Choice, other: Order) {
   require if choice is :piece(piece) { piece < designs.size }
-  claim @attempt.turn.is_fresh() and if @quiz is some(quiz) { quiz.calls.is_empty() }
+  claim @is_fresh()
   claim @order == if choice is :another | :piece(_) { other } else { old @order }
-  claim @attempt.kit.piece == if choice is :piece(piece) { piece } else { old @attempt.kit.piece }
-  claim @attempt.kit.help == if choice is :help(help) { help } else { old @attempt.kit.help }
+  claim @kit().piece == if choice is :piece(piece) { piece } else { old @kit().piece }
+  claim @kit().help == if choice is :help(help) { help } else { old @kit().help }
   claim @way() == if choice is :way(way) { way } else { old @way() }
 
-  piece = if choice is :piece(chosen) { chosen } else { @attempt.kit.piece }
-  help = if choice is :help(chosen) { chosen } else { @attempt.kit.help }
-  way = if choice is :way(chosen) { chosen } else { @way() }
-  is_new = choice is :another | :piece(_)
-  if is_new { @order = other }
-  @attempt = Attempt(Kit(piece, help, if is_new { deal(other, piece) } else { @attempt.kit.round }))
-  @quiz = if way == :bar_by_bar { Quiz(@attempt.kit) } else { none }
+  // Dealing takes a while, so a frame that stays isn't dealt again.
+  self = match choice {
+    :another => Workshop(Link { ..@link(), order: other })
+    :piece(piece) => Workshop(Link { ..@link(), order: other, piece })
+    :same_again => set_up(@link(), @kit().round)
+    :help(help) => set_up(Link { ..@link(), help }, @kit().round)
+    :way(way) => set_up(Link { ..@link(), way }, @kit().round)
+  }
 }
 
-pub fn Workshop.take_hold(edit self, take hand: Hand) {
-  if @quiz is none { @attempt.take_hold(hand) }
+pub fn Workshop.link(self) -> Link {
+  Link { order: @order, piece: @kit().piece, help: @kit().help, way: @way() }
 }
 
-pub fn Workshop.interrupt(edit self) { @attempt.interrupt() }
+pub fn Workshop.way(self) -> Way {
+  if @play is :hold(_) { :hold } else { :bar_by_bar }
+}
 
-// Returns true if that ended the turn.
-pub fn Workshop.let_go(edit self, hand: Hand) -> Bool { @attempt.let_go(hand) }
+pub fn Workshop.kit(self) -> read Kit { @play.kit() }
+
+pub fn Workshop.attempt(self) -> read Attempt? {
+  if @play is :hold(attempt) { attempt } else { none }
+}
+
+pub fn Workshop.quiz(self) -> read Quiz? {
+  if @play is :bar_by_bar(quiz) { quiz } else { none }
+}
+
+pub fn Workshop.pose(self) -> Pose {
+  match @play {
+    :hold(attempt) => attempt.pose()
+    :bar_by_bar(quiz) => quiz.pose()
+  }
+}
+
+pub fn Workshop.is_round_over(self) -> Bool {
+  match @play {
+    :hold(attempt) => attempt.is_judged
+    :bar_by_bar(quiz) => quiz.is_over()
+  }
+}
 
 // Returns true if a bar went in.
 pub fn Workshop.tick(edit self, elapsed: F64, is_slow: Bool) -> Bool {
-  if edit @quiz is some(quiz) { quiz.tick(elapsed) }
-  @attempt.tick(elapsed, is_slow)
+  match edit @play {
+    :hold(attempt) => attempt.tick(elapsed, is_slow)
+    :bar_by_bar(quiz) => {
+      quiz.tick(elapsed)
+      false
+    }
+  }
 }
 
 pub fn Workshop.replay(edit self, number: Size) {
-  require number <= @attempt.kit.round.assembly.braces.size
+  require number <= @kit().round.assembly.braces.size
 
-  if edit @quiz is some(quiz) { quiz.replay(number) } else { @attempt.replay(number) }
+  match edit @play {
+    :hold(attempt) => attempt.replay(number)
+    :bar_by_bar(quiz) => quiz.replay(number)
+  }
+}
+
+pub fn Workshop.take_hold(edit self, take hand: Hand) {
+  if edit @play is :hold(attempt) { attempt.take_hold(hand) }
+}
+
+pub fn Workshop.interrupt(edit self) {
+  if edit @play is :hold(attempt) { attempt.interrupt() }
+}
+
+// Returns true if that ended the turn.
+pub fn Workshop.let_go(edit self, hand: Hand) -> Bool {
+  if edit @play is :hold(attempt) { attempt.let_go(hand) } else { false }
 }
 
 // Returns true if a bar went in.
 pub fn Workshop.call(edit self, call: Call) -> Bool {
-  if edit @quiz is some(quiz) { quiz.call(call) } else { false }
+  if edit @play is :bar_by_bar(quiz) { quiz.call(call) } else { false }
 }
 
 pub fn Workshop.ask_next(edit self) {
-  if edit @quiz is some(quiz) { quiz.ask_next() }
+  if edit @play is :bar_by_bar(quiz) { quiz.ask_next() }
 }

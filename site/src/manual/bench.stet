@@ -19,7 +19,7 @@ pub view Bench() {
       <div class="actions">
         <Restarts/>
         if session.way == :bar_by_bar {
-          if session.is_judged { <Gap/> } else { <NextBarButton/> }
+          if session.is_round_over { <Gap/> } else { <NextBarButton/> }
         }
       </div>
     }

@@ -42,16 +42,16 @@ fn take_step(step: Step) {
 }
 
 pub view Calling() {
-  if not session.is_judged { <Counts/> }
+  if not session.is_round_over { <Counts/> }
   <div class="said" aria-live="polite">
     if session.asked is some(number) {
       <p class="question">"What will bar {number}, the dashed one, do?"</p>
     } else if session.marks.last() is some(is_right) {
       <Answer number={session.marks.size} is_right={is_right}/>
     }
-    if session.is_judged { <p class="tally">{words.tally(session.marks)}</p> }
+    if session.is_round_over { <p class="tally">{words.tally(session.marks)}</p> }
   </div>
-  if session.is_judged {
+  if session.is_round_over {
     <Replay/>
   } else if session.help.shades_firm_parts {
     <ShadingKey/>
@@ -64,7 +64,7 @@ view Answer(number: Size, is_right: Bool) {
       if is_right { "Right." } else { "Wrong." }
     </strong>
     " {words.answer(number, session.round.assembly.role_of(number))}"
-    if not session.is_judged and session.holders is some(holders) {
+    if not session.is_round_over and session.holders is some(holders) {
       " {words.held_by(session.round, holders, true)}"
     }
   </p>

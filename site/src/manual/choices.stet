@@ -45,7 +45,7 @@ view Option(choice: Choice, is_chosen: Bool, children: view(), ...button) {
 
 pub view Restarts() {
   <button
-    class.primary={session.is_judged}
+    class.primary={session.is_round_over}
     autofocus={session.verdict is not none}
     aria-disabled={session.is_holding}
     on.click={session.choose(:same_again)}

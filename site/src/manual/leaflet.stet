@@ -8,6 +8,8 @@ import ./replay { Replay, ShadingKey }
 import ./tips { Tips }
 import ./words
 
+live was_clicked = session.turn?.was_clicked else false
+
 pub view Leaflet() {
   <Sheet>
     view body() { <Holding/> }
@@ -50,7 +52,7 @@ pub view Holding() {
 
 pub view HoldControls() {
   <HoldButton/>
-  <p class="hint" class.urgent={session.turn.was_clicked} role="status">
+  <p class="hint" class.urgent={@was_clicked} role="status">
     <Hint/>
   </p>
 }
@@ -82,8 +84,8 @@ pub view Counts() {
 
 view Hint() {
   match session.phase {
-    :ready if session.turn.was_clicked => "Keep it pressed down. This takes a while."
-    :paused if session.turn.was_clicked => "Still paused. Keep it pressed down."
+    :ready if @was_clicked => "Keep it pressed down. This takes a while."
+    :paused if @was_clicked => "Still paused. Keep it pressed down."
     :paused => "Paused. Nothing has fallen."
     else => <span class="keyboard">"Or hold " <kbd>"Space"</kbd></span>
   }

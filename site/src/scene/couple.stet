@@ -16,8 +16,11 @@ live next_bar = if session.phase is :holding(_) | :paused {
   none
 }
 
-live in_flight: Flight? =
-  @next_bar.map(bar => flight(bar, session.pose, @their_x, session.turn.progress))
+live in_flight: Flight? = if @next_bar is some(bar) and session.turn is some(turn) {
+  flight(bar, session.pose, @their_x, turn.progress)
+} else {
+  none
+}
 
 fn your_manner() -> (Mood, Hands) {
   if session.phase != :released or session.replayed is not none {
@@ -100,7 +103,7 @@ live remark: Text? = match session.reaction {
   some(:folded) => "…"
   some(:stood(0)) => none
   some(:stood(late)) => "*s{"i".repeat(2 * late - 1)}gh*"
-  none => if session.phase != :released and session.turn.has_outstayed() {
+  none => if session.phase != :released and session.turn?.has_outstayed() == true {
     "You can let go now."
   } else {
     none

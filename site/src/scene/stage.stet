@@ -17,10 +17,10 @@ pub view Stage() {
 
   // A bar's role is told only after the verdict, or after its call.
   live roles = List.filled_by(
-    if session.is_judged or session.way == :bar_by_bar { session.bars_shown } else { 0 },
+    if session.is_round_over or session.way == :bar_by_bar { session.bars_shown } else { 0 },
     at => session.round.assembly.role_of(at + 1),
   )
-  live is_shaded = if session.is_judged {
+  live is_shaded = if session.is_round_over {
     session.replayed is not none or session.verdict == :folded
   } else {
     session.help.shades_firm_parts
