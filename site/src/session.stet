@@ -37,7 +37,7 @@ pub live link = @shown.link()
 
 // These are about the piece in front of the player, in the evening or in the workshop.
 pub live piece = @shown.kit().piece
-pub live help = @shown.kit().help
+pub live aids = @shown.kit().aids
 pub live round = @shown.kit().round
 pub live design = designs[@piece]
 pub live added = @shown.kit().added

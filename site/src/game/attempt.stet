@@ -32,7 +32,7 @@ pub type Attempt {
 
   claim every method {
     @kit.piece == old @kit.piece
-      and @kit.help == old @kit.help
+      and @kit.aids == old @kit.aids
       and identical(@kit.round, old @kit.round)
   }
 
@@ -63,7 +63,7 @@ pub fn Attempt.resumed(piece: Size, take round: Round, added: Size, is_let_go: B
   require piece < designs.size and added <= round.assembly.braces.size
 
   turn = Turn.resumed(round.assembly.braces.size, added, is_let_go)
-  kit = Kit(piece, designs[piece].help, round, added: added)
+  kit = Kit(piece, designs[piece].aids, round, added: added)
   seconds_alone = if is_let_go { long_after } else { 0.0 }
   Attempt { kit, turn, is_judged: is_let_go, seconds_alone }
 }
@@ -163,7 +163,7 @@ pub fn beats_in(seconds: F64, piece: Size, is_slow: Bool) -> F64 {
 fn Attempt.wanted_swing(self) -> F64 {
   match @turn.phase {
     _ if @turn.phase == :ready or @kit.replayed is not none => @kit.idle_swing()
-    :holding(_) if @kit.help.wobbles_in_hand =>
+    :holding(_) if @kit.aids.wobbles_in_hand =>
       0.7 * (pi * @turn.progress).sin() * (4.0 * pi * @turn.progress).sin()
     else => 0.0
   }

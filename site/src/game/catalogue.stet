@@ -11,7 +11,7 @@ const wardrobe = Design {
   meaning: "to wobble",
   kind: "wardrobe",
   paint: "#7fa9c9",
-  help: :everything,
+  aids: :everything,
   beat: 2800ms,
   places: [
     (-60, 0), (0, 0), (60, 0),
@@ -34,7 +34,7 @@ const clock = Design {
   meaning: "silence",
   kind: "grandfather clock",
   paint: "#c98f7f",
-  help: :wobble,
+  aids: :wobble,
   beat: 2600ms,
   places: [
     (-52, 0), (52, 0),
@@ -58,7 +58,7 @@ const horse = Design {
   meaning: "stubborn",
   kind: "sideboard, or horse",
   paint: "#e0785a",
-  help: :count,
+  aids: :count,
   beat: 2500ms,
   places: [
     (-82, 0), (44, 0),
@@ -83,7 +83,7 @@ const dresser = Design {
   meaning: "fine, then",
   kind: "dressing table",
   paint: "#93a3b3",
-  help: :count,
+  aids: :count,
   beat: 2400ms,
   places: [
     (-104, 0), (-52, 0), (48, 0), (102, 0),
@@ -106,7 +106,7 @@ const bookcase = Design {
   meaning: "to sulk",
   kind: "top-heavy bookcase",
   paint: "#b58a66",
-  help: :count,
+  aids: :count,
   beat: 2300ms,
   places: [
     (-38, 0), (38, 0),
@@ -129,7 +129,7 @@ const wine_rack = Design {
   meaning: "cheers",
   kind: "wine rack",
   paint: "#d9b25f",
-  help: :count,
+  aids: :count,
   beat: 2200ms,
   places: [
     (-50, 0), (50, 0),
@@ -150,7 +150,7 @@ const heart = Design {
   meaning: "sorry",
   kind: "cabinet for two",
   paint: "#e58a9b",
-  help: :unaided,
+  aids: :unaided,
   beat: 2400ms,
   places: [
     (-26, 0), (26, 0),

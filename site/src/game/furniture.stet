@@ -24,7 +24,7 @@ pub type Look =
 pub data Panel { look: Look, corners: List<Size> }
 
 // How much the player is shown. Each level drops one more aid.
-pub table Help | shades_firm_parts: Bool | wobbles_in_hand: Bool | tells_count: Bool {
+pub table Aids | shades_firm_parts: Bool | wobbles_in_hand: Bool | tells_count: Bool {
   everything   | true                    | true                  | true
   wobble       | false                   | true                  | true
   count        | false                   | false                 | true
@@ -39,7 +39,7 @@ pub data Design {
   meaning: Text,
   kind: Text,
   paint: Literal,
-  help: Help,
+  aids: Aids,
   beat: Duration,
   places: List<(Int, Int)>,
   panels: List<Panel>,

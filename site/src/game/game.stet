@@ -16,7 +16,7 @@ pub type Game {
 }
   // The piece in hand is the one that the order number brings, with its usual aids.
   claim identical(@attempt.kit.round, deal(@evening.order, @attempt.kit.piece))
-    and @attempt.kit.help == designs[@attempt.kit.piece].help
+    and @attempt.kit.aids == designs[@attempt.kit.piece].aids
   // Each piece is scored once and in its place, and only after it's been let go.
   claim @evening.finished.size == @attempt.kit.piece
     or @evening.finished.size == @attempt.kit.piece + 1
@@ -56,7 +56,7 @@ fn unpacked(take evening: Evening, piece: Size) -> Game {
   proved require piece == evening.finished.size < designs.size
   proved require every at, finished in evening.finished { finished.is_of(deal(evening.order, at)) }
 
-  attempt = Attempt(Kit(piece, designs[piece].help, deal(evening.order, piece)))
+  attempt = Attempt(Kit(piece, designs[piece].aids, deal(evening.order, piece)))
   Game { evening, attempt }
 }
 
@@ -121,6 +121,7 @@ pub fn Game.resume(bookmark: Bookmark) -> Game? {
   Game { evening, attempt: Attempt.resumed(piece, round, added, is_let_go), is_over }
 }
 
+// The page never calls this. It puts `bookmark` and `resume` together, for the sake of its claims.
 // Whenever a reload comes, the player is back at the same piece with the same bars in. It's been
 // let go only if it was before, and then it's scored once. Every earlier piece is as it was left.
 pub fn after_a_reload(before: Game) -> Game {

@@ -126,6 +126,7 @@ pub fn House.link(self) -> Link? {
   if @workshop is some(workshop) and not @is_holding() { workshop.link() } else { none }
 }
 
+// The page never calls this. It copies a link and opens it, for the sake of its claim.
 // Whatever the sender has played, and whichever evening the friend has, a link never brings them
 // another frame, other bars, or any of the sender's play.
 pub fn as_a_friend_opens_it(sender: House, take evening: Game) -> House {
@@ -133,7 +134,7 @@ pub fn as_a_friend_opens_it(sender: House, take evening: Game) -> House {
   claim if result.workshop is some(theirs) {
     sender.workshop is some(ours)
       and identical(theirs.kit().round, ours.kit().round)
-      and theirs.kit().help == ours.kit().help
+      and theirs.kit().aids == ours.kit().aids
       and theirs.way() == ours.way()
       and theirs.is_fresh()
   }
@@ -162,7 +163,7 @@ pub fn House.try_again(edit self, piece: Size) {
       and @game.evening.finished[piece].is_of(workshop.kit().round)
       and workshop.order == @game.evening.order
       and workshop.kit().piece == piece
-      and workshop.kit().help == designs[piece].help
+      and workshop.kit().aids == designs[piece].aids
       and workshop.way() == :hold
       and workshop.is_fresh()
   }

@@ -5,7 +5,7 @@ import /site/src/physics/fold { Sway }
 import /site/src/physics/lawful { is_at_rest, is_pose_of }
 import /site/src/rules/frame { Frame }
 import ./catalogue { designs }
-import ./furniture { Help }
+import ./furniture { Aids }
 import ./round { Round }
 
 // In radians a second. A frame that's left to itself sways there and back in about 2.6 seconds.
@@ -13,7 +13,7 @@ const sway_speed = 2.4
 
 pub type Kit {
   pub readonly piece: Size,
-  pub readonly help: Help,
+  pub readonly aids: Aids,
   pub readonly round: Round,
   pub readonly added: Size,
   // Once the round is over, the player can look at the frame as it was after any bar.
@@ -27,19 +27,19 @@ pub type Kit {
   claim @sway.is_of(@round.assembly.stages[@replayed else @added])
 
   claim every method {
-    @piece == old @piece and @help == old @help and identical(@round, old @round)
+    @piece == old @piece and @aids == old @aids and identical(@round, old @round)
   }
 
   claim every method except [add_bar] { @added == old @added }
   claim every method except [replay] { @replayed == old @replayed }
 
-pub fn Kit.new(piece: Size, help: Help, take round: Round, added: Size = 0) -> Kit {
+pub fn Kit.new(piece: Size, aids: Aids, take round: Round, added: Size = 0) -> Kit {
   require piece < designs.size and added <= round.assembly.braces.size
-  claim result.piece == piece and result.help == help and identical(result.round, round)
+  claim result.piece == piece and result.aids == aids and identical(result.round, round)
   claim result.added == added and result.replayed is none
 
   sway = Sway(round.assembly.stages[added])
-  Kit { piece, help, round, added, sway }
+  Kit { piece, aids, round, added, sway }
 }
 
 pub fn Kit.add_bar(edit self) {

@@ -3,17 +3,17 @@
 import url { Param }
 import ./catalogue { designs }
 import ./evening { Order }
-import ./furniture { Help }
+import ./furniture { Aids }
 import ./workshop { Way }
 
 // `piece` counts from 0 here, and from 1 in the address.
-pub data Link { order: Order, piece: Size, help: Help, way: Way } where piece < designs.size
+pub data Link { order: Order, piece: Size, aids: Aids, way: Way } where piece < designs.size
 
 // With the piece's usual aids, and Hold.
 pub fn Link.usual(order: Order, piece: Size) -> Link {
   require piece < designs.size
 
-  Link { order, piece, help: designs[piece].help, way: :hold }
+  Link { order, piece, aids: designs[piece].aids, way: :hold }
 }
 
 pub fn Link.query(self) -> Text {
@@ -22,7 +22,7 @@ pub fn Link.query(self) -> Text {
   url.build_query([
     Param { name: "practice", value: "{@order}" },
     Param { name: "piece", value: "{@piece + 1}" },
-    Param { name: "aids", value: "{Int(@help) + 1}" },
+    Param { name: "aids", value: "{Int(@aids) + 1}" },
     Param { name: "way", value: if @way == :bar_by_bar { "bars" } else { "hold" } },
   ])
 }
@@ -35,9 +35,9 @@ pub fn Link.from_query(query: Str) -> Link? {
 
   order = try Order.of(try url.find_param(query, "practice")?.to_int())
   piece = try position_in(query, "piece", designs.size)
-  help = position_in(query, "aids", Help.all.size).map(at => Help.all[at]) else designs[piece].help
+  aids = position_in(query, "aids", Aids.all.size).map(at => Aids.all[at]) else designs[piece].aids
   way: Way = if url.find_param(query, "way") == "bars" { :bar_by_bar } else { :hold }
-  Link { order, piece, help, way }
+  Link { order, piece, aids, way }
 }
 
 // Reads a part that runs from 1 to `count`, and counts it from 0.

@@ -42,7 +42,7 @@ pub type Quiz {
 
   claim every method {
     @kit.piece == old @kit.piece
-      and @kit.help == old @kit.help
+      and @kit.aids == old @kit.aids
       and identical(@kit.round, old @kit.round)
   }
 
@@ -116,5 +116,5 @@ pub fn Quiz.pose(self) -> Pose {
   claim is_pose_of(@kit.frame(), result)
   claim if @kit.frame().stands() { is_at_rest(@kit.frame().joints, result) }
 
-  @kit.pose_at(if @kit.help.wobbles_in_hand or @is_over() { @kit.idle_swing() } else { 0.0 })
+  @kit.pose_at(if @kit.aids.wobbles_in_hand or @is_over() { @kit.idle_swing() } else { 0.0 })
 }

@@ -140,6 +140,7 @@ pub fn Turn.interrupt(edit self) {
 // The bars have run out, and the partner has waited a whole beat since.
 pub fn Turn.has_outstayed(self) -> Bool { @added == @bar_count and @progress >= 1.0 }
 
+// The page never calls this. It plays out a hold, for the sake of its claim.
 // A player can stop at whichever bar they choose, even if they're interrupted before every one.
 pub fn can_stop_at(bar: Size, bar_count: Size, hand: Hand) -> Bool {
   require 1 <= bar <= bar_count
@@ -159,6 +160,7 @@ pub fn can_stop_at(bar: Size, bar_count: Size, hand: Hand) -> Bool {
   turn.let_go(hand) and turn.added == bar
 }
 
+// The page never calls this. It plays out a pause, for the sake of its claim.
 // Wherever in a beat an interruption comes, it costs the player nothing. On coming back, a click
 // isn't taken for letting go, and there's a whole beat in which to let go with the same bars in.
 pub fn loses_nothing_to_a_pause(take turn: Turn, hand: Hand, beats_held: F64) -> Bool {

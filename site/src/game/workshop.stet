@@ -3,7 +3,7 @@ import /site/src/physics/film { Pose }
 import ./attempt { Attempt }
 import ./catalogue { designs }
 import ./evening { Order }
-import ./furniture { Help }
+import ./furniture { Aids }
 import ./kit { Kit }
 import ./link { Link }
 import ./quiz { Call, Quiz }
@@ -12,7 +12,7 @@ import ./turn { Hand }
 
 pub type Way = hold | bar_by_bar
 
-pub type Choice = same_again | another | piece(Size) | help(Help) | way(Way)
+pub type Choice = same_again | another | piece(Size) | aids(Aids) | way(Way)
 
 // The round, in the way that it's being played. A step that belongs to the other way does nothing.
 type Play = hold(Attempt) | bar_by_bar(Quiz)
@@ -49,7 +49,7 @@ pub fn Workshop.new(link: Link) -> Workshop {
 fn set_up(link: Link, take round: Round) -> Workshop {
   proved require identical(round, deal(link.order, link.piece))
 
-  kit = Kit(link.piece, link.help, round)
+  kit = Kit(link.piece, link.aids, round)
   play: Play = match link.way {
     :hold => :hold(Attempt(kit))
     :bar_by_bar => :bar_by_bar(Quiz(kit))
@@ -64,7 +64,7 @@ pub fn Workshop.choose(edit self, choice: Choice, other: Order) {
   claim @is_fresh()
   claim @order == if choice is :another | :piece(_) { other } else { old @order }
   claim @kit().piece == if choice is :piece(piece) { piece } else { old @kit().piece }
-  claim @kit().help == if choice is :help(help) { help } else { old @kit().help }
+  claim @kit().aids == if choice is :aids(aids) { aids } else { old @kit().aids }
   claim @way() == if choice is :way(way) { way } else { old @way() }
 
   // Dealing takes a while, so a frame that stays isn't dealt again.
@@ -72,13 +72,13 @@ pub fn Workshop.choose(edit self, choice: Choice, other: Order) {
     :another => Workshop(Link { ..@link(), order: other })
     :piece(piece) => Workshop(Link { ..@link(), order: other, piece })
     :same_again => set_up(@link(), @kit().round)
-    :help(help) => set_up(Link { ..@link(), help }, @kit().round)
+    :aids(aids) => set_up(Link { ..@link(), aids }, @kit().round)
     :way(way) => set_up(Link { ..@link(), way }, @kit().round)
   }
 }
 
 pub fn Workshop.link(self) -> Link {
-  Link { order: @order, piece: @kit().piece, help: @kit().help, way: @way() }
+  Link { order: @order, piece: @kit().piece, aids: @kit().aids, way: @way() }
 }
 
 pub fn Workshop.way(self) -> Way {

@@ -53,7 +53,7 @@ pub view Calling() {
   </div>
   if session.is_round_over {
     <Replay/>
-  } else if session.help.shades_firm_parts {
+  } else if session.aids.shades_firm_parts {
     <ShadingKey/>
   }
 }

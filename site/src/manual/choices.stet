@@ -1,6 +1,6 @@
 // What to practice on, and how. During a hold these are only marked as disabled, as Start over is.
 import /site/src/game/catalogue { designs }
-import /site/src/game/furniture { Help }
+import /site/src/game/furniture { Aids }
 import /site/src/game/workshop { Choice, Way }
 import /site/src/session
 import ./sharing { CopyLinkButton }
@@ -16,8 +16,10 @@ pub view Choices() {
       }
     </div>
     <div class="segmented" role="group" aria-label="Aids">
-      for help in Help.all {
-        <Option choice={:help(help)} is_chosen={help == session.help}>{words.aids(help)}</Option>
+      for aids in Aids.all {
+        <Option choice={:aids(aids)} is_chosen={aids == session.aids}>
+          {words.aids_name(aids)}
+        </Option>
       }
     </div>
     <div class="last-row">

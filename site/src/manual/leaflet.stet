@@ -59,8 +59,8 @@ pub view HoldControls() {
 
 view Instructions() {
   <Counts/>
-  <p class="advice">{words.advice(session.help)}</p>
-  if session.help.shades_firm_parts { <ShadingKey/> }
+  <p class="advice">{words.advice(session.aids)}</p>
+  if session.aids.shades_firm_parts { <ShadingKey/> }
   if not session.is_practicing { <Tips/> }
 }
 
@@ -70,12 +70,12 @@ pub view Counts() {
   <dl class="counts">
     <div><dt>"Bars added"</dt><dd id="added">{session.added}</dd></div>
     <div>
-      if session.help.shades_firm_parts {
+      if session.aids.shades_firm_parts {
         <dt>"Wobbles left"</dt><dd id="wobbles">{session.frame.hinges.size}</dd>
       } else {
         <dt>"Wobbles at the start"</dt>
         <dd id="wobbles">
-          if session.help.tells_count { "{@at_start}" } else { "?" }
+          if session.aids.tells_count { "{@at_start}" } else { "?" }
         </dd>
       }
     </div>

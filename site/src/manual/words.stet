@@ -2,7 +2,7 @@
 import /site/src/game/catalogue { designs }
 import /site/src/game/ending { ending_for }
 import /site/src/game/evening { Evening, perfect_score }
-import /site/src/game/furniture { Help }
+import /site/src/game/furniture { Aids }
 import /site/src/game/link { Link }
 import /site/src/game/round { Round }
 import /site/src/game/workshop { Way }
@@ -12,14 +12,14 @@ pub fn bars(count: Int) -> Text { count.with_noun("bar", "bars") }
 
 pub fn wobbles(count: Int) -> Text { count.with_noun("wobble", "wobbles") }
 
-pub table advice(help: Help) -> Str {
+pub table advice(aids: Aids) -> Str {
   :everything => "You two aren't speaking, so nobody will say when. Hold on while the bars go in. Each useful one takes out a wobble. Let go as soon as none are left."
   :wobble     => "No shading this time. Count the bars that help, and watch for the wobbling to stop."
   :count      => "Your grip is too steady to give anything away. Count the bars that help, and ignore those that double up."
   :unaided    => "The cat has eaten this page. You'll have to see for yourself when nothing can move."
 }
 
-pub table aids(help: Help) -> Str {
+pub table aids_name(aids: Aids) -> Str {
   :everything => "Every aid"
   :wobble     => "No shading"
   :count      => "Count only"

@@ -27,7 +27,7 @@ pub view Epilogue(evening: Evening) {
     role="img"
     aria-label="The couple at midnight. The partner says: {ending.last_word}"
   >
-    <Room lateness={1.0}/>
+    <Room darkness={1.0}/>
     for at, piece in evening.finished key at {
       <g transform="translate({51 * (at - 3)} -238)">
         <Portrait design={designs[at]} piece={piece}/>

@@ -1,15 +1,15 @@
 // The living room. Its wall and floor run far past the view, so that they fill a window of any
 // shape.
 
-// `lateness` runs from 0 at dusk to 1 at midnight.
-pub view Room(lateness: F64) {
+// `darkness` runs from 0 at dusk to 1 at midnight.
+pub view Room(darkness: F64) {
   <defs>
     <pattern id="wallpaper" width="28" height="32" patternUnits="userSpaceOnUse">
       <path class="sprig" d="M 7 11 q -3 -3 0 -6 q 3 3 0 6 M 21 27 q -3 -3 0 -6 q 3 3 0 6"/>
     </pattern>
     <radialGradient id="lamplight" gradientUnits="userSpaceOnUse" cx="0" cy="-130" r="330">
       <stop offset="0.35" stop-color="#3b2a4a" stop-opacity="0"/>
-      <stop offset="1" stop-color="#3b2a4a" stop-opacity={0.16 + 0.3 * lateness}/>
+      <stop offset="1" stop-color="#3b2a4a" stop-opacity={0.16 + 0.3 * darkness}/>
     </radialGradient>
   </defs>
   <rect class="wall" x="-900" y="-1300" width="1800" height="1280"/>
@@ -22,19 +22,19 @@ pub view Room(lateness: F64) {
   <rect fill="url(#lamplight)" x="-900" y="-1300" width="1800" height="1700"/>
 }
 
-pub view NightWindow(lateness: F64) {
+pub view NightWindow(darkness: F64) {
   <g transform="translate(150 -242)">
     <rect class="dusk" x="-28" y="-30" width="56" height="60"/>
-    <rect class="night" x="-28" y="-30" width="56" height="60" opacity={0.25 + 0.75 * lateness}/>
+    <rect class="night" x="-28" y="-30" width="56" height="60" opacity={0.25 + 0.75 * darkness}/>
     <path
       class="stars"
       d="M -19 -21 h 0 M -8 -11 h 0 M 21 -23 h 0 M -21 7 h 0 M 7 -24 h 0"
-      opacity={lateness}
+      opacity={darkness}
     />
     <path
       class="moon"
       d="M 14 -6 a 6 6 0 1 0 5 9 a 5.5 5.5 0 0 1 -5 -9"
-      transform="translate(0 {12.0 - 24.0 * lateness})"
+      transform="translate(0 {12.0 - 24.0 * darkness})"
     />
     <path class="roofs" d="M -28 30 v -10 l 9 -6 l 9 6 v 4 h 8 v -7 h 12 v 6 l 9 -5 l 9 5 v 7 Z"/>
     <path class="sash" d="M -28 -30 h 56 v 60 h -56 Z M 0 -30 v 60 M -28 0 h 56 M -33 31 h 66"/>

@@ -10,7 +10,7 @@ import ./shed { Shed }
 import ./tags { Tags }
 
 pub view Stage() {
-  live lateness = F64(session.piece) / F64(designs.size)
+  live darkness = F64(session.piece) / F64(designs.size)
   live frame = session.frame
   live description =
     "A {session.design.kind} of {@frame.joints.size} joints and {@frame.bars.size} bars"
@@ -23,7 +23,7 @@ pub view Stage() {
   live is_shaded = if session.is_round_over {
     session.replayed is not none or session.verdict == :folded
   } else {
-    session.help.shades_firm_parts
+    session.aids.shades_firm_parts
   }
 
   // The view stays wide through a replay, since the heap can come back at any moment.
@@ -45,13 +45,13 @@ pub view Stage() {
     if session.is_practicing {
       <Shed/>
     } else {
-      <Room lateness={@lateness}/>
+      <Room darkness={@darkness}/>
       <Lamp/>
-      <NightWindow lateness={@lateness}/>
+      <NightWindow darkness={@darkness}/>
       <Photograph warmth={session.evening.warmth()}/>
     }
     <g transform="translate(164 -212)">
-      <Cat is_startled={session.reaction == :folded} has_page={session.help == :unaided}/>
+      <Cat is_startled={session.reaction == :folded} has_page={session.aids == :unaided}/>
     </g>
     // The couple stand behind the frame, so that no hand hides a joint.
     <You/>
