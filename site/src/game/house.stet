@@ -58,6 +58,12 @@ pub fn House.from_link(take game: Game, link: Link) -> House {
 
 // The piece that's in front of the player.
 pub fn House.kit(self) -> read Kit {
+  claim if @quiz() is some(quiz) {
+    @attempt() is none and identical(result, quiz.kit)
+  } else {
+    @attempt() is some(attempt) and identical(result, attempt.kit)
+  }
+
   if @workshop is some(workshop) { workshop.kit() } else { @game.attempt.kit }
 }
 
@@ -147,6 +153,12 @@ pub fn as_a_friend_opens_it(sender: House, take evening: Game) -> House {
 pub fn House.practice(edit self, drawn: Order) {
   claim identical(@game, old @game)
   claim if not old @is_holding() { @workshop is not none }
+  claim if (old @workshop) is none and @workshop is some(workshop) {
+    workshop.kit().piece == @game.attempt.kit.piece
+      and workshop.kit().aids == @game.attempt.kit.aids
+      and workshop.way() == :hold
+      and workshop.is_fresh()
+  }
 
   if @is_holding() or @workshop is not none { return }
   @workshop =
