@@ -90,6 +90,31 @@
   .paper { --leaflet-width: min(23rem, 48vw - 2rem); gap: 0.5rem; padding: 0.2rem 1rem 0; }
 }
 
+/* The compact leaflet, for a small screen. At full size, the first lesson needs a window 740 pixels high beside the room,
+   or 1240 below it. One up to 760 pixels wide, just under a usual tablet's 768, is taken for a phone's.
+   Style sheets can't share a query, so these rules are together here, and each names a parent to outrank its own sheet's. */
+@media (max-width: 760px), (max-height: 740px), (orientation: portrait) and (max-height: 1240px) {
+  .paper .progress { padding-bottom: 0.3rem; }
+  .progress li { padding-top: 0.15rem; font-size: 0.65rem; line-height: 1.2; }
+  .progress svg { height: 1.4rem; }
+  .progress .score strong { font-size: 1.3rem; }
+
+  .paper .leaflet, .leaflet .body { gap: 0.6rem; }
+  .leaflet hgroup { display: flex; flex-wrap: wrap; align-items: baseline; gap: 0 0.6rem; }
+  .leaflet h2 { font-size: 1.6rem; }
+  .leaflet hgroup p { font-size: 0.9rem; }
+  .leaflet .advice { font-size: 0.9rem; line-height: 1.35; }
+  .leaflet .counts { grid-template-columns: auto auto; }
+  .leaflet .counts div { display: flex; align-items: center; justify-content: space-between; gap: 0.4rem; padding: 0.3rem 0.7rem; }
+  .leaflet .counts dd { font-size: 1.5rem; }
+  .leaflet .verdict { padding: 0.6rem 0.8rem; }
+  .leaflet .verdict h3, .leaflet .points { font-size: 1.25rem; }
+  .leaflet .hold { height: 3.8rem; }
+
+  /* In the workshop, the piece's own button names it, and the replay needs the room. */
+  .is-practice hgroup { position: absolute; width: 1px; height: 1px; overflow: hidden; clip-path: inset(50%); }
+}
+
 @media (min-width: 1600px) and (min-height: 900px) {
   :root { font-size: 118%; }
 }

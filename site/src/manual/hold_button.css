@@ -1,3 +1,4 @@
+/* For a small screen, style.css has a compact form of this. */
 .hold {
   width: 100%;
   height: 5rem;
@@ -18,7 +19,3 @@
 
 .held { translate: 0 5px; background: #f5b91e; box-shadow: 0 1px 0 var(--ink); }
 .hold :global(svg) { width: 1.6rem; height: 1.6rem; }
-
-@media (max-width: 760px), (max-height: 740px), (orientation: portrait) and (max-height: 1240px) {
-  .hold { height: 3.8rem; }
-}

@@ -1,3 +1,4 @@
+/* For a small screen, style.css has a compact form of this. */
 .leaflet { position: relative; display: flex; flex: 1; flex-direction: column; gap: 0.9rem; }
 
 h2 { font-size: 2.9rem; font-weight: 900; letter-spacing: 0.01em; line-height: 1.1; }
@@ -28,23 +29,6 @@ hgroup p { margin: 0; color: var(--muted-foreground); font-size: 1rem; }
 .hint.urgent { color: var(--folded); font-weight: 700; }
 
 @keyframes arrive { from { opacity: 0; translate: 0 0.5rem; } }
-
-@media (max-width: 760px), (max-height: 740px), (orientation: portrait) and (max-height: 1240px) {
-  .leaflet { gap: 0.6rem; }
-  hgroup { display: flex; flex-wrap: wrap; align-items: baseline; gap: 0 0.6rem; }
-  h2 { font-size: 1.6rem; }
-
-  /* In the workshop, the piece's own button names it, and the replay needs the room. */
-  .is-practice hgroup { position: absolute; width: 1px; height: 1px; overflow: hidden; clip-path: inset(50%); }
-  hgroup p, .advice { font-size: 0.9rem; }
-  .advice { line-height: 1.35; }
-  .body { gap: 0.6rem; }
-  .counts { grid-template-columns: auto auto; }
-  .counts div { display: flex; align-items: center; justify-content: space-between; gap: 0.4rem; padding: 0.3rem 0.7rem; }
-  .counts dd { font-size: 1.5rem; }
-  .verdict { padding: 0.6rem 0.8rem; }
-  .verdict h3, .points { font-size: 1.25rem; }
-}
 
 @media (hover: none) {
   .keyboard { display: none; }

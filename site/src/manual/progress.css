@@ -1,3 +1,4 @@
+/* For a small screen, style.css has a compact form of this. */
 .progress { display: flex; align-items: center; gap: 0.7rem; padding-bottom: 0.7rem; border-bottom: 2px solid var(--ink); }
 
 ol { display: flex; flex: 1; gap: 0.15rem; max-width: 21rem; margin: 0; padding: 0; list-style: none; }
@@ -10,10 +11,3 @@ svg { display: block; width: 100%; aspect-ratio: 250 / 245; overflow: visible; f
 .score { display: grid; min-width: 3.2rem; margin-left: auto; text-align: right; }
 .score strong { font-size: 1.6rem; font-weight: 800; line-height: 1; }
 .score span { color: var(--muted-foreground); font-size: 0.75rem; }
-
-@media (max-width: 760px), (max-height: 740px), (orientation: portrait) and (max-height: 1240px) {
-  .progress { padding-bottom: 0.3rem; }
-  li { padding-top: 0.15rem; font-size: 0.65rem; line-height: 1.2; }
-  svg { height: 1.4rem; }
-  .score strong { font-size: 1.3rem; }
-}

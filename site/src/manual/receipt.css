@@ -16,6 +16,7 @@ p { margin: 0; }
 .buttons { position: sticky; bottom: 0; display: grid; gap: 0.6rem; margin-top: auto; padding: 0.8rem 0 1rem; background: linear-gradient(transparent, var(--paper) 0.8rem); }
 .buttons button { min-height: 2.8rem; border-radius: 0.9rem; }
 
+/* style.css has the reasons for these figures. */
 @media (max-width: 760px), (max-height: 740px) {
   .receipt { gap: 0.4rem; }
   h2 { margin: 0; font-size: 1.6rem; }

@@ -12,7 +12,7 @@ svg { display: block; width: 100%; max-width: 5.6rem; margin: 0 auto 0.3rem; fil
 .pins { stroke: var(--ink); stroke-width: 7; }
 .pin-heads { stroke: white; stroke-width: 3.5; }
 
-/* The last caption is the longest, and takes a line less in a wider column. */
+/* The last caption is the longest, and takes a line less in a wider column. style.css has the reason for the 1240. */
 @media (orientation: portrait) and (max-height: 1240px) {
   .tips { grid-template-columns: 1fr 1fr 1.3fr; gap: 0.4rem; }
   svg { max-width: 4.4rem; margin-bottom: 0.1rem; }
