@@ -1,10 +1,12 @@
 // In order 1's wardrobe, bar 1 braces a top cupboard and bar 2 the drawers.
 // Bars 3 to 6 double up on those, bar 7 fixes the doors, and bars 8 to 10 are spare.
-import test_tabs { css, becomes_true, open_blank_tab, open_tab, wait }
+import test_tabs { becomes_true, css, open_tab, wait }
 import ./game/round { deal }
 import ./physics/film { rest_pose }
 import ./physics/point { Point }
-import ./playing { drawn_bars, hold_for, open_at, open_game, text_of, wait_for_bar }
+import ./playing {
+  drawn_bars, hold_for, leave_the_window, open_at, open_game, text_of, wait_for_bar,
+}
 import ./rules/frame { Frame }
 import ./rules/rigidity { Joint }
 import ./rules/samples { built }
@@ -114,9 +116,7 @@ test "a click on coming back from a pause isn't taken for letting go" {
   tab = open_game(1)
   tab.key_down("space")
   wait_for_bar(tab, 2)
-  tab.hide()
-  tab.show()
-  tab.key_up("space")
+  leave_the_window(tab)
   tab.click("Hold to carry on")
   wait(3s)
   expect text_of(tab, ".verdict h3") == "" and text_of(tab, "#added") == "2"
@@ -130,9 +130,7 @@ test "someone who's interrupted just before a spare bar lands can still let go o
   tab.key_down("space")
   wait_for_bar(tab, 7)
   wait(2500ms)
-  tab.hide()
-  tab.show()
-  tab.key_up("space")
+  leave_the_window(tab)
 
   tab.key_down("space")
   wait(1s)
@@ -149,9 +147,7 @@ test "after a pause the next bar takes a whole beat, in the evening or the works
   tab.key_down("space")
   wait_for_bar(tab, 2)
   wait(2500ms)
-  tab.hide()
-  tab.show()
-  tab.key_up("space")
+  leave_the_window(tab)
 
   tab.key_down("space")
   wait(nearly)
@@ -236,12 +232,7 @@ test "other keys and clicks during a hold don't let go" {
 test "on a phone, the room and the button both fit the screen, and a finger can play" {
   set_time_limit(120s)
   (width, height) = each((360, 640), (844, 390))
-  tab = open_blank_tab()
-  tab.add_touch_screen()
-  tab.resize(width, height)
-  tab.visit("/?order=1")
-  tab.set_frame_rate(10)
-  tab.tap("Mute")
+  tab = open_at("/?order=1", phone: (width, height))
   expect not tab.overflows_horizontally(css("html"))
   for part in [".stage", "#hold"] {
     box = tab.bounding_box(css(part))

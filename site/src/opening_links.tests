@@ -1,24 +1,13 @@
 // Opening a link to one frame.
-import json
 import test_tabs { BrowserTab, css, open_tab, wait }
-import ./playing { drawn_bars, hold_for, is_frame_of, open_game, open_saved, text_of, wait_for_bar }
+import ./playing {
+  at_start, best_score, chosen, drawn_bars, hold_for, in_order_2, is_frame_of, kept_order,
+  last_bar_in, open_at, open_game, open_saved, order_2, place, text_of, wait_for_bar,
+}
 
 with test_tabs
 
-// Order 2's wardrobe was let go on time, and its clock was left with 3 bars in.
-const order_2 = `{"order":2,"releases":[6],"place":{"in_hand":3}}`
-const in_order_2 = "100 | TYSTNAD | 3 | Hold to carry on"
-
-// The score, the piece, and either the count of bars and the button, or the verdict.
-fn place(tab: BrowserTab) -> Text { text_of(tab, "#score, h2, #added, .verdict h3, #hold") }
-
-fn chosen(tab: BrowserTab) -> Text { text_of(tab, `.choices [aria-pressed="true"]`) }
-
 fn notices(tab: BrowserTab) -> Text { text_of(tab, ".toasts [data-kind]").replace(" ×", "") }
-
-fn best_score(tab: BrowserTab) -> Int {
-  json.parse(tab.stored(:local, "keepsakes") else "").at("best_score").int()
-}
 
 test "a link opens its frame in front of the kept evening, which stays as it was" {
   set_time_limit(120s)
@@ -40,9 +29,7 @@ test "a link opens its frame in front of the kept evening, which stays as it was
 
 test "with nothing kept, a link's hold gives nothing away, and a reload goes to a fresh evening" {
   set_time_limit(120s)
-  tab = open_tab("/?practice=3&piece=5&aids=1&way=hold")
-  tab.set_frame_rate(10)
-  tab.click("Mute")
+  tab = open_at("/?practice=3&piece=5&aids=1&way=hold")
   expect place(tab) == "SURA | 0 | Press and hold" and tab.count(css(".piece.shaded")) == 1
   expect text_of(tab, ".counts > :last-child > *") == "Wobbles left | 5"
   tab.key_down("space")
@@ -53,7 +40,7 @@ test "with nothing kept, a link's hold gives nothing away, and a reload goes to 
   wait(1200ms)
   expect place(tab) == "SURA | Right on time" and tab.count(numbers) == 7 and tab.count(colors) == 7
   tab.reload()
-  expect place(tab) == "0 | VINGLA | 0 | Press and hold" and best_score(tab) == 0
+  expect place(tab) == at_start and best_score(tab) == 0
 }
 
 test "a link without readable aids or a way has the piece's usual aids, and Hold" {
@@ -125,7 +112,7 @@ test "a link from Another brings a friend the same joints and the same braces" {
   tab = open_game(1)
   for step in ["Practice", "ENVIS", "Another", "Count only"] { tab.click(step) }
   link = copy_link(tab)
-  friend = open_saved(order_2, address: link, browser: "friend")
+  friend = open_at(link, evening: order_2, browser: "friend")
   expect chosen(friend) == "ENVIS | Count only | Hold"
 
   // With these aids a frame keeps still in the hand, so the two drawings can be compared.
@@ -152,7 +139,7 @@ test "an order in the address is the evening behind the link, and the kept one s
   )
   expect text_of(tab, "h2") == "ENVIS" and tab.address() == "/?order=5"
   tab.click("Back to the evening")
-  expect place(tab) == "0 | VINGLA | 0 | Press and hold" and is_frame_of(tab, 5, 0)
+  expect place(tab) == at_start and is_frame_of(tab, 5, 0)
   tab.reload()
   expect is_frame_of(tab, 5, 0) and tab.stored(:local, "evening") == order_2
 }
@@ -177,23 +164,22 @@ test "a link that's played in one tab leaves the kept evening to another that's 
   set_time_limit(120s)
   playing = open_saved(order_2)
   playing.key_down("space")
-  linked = open_tab("/?practice=1&piece=1")
-  linked.set_frame_rate(10)
+  linked = open_at("/?practice=1&piece=1")
   linked.key_down("space")
   wait_for_bar(playing, 4)
   playing.key_up("space")
   wait_for_bar(linked, 3)
   linked.key_up("space")
   linked.click("Back to the evening")
-  expect place(linked) == "100 | TYSTNAD | Too soon"
-  expect place(open_tab("/")) == "100 | TYSTNAD | Too soon"
+  expect place(linked) == "100 | TYSTNAD | Too soon | +0"
+  expect place(open_tab("/")) == "100 | TYSTNAD | Too soon | +0"
 }
 
 // In a test, the first order that's drawn at random is always 93104.
 test "a link works even if its order is the one that's drawn for a fresh evening" {
   tab = open_tab("/?practice=93104&piece=3")
   expect chosen(tab) == "ENVIS | Count only | Hold" and is_frame_of(tab, 93_104, 2)
-  expect json.parse(tab.stored(:local, "evening") else "").at("order").int() == 93_105
+  expect kept_order(tab) == 93_105
 }
 
 // The tab was closed in the second between the last release and its verdict.
@@ -210,7 +196,6 @@ test "a finished evening behind a link counts toward the best score only on goin
 
 test "but a last verdict that comes during Practice counts at once" {
   set_time_limit(120s)
-  last_bar_in = `{"order":1,"releases":[7,6,6,5,8,8],"place":{"in_hand":8}}`
   tab = open_saved(last_bar_in, address: "/?practice=2&piece=1")
   tab.click("Back to the evening")
   tab.key_down("space")

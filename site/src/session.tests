@@ -1,15 +1,14 @@
 // Coming back to an evening. In order 1, the decisive bars are 7, 6, 6, 5, 8, 8 and 8.
-import json
-import test_tabs { BrowserTab, css, open_blank_tab, open_tab, wait }
-import ./playing { drawn_bars, go_on, hold_for, open_game, text_of, wait_for_bar }
+import test_tabs { BrowserTab, css, open_tab, wait }
+import ./playing {
+  at_start, best_score, drawn_bars, hold_for, is_pressed, kept_order, last_bar_in, leave_the_window,
+  open_at, open_game, place, play_evening, text_of, wait_for_bar,
+}
 import ./scene/heaps { expect_whole_portrait }
 
 with test_tabs
 
-// The piece, the score, and either the button or the verdict.
-fn place(tab: BrowserTab) -> Text { text_of(tab, "#score, h2, .verdict h3, .points, #hold") }
-
-const at_start = "0 | VINGLA | Press and hold"
+const earlier_keepsakes = `{"best_score":395,"is_muted":true,"is_slow":true}`
 const at_second_verdict = "160 | TYSTNAD | 1 bar late | +60"
 
 fn play_two_pieces() -> BrowserTab {
@@ -31,9 +30,9 @@ test "a verdict comes back with its replay, and isn't scored again" {
   expect text_of(tab, ".story") == "Bar 6 took out the last wobble."
   expect tab.count(css(".piece .brace")) == 6
   tab.click("Next piece")
-  expect place(tab) == "160 | ENVIS | Press and hold"
+  expect place(tab) == "160 | ENVIS | 0 | Press and hold"
   tab.reload()
-  expect place(tab) == "160 | ENVIS | Press and hold"
+  expect place(tab) == "160 | ENVIS | 0 | Press and hold"
 }
 
 test "a hold comes back paused, with just the bars that had landed" {
@@ -44,11 +43,10 @@ test "a hold comes back paused, with just the bars that had landed" {
   tab.reload()
   tab.key_up("space")
   wait(4s)
-  expect place(tab) == "0 | VINGLA | Hold to carry on"
-  expect text_of(tab, "#added, #wobbles") == "3 | 1"
+  expect place(tab) == "0 | VINGLA | 3 | Hold to carry on" and text_of(tab, "#wobbles") == "1"
   tab.click("Hold to carry on")
   wait(2s)
-  expect place(tab) == "0 | VINGLA | Hold to carry on" and text_of(tab, "#added") == "3"
+  expect place(tab) == "0 | VINGLA | 3 | Hold to carry on"
   hold_for(tab, 7)
   expect place(tab) == "100 | VINGLA | Right on time | +100"
 }
@@ -82,11 +80,7 @@ test "a reload before the verdict doesn't undo the release" {
 test "the receipt comes back, until more furniture is ordered" {
   set_time_limit(240s)
   tab = open_game(1)
-  for piece, bars in [6, 7, 6, 5, 8, 8, 7] {
-    hold_for(tab, bars)
-    go_on(tab, piece)
-  }
-
+  play_evening(tab, [6, 7, 6, 5, 8, 8, 7])
   tab.visit("/")
   expect text_of(tab, ".receipt hgroup > *, #total")
     == "On speaking terms | Order no. 1 | 460 of 700"
@@ -96,21 +90,8 @@ test "the receipt comes back, until more furniture is ordered" {
   expect place(tab) == at_start and best_score(tab) == 460
 }
 
-fn best_score(tab: BrowserTab) -> Int {
-  json.parse(tab.stored(:local, "keepsakes") else "").at("best_score").int()
-}
-
-fn open_kept(evening: Str, address: Str = "/") -> BrowserTab {
-  tab = open_blank_tab()
-  tab.store(:local, "keepsakes", `{"best_score":395,"is_muted":true,"is_slow":true}`)
-  tab.store(:local, "evening", evening)
-  tab.visit(address)
-  tab.set_frame_rate(10)
-  tab
-}
-
 test "an evening counts toward the best score once its last piece is let go, reload or no" {
-  tab = open_kept(`{"order":1,"releases":[7,6,6,5,8,8],"place":{"in_hand":8}}`)
+  tab = open_at("/", evening: last_bar_in, keepsakes: earlier_keepsakes)
   tab.key_down("space")
   wait(2s)
   expect text_of(tab, "#score") == "600" and best_score(tab) == 395
@@ -141,18 +122,13 @@ test "a link to another order replaces the kept evening only when the player tak
   expect kept_order(tab) == 2
 }
 
-fn kept_order(tab: BrowserTab) -> Int {
-  json.parse(tab.stored(:local, "evening") else "").at("order").int()
-}
-
 test "two orders play at once without changing each other, and the one last played is kept" {
   set_time_limit(120s)
   first = open_game(1)
-  second = open_tab("/?order=2")
-  second.set_frame_rate(10)
+  second = open_at("/?order=2")
   first.key_down("space")
   wait_for_bar(first, 6)
-  expect place(second) == at_start and text_of(second, "#added") == "0"
+  expect place(second) == at_start
   second.key_down("space")
   wait_for_bar(first, 7)
   first.key_up("space")
@@ -172,12 +148,11 @@ test "two orders play at once without changing each other, and the one last play
 test "two tabs that hold the same piece at once make one release, and score it once" {
   set_time_limit(120s)
   first = open_game(1)
-  second = open_tab("/?order=1")
-  second.set_frame_rate(10)
+  second = open_at("/?order=1")
   first.key_down("space")
   wait_for_bar(first, 6)
   wait(1s)
-  expect place(second) == "0 | VINGLA | Hold to carry on" and text_of(second, "#added") == "6"
+  expect place(second) == "0 | VINGLA | 6 | Hold to carry on"
   second.key_down("space")
   wait_for_bar(first, 7)
   first.key_up("space")
@@ -208,10 +183,10 @@ test "a kept evening that's damaged or couldn't have been played gives way to a 
     `{"order":1,"releases":[7,6,6,5,8,8],"place":"receipt"}`,
     `{"order":1,"releases":[7,6,6,5,8,8,8,8],"place":"receipt"}`,
   )
-  tab = open_kept(kept, address: each("/", "/?order=1"))
+  tab = open_at(each("/", "/?order=1"), evening: kept, keepsakes: earlier_keepsakes)
   expect place(tab) == at_start and best_score(tab) == 395
-  expect tab.attribute("Mute", "aria-pressed") == "true"
-  expect tab.attribute("Slower", "aria-pressed") == "true"
+  expect is_pressed(tab, "Mute")
+  expect is_pressed(tab, "Slower")
 }
 
 test "the game plays on when nothing more can be stored, and no older moment comes back" {
@@ -247,7 +222,7 @@ test "starting over asks first, and an unfinished evening doesn't count toward t
   tab.store(:local, "evening", `{"order":1,"releases":[],"place":{"in_hand":99}}`)
   tab.reload()
   expect place(tab) == at_start and best_score(tab) == 0
-  expect tab.attribute("Mute", "aria-pressed") == "true"
+  expect is_pressed(tab, "Mute")
 }
 
 test "Start over can't be used during a hold, but can during a pause" {
@@ -262,14 +237,12 @@ test "Start over can't be used during a hold, but can during a pause" {
   wait_for_bar(tab, 2)
   expect tab.count(css("dialog")) == 0
 
-  tab.hide()
-  tab.show()
-  tab.key_up("space")
+  leave_the_window(tab)
   expect tab.count(css("dialog")) == 0
   tab.click("Start over")
   expect tab.count(css("dialog")) == 1
   tab.click("Yes, start over")
-  expect place(tab) == at_start and text_of(tab, "#added") == "0"
+  expect place(tab) == at_start
 }
 
 test "Space answers the question, and doesn't take hold behind it" {

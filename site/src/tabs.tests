@@ -1,23 +1,14 @@
 // One evening in several tabs. In order 2, the decisive bars of TYSTNAD and NÄHÄ are 9 and 5.
-import json
-import test_tabs { BrowserTab, css, open_tab, wait }
-import ./playing { hold_for, open_saved, text_of }
+import test_tabs { BrowserTab, wait }
+import ./playing {
+  at_start, best_score, hold_for, in_order_2, last_bar_in, open_at, open_saved, order_2, place,
+  stored, text_of,
+}
 
 with test_tabs
 
-// Order 2's wardrobe was let go on time, and its clock was left with 3 bars in.
-const order_2 = `{"order":2,"releases":[6],"place":{"in_hand":3}}`
 const let_go_early = `{"order":2,"releases":[6,4],"place":"verdict"}`
 const link = "/?practice=1&piece=2&aids=4&way=bars"
-
-// The score, the piece, and either the count of bars and the button, or the verdict.
-fn place(tab: BrowserTab) -> Text { text_of(tab, "#score, h2, #added, .verdict h3, #hold") }
-
-fn open_another(address: Str) -> BrowserTab {
-  tab = open_tab(address)
-  tab.set_frame_rate(10)
-  tab
-}
 
 fn play_on(tab: BrowserTab) {
   hold_for(tab, 4)
@@ -29,16 +20,16 @@ test "each tab has caught up with the other by the time that the player returns 
   set_time_limit(120s)
   first = open_saved(order_2)
   first.hide()
-  second = open_another(link)
+  second = open_at(link)
   second.click("Back to the evening")
   play_on(second)
   second.hide()
   first.show()
-  expect place(first) == "100 | ENVIS | Too soon"
+  expect place(first) == "100 | ENVIS | Too soon | +0"
   first.click("Next piece")
   hold_for(first, 5)
   second.show()
-  expect place(second) == "200 | NÄHÄ | Right on time"
+  expect place(second) == "200 | NÄHÄ | Right on time | +100"
 }
 
 test "catching up doesn't disturb a round in the workshop" {
@@ -46,38 +37,34 @@ test "catching up doesn't disturb a round in the workshop" {
   first = open_saved(order_2, address: link)
   first.click("Helps")
   first.hide()
-  play_on(open_another("/"))
+  play_on(open_at("/"))
   first.show()
   expect text_of(first, ".answer") == "Right. Bar 1 helps, but the frame can still move."
   first.click("Back to the evening")
-  expect place(first) == "100 | ENVIS | Too soon"
+  expect place(first) == "100 | ENVIS | Too soon | +0"
 }
 
 test "tabs on different orders stay apart, and the one last played is kept" {
   set_time_limit(120s)
   first = open_saved(order_2)
   first.hide()
-  hold_for(open_another("/?order=1"), 7)
+  hold_for(open_at("/?order=1"), 7)
   first.show()
-  expect place(first) == "100 | TYSTNAD | 3 | Hold to carry on"
+  expect place(first) == in_order_2
   hold_for(first, 9)
   first.reload()
-  expect place(first) == "200 | TYSTNAD | Right on time"
+  expect place(first) == "200 | TYSTNAD | Right on time | +100"
 }
 
 // Some moments of one evening, from first to last, as each is kept and as it's shown.
 const moments: List<(Text, Text)> = [
-  (`{"order":2,"releases":[],"place":{"in_hand":0}}`, "0 | VINGLA | 0 | Press and hold"),
+  (`{"order":2,"releases":[],"place":{"in_hand":0}}`, at_start),
   (`{"order":2,"releases":[],"place":{"in_hand":2}}`, "0 | VINGLA | 2 | Hold to carry on"),
-  (`{"order":2,"releases":[6],"place":"verdict"}`, "100 | VINGLA | Right on time"),
+  (`{"order":2,"releases":[6],"place":"verdict"}`, "100 | VINGLA | Right on time | +100"),
   (`{"order":2,"releases":[6],"place":{"in_hand":0}}`, "100 | TYSTNAD | 0 | Press and hold"),
-  (order_2, "100 | TYSTNAD | 3 | Hold to carry on"),
-  (let_go_early, "100 | TYSTNAD | Too soon"),
+  (order_2, in_order_2),
+  (let_go_early, "100 | TYSTNAD | Too soon | +0"),
 ]
-
-fn stored(tab: BrowserTab) -> List<Text?> {
-  tab.stored_keys(:local).map(key => tab.stored(:local, key))
-}
 
 test "a tab follows a later moment and never an earlier one, and stores nothing either way" {
   set_time_limit(120s)
@@ -109,7 +96,7 @@ test "a tab that heard nothing catches up when it's shown or played, and loses n
   }
 
   wait(1200ms)
-  expect place(tab) == "100 | TYSTNAD | Too soon" and stored(tab) == before
+  expect place(tab) == "100 | TYSTNAD | Too soon | +0" and stored(tab) == before
 }
 
 fn hold_and_lift(tab: BrowserTab) {
@@ -129,15 +116,9 @@ test "a tab goes its own way if the kept evening is another, or couldn't have be
   )
   tab = open_saved(order_2)
   tab.store(:local, "evening", kept)
-  expect place(tab) == "100 | TYSTNAD | 3 | Hold to carry on"
+  expect place(tab) == in_order_2
   hold_for(tab, 4)
   expect tab.stored(:local, "evening") == let_go_early
-}
-
-const last_bar_in = `{"order":1,"releases":[7,6,6,5,8,8],"place":{"in_hand":8}}`
-
-fn best_score(tab: BrowserTab) -> Int {
-  json.parse(tab.stored(:local, "keepsakes") else "").at("best_score").int()
 }
 
 // The other tab was closed in the second between the last release and its verdict.
@@ -187,5 +168,5 @@ test "starting over is afresh, even if the order that's drawn is the kept one" {
   tab = open_saved(`{"order":93104,"releases":[1],"place":"verdict"}`)
   tab.click("Start over")
   tab.click("Yes, start over")
-  expect place(tab) == "0 | VINGLA | 0 | Press and hold"
+  expect place(tab) == at_start
 }

@@ -1,12 +1,8 @@
 // The backups. A simulated browser can't be killed, so these put local storage back by hand.
 import test_tabs { BrowserTab }
-import /site/src/playing { hold_for, open_saved, text_of }
+import /site/src/playing { at_start, hold_for, open_saved, order_2, place, receipt_of_460, text_of }
 
 with test_tabs
-
-const paused = `{"order":2,"releases":[6],"place":{"in_hand":3}}`
-
-fn place(tab: BrowserTab) -> Text { text_of(tab, "#score, h2, #added, .verdict h3") }
 
 // Local storage goes back to having just this evening, and the page is opened again.
 fn lose_all_but(tab: BrowserTab, evening: Str) {
@@ -19,7 +15,7 @@ fn backup_of(tab: BrowserTab, key: Str) -> Text { tab.stored_file(key)?.text() e
 
 test "a backup that's behind, damaged or missing gives way, and is made again" {
   set_time_limit(120s)
-  tab = open_saved(paused)
+  tab = open_saved(order_2)
   behind = backup_of(tab, "evening")
   tab.click("Start over")
   tab.click("Yes, start over")
@@ -31,45 +27,44 @@ test "a backup that's behind, damaged or missing gives way, and is made again" {
   }
 
   tab.reload()
-  expect place(tab) == "0 | VINGLA | Too soon"
-  lose_all_but(tab, paused)
-  expect place(tab) == "0 | VINGLA | Too soon"
+  expect place(tab) == "0 | VINGLA | Too soon | +0"
+  lose_all_but(tab, order_2)
+  expect place(tab) == "0 | VINGLA | Too soon | +0"
 }
 
 test "a second go at an order comes back, though the first had got further" {
   set_time_limit(120s)
-  tab = open_saved(paused)
+  tab = open_saved(order_2)
   tab.click("Start over")
   tab.click("Yes, start over")
   tab.visit("/?order=2")
   hold_for(tab, 6)
-  lose_all_but(tab, paused)
-  expect place(tab) == "100 | VINGLA | Right on time"
+  lose_all_but(tab, order_2)
+  expect place(tab) == "100 | VINGLA | Right on time | +100"
 }
 
 test "a backup that was made when the clock was far ahead doesn't outrank later play" {
   set_time_limit(120s)
-  tab = open_saved(paused)
+  tab = open_saved(order_2)
   ahead = `{"stamp":4102444800000,"evening":{"order":1,"releases":[7],"place":"verdict"}}`
   tab.store_file("evening", ahead.bytes)
   tab.reload()
-  expect place(tab) == "100 | VINGLA | Right on time"
+  expect place(tab) == "100 | VINGLA | Right on time | +100"
   tab.click("Start over")
   tab.click("Yes, start over")
   tab.store_file("evening", ahead.bytes)
   tab.reload()
-  expect place(tab) == "0 | VINGLA | 0"
+  expect place(tab) == at_start
 }
 
 test "the best score is the highest of the kept one, its backup and the evening's" {
   set_time_limit(120s)
   (stored, backed_up, best) =
     each((500, "600", 600), (600, "500", 600), (300, "400", 460), (500, "x", 500))
-  receipt = `{"order":1,"releases":[6,7,6,5,8,8,7],"place":"receipt"}`
-  tab = open_saved(paused)
+  tab = open_saved(order_2)
   tab.store_file("best-score", backed_up.bytes)
   tab.store(:local, "keepsakes", "\{\"best_score\":{stored}}", is_heard: false)
-  tab.store(:local, "evening", receipt, is_heard: false)
+  tab.store(:local, "evening", receipt_of_460, is_heard: false)
   tab.reload()
   expect text_of(tab, "#best") == "Your best evening so far: {best}"
   expect backup_of(tab, "best-score") == "{best}"

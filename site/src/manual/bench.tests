@@ -1,6 +1,6 @@
 // The workshop in a real browser, mostly on a phone, where it has to fit without scrolling.
-import test_tabs { BoundingBox, BrowserTab, css, open_blank_tab, wait }
-import /site/src/playing { encloses, is_frame_of, open_game, text_of, wait_for_bar }
+import test_tabs { BoundingBox, BrowserTab, css, wait }
+import /site/src/playing { encloses, is_frame_of, open_at, open_game, text_of, wait_for_bar }
 import ./tips { expect_whole_lesson }
 
 with test_tabs
@@ -21,14 +21,12 @@ fn expect_in_view(tab: BrowserTab, above_controls: Str) {
 }
 
 // Order 1's wine rack has 8 bars up to the decisive one.
-fn try_on_a_phone() -> BrowserTab {
-  tab = open_blank_tab()
-  tab.add_touch_screen()
-  tab.resize(390, 800)
-  tab.store(:local, "evening", `{"order":1,"releases":[1,1,1,1,1,1],"place":"verdict"}`)
-  tab.visit("/")
-  tab.set_frame_rate(10)
-  tab.tap("Mute")
+fn try_the_wine_rack() -> BrowserTab {
+  tab = open_at(
+    "/",
+    evening: `{"order":1,"releases":[1,1,1,1,1,1],"place":"verdict"}`,
+    phone: (390, 800),
+  )
   tab.tap("Try it again")
   tab.tap("Every aid")
   tab
@@ -36,7 +34,7 @@ fn try_on_a_phone() -> BrowserTab {
 
 test "a finger can hold a piece, with the frame, the buttons and the verdict in view" {
   set_time_limit(120s)
-  tab = try_on_a_phone()
+  tab = try_the_wine_rack()
   expect_in_view(tab, ".counts, .advice")
   tab.finger_down(css("#hold"), 30.0, 30.0)
   wait_for_bar(tab, 1)
@@ -48,7 +46,7 @@ test "a finger can hold a piece, with the frame, the buttons and the verdict in 
 
 test "a finger can call each bar, and the buttons never move from under it" {
   set_time_limit(120s)
-  tab = try_on_a_phone()
+  tab = try_the_wine_rack()
   tab.tap("Bar by bar")
   buttons = tab.bounding_boxes(css(".calls button"))
   for number in 1..=8 {
@@ -62,16 +60,6 @@ test "a finger can call each bar, and the buttons never move from under it" {
   expect text_of(tab, ".tally") == "1 of 8 calls right. Bars 1, 2, 3, 4, 5, 6 and 7 were wrong."
   tab.tap("Bar 3, doubled up")
   expect_in_view(tab, ".tally, .chip, .story")
-}
-
-fn open_on_a_phone(link: Str, width: Int = 390, height: Int = 800) -> BrowserTab {
-  tab = open_blank_tab()
-  tab.add_touch_screen()
-  tab.resize(width, height)
-  tab.visit(link)
-  tab.set_frame_rate(10)
-  tab.tap("Mute")
-  tab
 }
 
 // Copy link is among the choices, so `expect_in_view` covers it.
@@ -89,7 +77,7 @@ fn copy_and_go_back(tab: BrowserTab) {
 
 test "a link to Bar by bar fits a phone from start to end, and so does the evening behind it" {
   set_time_limit(120s)
-  tab = open_on_a_phone("/?practice=1&piece=2&aids=4&way=bars")
+  tab = open_at("/?practice=1&piece=2&aids=4&way=bars", phone: (390, 800))
   for at, call in ["Helps", "Helps", "Doubles up", "Helps", "Doubles up", "Makes it rigid"] {
     if at > 0 { tab.tap("Next bar") }
     expect_in_view(tab, ".counts, .question")
@@ -103,7 +91,7 @@ test "a link to Bar by bar fits a phone from start to end, and so does the eveni
 
 test "so does a link to Hold" {
   set_time_limit(120s)
-  tab = open_on_a_phone("/?practice=3&piece=5&aids=1&way=hold")
+  tab = open_at("/?practice=3&piece=5&aids=1&way=hold", phone: (390, 800))
   expect_in_view(tab, ".counts, .advice")
   tab.finger_down(css("#hold"), 30.0, 30.0)
   wait_for_bar(tab, 7)
@@ -125,8 +113,8 @@ test "random presses in the workshop break nothing" {
 
 test "when a round ends, a tap where Next bar was changes nothing, and the others stay put" {
   set_time_limit(120s)
-  (width, height) = each((390, 800), (1280, 800))
-  tab = open_on_a_phone("/?practice=1&piece=2&aids=4&way=bars", width: width, height: height)
+  screen = each((390, 800), (1280, 800))
+  tab = open_at("/?practice=1&piece=2&aids=4&way=bars", phone: screen)
   (spot, restarts) = (tab.bounding_box("Next bar"), ["Same again", "Another"])
   places = restarts.map(label => tab.bounding_box(label))
   for number in 1..=6 {
@@ -153,8 +141,8 @@ test "when a round ends, a tap where Next bar was changes nothing, and the other
 // This wine rack has 12 bars up to the decisive one, so its replay makes a short leaflet scroll.
 test "on any screen, each control keeps its place from the first call to the replay" {
   set_time_limit(120s)
-  (width, height) = each((320, 568), (375, 553), (390, 800), (740, 360), (1280, 500), (1280, 800))
-  tab = open_on_a_phone("/?practice=99999&piece=6&aids=1&way=bars", width: width, height: height)
+  screen = each((320, 568), (375, 553), (390, 800), (740, 360), (1280, 500), (1280, 800))
+  tab = open_at("/?practice=99999&piece=6&aids=1&way=bars", phone: screen)
   buttons = css(".calls button, .actions > *")
   places = tab.bounding_boxes(buttons)
   for _ in 1..=12 {

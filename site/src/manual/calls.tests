@@ -1,6 +1,8 @@
 // In order 1's clock, bars 3 and 5 double up, and bar 6 is decisive. It starts with 4 wobbles.
 import test_tabs { BrowserTab, css, wait }
-import /site/src/playing { drawn_bars, is_frame_of, open_at, open_saved, place_of, text_of }
+import /site/src/playing {
+  drawn_bars, is_frame_of, is_swaying, open_at, open_saved, position_of, text_of,
+}
 
 with test_tabs
 
@@ -40,7 +42,7 @@ test "each call is answered once, and the round ends with a tally and the replay
     expect text_of(tab, ".question") == "What will bar {at + 1}, the dashed one, do?"
     expect tab.count(css(".piece .brace")) == at and tab.count(css(".asked-bar")) == 1
     expect text_of(tab, "#wobbles") == "?" and tab.count(css(".firm, .lit, .dim, .chip")) == 0
-    rings = (place_of(tab, ".target:nth-of-type(1)"), place_of(tab, ".target:nth-of-type(2)"))
+    rings = (position_of(tab, ".target:nth-of-type(1)"), position_of(tab, ".target:nth-of-type(2)"))
 
     tab.click(call)
     for again in [call, "Makes it rigid"] { tab.fire_event(again, "click") }
@@ -78,12 +80,6 @@ test "a finished round's replay shades and sways with no aids, until the bar is 
   expect tab.count(css(".piece .brace")) == 6 and not is_swaying(tab)
   expect tab.count(css(".shaded, .firm, .lit, .dim")) == 0
   expect text_of(tab, ".tally").starts_with("3 of 6 calls right.")
-}
-
-fn is_swaying(tab: BrowserTab) -> Bool {
-  before = drawn_bars(tab)
-  wait(700ms)
-  drawn_bars(tab) != before
 }
 
 test "the aids describe the frame without the bar, until it's called" {

@@ -1,5 +1,7 @@
 import test_tabs { BrowserTab, css, wait }
-import /site/src/playing { drawn_bars, is_frame_of, open_at, open_saved, text_of, wait_for_bar }
+import /site/src/playing {
+  chosen, drawn_bars, is_frame_of, open_at, open_saved, text_of, wait_for_bar,
+}
 
 with test_tabs
 
@@ -9,8 +11,6 @@ fn try_the_wardrobe() -> BrowserTab {
   tab.click("Try it again")
   tab
 }
-
-fn chosen(tab: BrowserTab) -> Text { text_of(tab, `.choices [aria-pressed="true"]`) }
 
 test "each level of aid restarts the same frame, and shows just what it should" {
   set_time_limit(120s)

@@ -2,21 +2,11 @@
 import test_tabs { BrowserTab, css, in_row, open_tab, wait }
 import /site/src/physics/point { Point }
 import /site/src/playing {
-  drawn_bars, hold_for, is_frame_of, open_game, open_saved, text_of, wait_for_bar,
+  at_start, drawn_bars, hold_for, is_frame_of, is_pressed, leave_the_window, open_at, open_game,
+  open_saved, place, receipt_of_460, stored, text_of, wait_for_bar,
 }
 
 with test_tabs
-
-// The piece, the score, and either the count of bars and the button, or the verdict.
-fn place(tab: BrowserTab) -> Text {
-  text_of(tab, "#score, h2, #added, .verdict h3, .points, #hold")
-}
-
-fn leave_the_window(tab: BrowserTab) {
-  tab.hide()
-  tab.show()
-  tab.key_up("space")
-}
 
 test "the workshop has no strip, total or Start over, and its verdict has no points" {
   tab = open_game(1)
@@ -27,7 +17,7 @@ test "the workshop has no strip, total or Start over, and its verdict has no poi
   hold_for(tab, 1)
   expect place(tab) == "VINGLA | Too soon"
   tab.click("Back to the evening")
-  expect place(tab) == "0 | VINGLA | 0 | Press and hold"
+  expect place(tab) == at_start
 }
 
 test "a paused evening waits through practice, and through a reload in the workshop" {
@@ -73,7 +63,7 @@ test "the way back is shut during a hold in the workshop, but not during its pau
   wait(5s)
   expect place(tab) == "VINGLA | 1 | Hold to carry on"
   tab.click("Back to the evening")
-  expect place(tab) == "0 | VINGLA | 0 | Press and hold"
+  expect place(tab) == at_start
 }
 
 test "a verdict that's on its way when the workshop opens is there on coming back" {
@@ -99,7 +89,7 @@ test "a verdict that's on its way when the workshop opens is there on coming bac
 
 test "practice doesn't put a linked order in the place of the kept evening" {
   set_time_limit(120s)
-  tab = open_saved(`{"order":1,"releases":[6,7,6,5,8,8,7],"place":"receipt"}`)
+  tab = open_saved(receipt_of_460)
   tab.click("Practice")
   tab.click("Back to the evening")
   expect text_of(tab, "#total") == "460 of 700"
@@ -139,7 +129,7 @@ test "a verdict's piece can be tried again and again, and the verdict stands" {
 
 test "so can each line of the receipt, which stays as it was" {
   set_time_limit(120s)
-  tab = open_saved(`{"order":1,"releases":[6,7,6,5,8,8,7],"place":"receipt"}`)
+  tab = open_saved(receipt_of_460)
   before = souvenirs(tab)
   expect text_of(tab, "#total, #best") == "460 of 700 | Your best evening so far: 460"
   tab.click(in_row("FÖRLÅT", "Try it again"))
@@ -148,7 +138,7 @@ test "so can each line of the receipt, which stays as it was" {
   expect place(tab) == "FÖRLÅT | Right on time"
   tab.click("Back to the evening")
   tab.click(in_row("ENVIS", "Try it again"))
-  expect is_frame_of(tab, 1, 2) and tab.attribute("Count only", "aria-pressed") == "true"
+  expect is_frame_of(tab, 1, 2) and is_pressed(tab, "Count only")
   tab.click("Back to the evening")
   expect souvenirs(tab) == before
 }
@@ -157,15 +147,13 @@ test "so can each line of the receipt, which stays as it was" {
 fn souvenirs(tab: BrowserTab) -> (Text, List<(Point, Point)>, Text?, List<Text?>) {
   tab.click("Copy a challenge for a friend")
   portraits = List.filled_by(7, at => drawn_bars(tab, within: ".stage > g:nth-of-type({at + 1})"))
-  stored = tab.stored_keys(:local).map(key => tab.stored(:local, key))
-  (text_of(tab, ".receipt"), portraits.flat_map(bars => bars), tab.copied(), stored)
+  (text_of(tab, ".receipt"), portraits.flat_map(bars => bars), tab.copied(), stored(tab))
 }
 
 test "practice in one tab leaves the kept evening to another that's playing at the same time" {
   set_time_limit(120s)
   playing = open_game(1)
-  practicing = open_tab("/")
-  practicing.set_frame_rate(10)
+  practicing = open_at("/")
   practicing.click("Practice")
   playing.key_down("space")
   practicing.key_down("space")
@@ -174,6 +162,6 @@ test "practice in one tab leaves the kept evening to another that's playing at t
   wait_for_bar(practicing, 3)
   practicing.key_up("space")
   practicing.click("Back to the evening")
-  expect place(practicing) == "0 | VINGLA | 0 | Press and hold"
+  expect place(practicing) == at_start
   expect place(open_tab("/")) == "0 | VINGLA | Too soon | +0"
 }

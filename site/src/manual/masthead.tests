@@ -1,5 +1,5 @@
 import test_tabs { css, wait }
-import /site/src/playing { open_game, text_of }
+import /site/src/playing { is_pressed, open_game, text_of }
 
 with test_tabs
 
@@ -8,7 +8,7 @@ test "Slower gives twice the time for each bar, and both settings outlast a relo
   tab = open_game(1)
   if is_slow { tab.click("Slower") }
   tab.reload()
-  expect tab.attribute("Mute", "aria-pressed") == "true"
+  expect is_pressed(tab, "Mute")
 
   // The wardrobe's beat is 2.8 seconds.
   tab.key_down("space")
@@ -23,5 +23,5 @@ test "Space takes hold, and doesn't flip a setting that was just clicked" {
   wait(2s)
   tab.key_up("space")
   wait(2s)
-  expect tab.attribute("Slower", "aria-pressed") == "true" and tab.count(css(".verdict")) == 1
+  expect is_pressed(tab, "Slower") and tab.count(css(".verdict")) == 1
 }

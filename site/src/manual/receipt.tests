@@ -1,19 +1,12 @@
 // In order 1, the decisive bars are the 7th, 6th, 6th, 5th, 8th, 8th and 8th.
-import test_tabs { BrowserTab, css }
-import /site/src/playing { hold_for, open_game, text_of }
+import test_tabs { css }
+import /site/src/playing { open_at, open_game, play_evening, text_of }
 
 with test_tabs
 
-fn play_evening(tab: BrowserTab, holds: [Int]) {
-  for at, bars in holds {
-    hold_for(tab, bars)
-    tab.click(if at < 6 { "Next piece" } else { "Call it a night" })
-  }
-}
-
 test "the receipt, the ending and the challenge tell of the whole evening" {
   set_time_limit(240s)
-  tab = open_game(1, has_sound: true)
+  tab = open_at("/?order=1", has_sound: true)
   play_evening(tab, [7, 7, 1, 7, 8, 2, 8])
   expect text_of(tab, ".receipt .outcome")
     == "Right on time | 1 bar late | Too soon | 2 bars late | Right on time | Too soon | Right on time"

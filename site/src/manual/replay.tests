@@ -1,7 +1,8 @@
 // The top of app.tests says what each bar does in order 1's wardrobe.
 import test_tabs { css, wait }
 import /site/src/playing {
-  drawn_bars, hold_for, lit_bars, open_game, open_saved, place_of, text_of, wait_for_bar,
+  drawn_bars, hold_for, is_swaying, lit_bars, open_game, open_saved, position_of, text_of,
+  wait_for_bar,
 }
 
 with test_tabs
@@ -18,7 +19,7 @@ test "the verdict says what each bar did, in the leaflet and in the picture" {
   }
 
   (from, to) = drawn_bars(tab)[15 + 6]
-  expect place_of(tab, ".tag.role-decisive").distance_to(from.toward(to, 0.3)) < 0.1
+  expect position_of(tab, ".tag.role-decisive").distance_to(from.toward(to, 0.3)) < 0.1
 }
 
 test "no bar's role is given away during the hold" {
@@ -54,9 +55,7 @@ test "a replayed frame sways only if it wasn't rigid yet" {
   tab = open_game(1)
   hold_for(tab, 8)
   tab.click(label)
-  before = drawn_bars(tab)
-  wait(700ms)
-  expect (drawn_bars(tab) != before) == does_sway
+  expect is_swaying(tab) == does_sway
 }
 
 test "the shading follows the firm parts" {

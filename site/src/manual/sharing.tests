@@ -1,12 +1,10 @@
 // In order 1, the decisive bars of the first two pieces are their seventh and sixth.
-import test_tabs { BrowserTab, css, wait }
-import /site/src/playing { hold_for, open_game, open_saved, text_of, wait_for_bar }
+import test_tabs
+import /site/src/playing {
+  hold_for, leave_the_window, open_game, open_saved, stored, text_of, wait_for_bar,
+}
 
 with test_tabs
-
-fn stored(tab: BrowserTab) -> List<Text?> {
-  tab.stored_keys(:local).map(key => tab.stored(:local, key))
-}
 
 test "Copy link copies the frame, the aids and the way, and leaves the round as it is" {
   set_time_limit(120s)
@@ -36,9 +34,7 @@ test "Copy link can't be used during a hold, but can during a pause and after th
   tab.fire_event("Copy link", "click")
   expect tab.copied() is none and text_of(tab, "#hold") == "Let go when it's rigid"
 
-  tab.hide()
-  tab.show()
-  tab.key_up("space")
+  leave_the_window(tab)
   tab.click("Copy link")
   link = tab.copied() else ""
   expect link.ends_with("/?practice=1&piece=1&aids=1&way=hold")

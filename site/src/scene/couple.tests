@@ -1,5 +1,5 @@
 import test_tabs { css, wait }
-import /site/src/playing { drawn_bars, hold_for, open_game, place_of, text_of, wait_for_bar }
+import /site/src/playing { drawn_bars, hold_for, open_game, position_of, text_of, wait_for_bar }
 
 with test_tabs
 
@@ -52,7 +52,7 @@ test "a bar lands between the joints that were ringed for it" {
   tab.key_down("space")
   wait_for_bar(tab, 1)
   wait(2600ms)
-  rings = (place_of(tab, ".target:nth-child(1)"), place_of(tab, ".target:nth-child(2)"))
+  rings = (position_of(tab, ".target:nth-child(1)"), position_of(tab, ".target:nth-child(2)"))
   wait_for_bar(tab, 2)
 
   // The frame is still wobbling a little, but no two joints are anywhere near this close.
