@@ -154,6 +154,17 @@ pub fn play_evening(tab: BrowserTab, releases: [Int]) {
   }
 }
 
+// Order 1's wardrobe is let go on time, and its clock a bar late.
+pub fn play_two_pieces() -> BrowserTab {
+  tab = open_game(1)
+  hold_for(tab, 7)
+  tab.click("Next piece")
+  hold_for(tab, 7)
+  tab
+}
+
+pub const at_second_verdict = "160 | TYSTNAD | 1 bar late | +60"
+
 pub fn encloses(outer: BoundingBox, inner: BoundingBox) -> Bool {
   outer.x <= inner.x
     and outer.y <= inner.y

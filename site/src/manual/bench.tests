@@ -89,7 +89,7 @@ test "a link to Bar by bar fits a phone from start to end, and so does the eveni
   copy_and_go_back(tab)
 }
 
-test "so does a link to Hold" {
+test "a link to Hold fits a phone from start to end, and so does the evening behind it" {
   set_time_limit(120s)
   tab = open_at("/?practice=3&piece=5&aids=1&way=hold", phone: (390, 800))
   expect_in_view(tab, ".counts, .advice")

@@ -1,9 +1,9 @@
 // Going into the workshop and back. In order 1, the decisive bars are 7, 6, 6, 5, 8, 8 and 8.
-import test_tabs { BrowserTab, css, in_row, open_tab, wait }
+import test_tabs { BrowserTab, css, in_row, wait }
 import /site/src/physics/point { Point }
 import /site/src/playing {
-  at_start, drawn_bars, hold_for, is_frame_of, is_pressed, leave_the_window, open_at, open_game,
-  open_saved, place, receipt_of_460, stored, text_of, wait_for_bar,
+  at_start, drawn_bars, hold_for, is_frame_of, is_pressed, leave_the_window, open_game, open_saved,
+  place, receipt_of_460, stored, text_of, wait_for_bar,
 }
 
 with test_tabs
@@ -127,7 +127,7 @@ test "a verdict's piece can be tried again and again, and the verdict stands" {
   expect place(tab) == "0 | VINGLA | Too soon | +0"
 }
 
-test "so can each line of the receipt, which stays as it was" {
+test "each line of the receipt can be tried again, and the receipt stays as it was" {
   set_time_limit(120s)
   tab = open_saved(receipt_of_460)
   before = souvenirs(tab)
@@ -148,20 +148,4 @@ fn souvenirs(tab: BrowserTab) -> (Text, List<(Point, Point)>, Text?, List<Text?>
   tab.click("Copy a challenge for a friend")
   portraits = List.filled_by(7, at => drawn_bars(tab, within: ".stage > g:nth-of-type({at + 1})"))
   (text_of(tab, ".receipt"), portraits.flat_map(bars => bars), tab.copied(), stored(tab))
-}
-
-test "practice in one tab leaves the kept evening to another that's playing at the same time" {
-  set_time_limit(120s)
-  playing = open_game(1)
-  practicing = open_at("/")
-  practicing.click("Practice")
-  playing.key_down("space")
-  practicing.key_down("space")
-  wait_for_bar(playing, 2)
-  playing.key_up("space")
-  wait_for_bar(practicing, 3)
-  practicing.key_up("space")
-  practicing.click("Back to the evening")
-  expect place(practicing) == at_start
-  expect place(open_tab("/")) == "0 | VINGLA | Too soon | +0"
 }

@@ -26,7 +26,7 @@ test "a phone shows the frame, the button and all three captions" {
   expect_whole_lesson(open_game(7), 390, 800)
 }
 
-test "so does any screen that has the height for it, held either way" {
+test "any screen that has the height for it shows the whole first lesson, held either way" {
   set_time_limit(120s)
   tab = open_game(7)
   for (width, height) in [

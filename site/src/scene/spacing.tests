@@ -8,7 +8,7 @@ test "on the smallest phone, every number on any heap is in view" (order: Order)
   expect_in_view(deal(order, order % 7))
 }
 
-test "so is one whose bar ends up at the very edge" { expect_in_view(deal(27, 6)) }
+test "a number is in view even if its bar ends up at the very edge" { expect_in_view(deal(27, 6)) }
 
 fn expect_in_view(round: Round) {
   rest = rest_pose(round.assembly.stages[0].joints)

@@ -32,7 +32,7 @@ test "on a phone, the numbers are in type of 11 pixels or more, and none covers 
   }
 }
 
-test "so they are on a heap that the view has widened for, and in its replay" {
+test "the numbers are readable on a heap that the view has widened for, and in its replay" {
   set_time_limit(120s)
   tab = open_saved(`{"order":18,"releases":[1,1,1,1,7],"place":"verdict"}`)
   tab.resize(360, 780)

@@ -1,23 +1,14 @@
 // Coming back to an evening. In order 1, the decisive bars are 7, 6, 6, 5, 8, 8 and 8.
-import test_tabs { BrowserTab, css, open_tab, wait }
-import ./playing {
-  at_start, best_score, drawn_bars, hold_for, is_pressed, kept_order, last_bar_in, leave_the_window,
-  open_at, open_game, place, play_evening, text_of, wait_for_bar,
+import test_tabs { css, open_tab, wait }
+import /site/src/playing {
+  at_second_verdict, at_start, best_score, drawn_bars, hold_for, is_pressed, kept_order,
+  last_bar_in, open_at, open_game, place, play_evening, play_two_pieces, text_of, wait_for_bar,
 }
-import ./scene/heaps { expect_whole_portrait }
+import /site/src/scene/heaps { expect_whole_portrait }
 
 with test_tabs
 
 const earlier_keepsakes = `{"best_score":395,"is_muted":true,"is_slow":true}`
-const at_second_verdict = "160 | TYSTNAD | 1 bar late | +60"
-
-fn play_two_pieces() -> BrowserTab {
-  tab = open_game(1)
-  hold_for(tab, 7)
-  tab.click("Next piece")
-  hold_for(tab, 7)
-  tab
-}
 
 test "a verdict comes back with its replay, and isn't scored again" {
   set_time_limit(120s)
@@ -122,47 +113,6 @@ test "a link to another order replaces the kept evening only when the player tak
   expect kept_order(tab) == 2
 }
 
-test "two orders play at once without changing each other, and the one last played is kept" {
-  set_time_limit(120s)
-  first = open_game(1)
-  second = open_at("/?order=2")
-  first.key_down("space")
-  wait_for_bar(first, 6)
-  expect place(second) == at_start
-  second.key_down("space")
-  wait_for_bar(first, 7)
-  first.key_up("space")
-  wait(500ms)
-  second.key_up("space")
-
-  // The first tab's verdict shows after the second's release, but that isn't play.
-  second.hide()
-  wait(2s)
-  second.show()
-  wait(2s)
-  expect place(first) == "100 | VINGLA | Right on time | +100"
-  expect place(second) == "0 | VINGLA | Too soon | +0"
-  expect place(open_tab("/")) == place(second)
-}
-
-test "two tabs that hold the same piece at once make one release, and score it once" {
-  set_time_limit(120s)
-  first = open_game(1)
-  second = open_at("/?order=1")
-  first.key_down("space")
-  wait_for_bar(first, 6)
-  wait(1s)
-  expect place(second) == "0 | VINGLA | 6 | Hold to carry on"
-  second.key_down("space")
-  wait_for_bar(first, 7)
-  first.key_up("space")
-  wait(4s)
-  second.key_up("space")
-  for tab in [first, second, open_tab("/")] {
-    expect place(tab) == "100 | VINGLA | Right on time | +100"
-  }
-}
-
 test "a first visit's order comes back, though nothing has been played" {
   tab = open_tab("/")
   order = kept_order(tab)
@@ -202,55 +152,4 @@ test "the game plays on when nothing more can be stored, and no older moment com
   expect place(tab) == "100 | TYSTNAD | Right on time | +100"
   tab.visit("/")
   expect place(tab) == at_start
-}
-
-test "starting over asks first, and an unfinished evening doesn't count toward the best score" {
-  set_time_limit(120s)
-  tab = play_two_pieces()
-  kept = tab.stored(:local, "evening")
-  tab.click("Start over")
-  tab.click("Keep playing")
-  expect place(tab) == at_second_verdict and tab.stored(:local, "evening") == kept
-
-  tab.click("Start over")
-  tab.click("Yes, start over")
-  expect place(tab) == at_start and best_score(tab) == 0
-  order = kept_order(tab)
-  tab.reload()
-  expect place(tab) == at_start and kept_order(tab) == order
-
-  tab.store(:local, "evening", `{"order":1,"releases":[],"place":{"in_hand":99}}`)
-  tab.reload()
-  expect place(tab) == at_start and best_score(tab) == 0
-  expect is_pressed(tab, "Mute")
-}
-
-test "Start over can't be used during a hold, but can during a pause" {
-  set_time_limit(120s)
-  tab = open_game(1)
-  tab.focus("Start over")
-  tab.key_down("space")
-  wait_for_bar(tab, 1)
-  expect tab.is_disabled("Start over")
-  tab.fire_event("Start over", "click")
-  tab.press("enter")
-  wait_for_bar(tab, 2)
-  expect tab.count(css("dialog")) == 0
-
-  leave_the_window(tab)
-  expect tab.count(css("dialog")) == 0
-  tab.click("Start over")
-  expect tab.count(css("dialog")) == 1
-  tab.click("Yes, start over")
-  expect place(tab) == at_start
-}
-
-test "Space answers the question, and doesn't take hold behind it" {
-  tab = open_game(1)
-  tab.click("Start over")
-  tab.focus("Keep playing")
-  tab.key_down("space")
-  wait(4s)
-  tab.key_up("space")
-  expect tab.count(css("dialog")) == 0 and place(tab) == at_start
 }

@@ -1,6 +1,6 @@
 // Opening a link to one frame.
 import test_tabs { BrowserTab, css, open_tab, wait }
-import ./playing {
+import /site/src/playing {
   at_start, best_score, chosen, drawn_bars, hold_for, in_order_2, is_frame_of, kept_order,
   last_bar_in, open_at, open_game, open_saved, order_2, place, text_of, wait_for_bar,
 }
@@ -95,7 +95,7 @@ test "the notice of a damaged link goes by itself after ten seconds" {
   expect notices(tab) == ""
 }
 
-test "the other parts alone are no link" {
+test "an address with a piece, aids and a way but no practice is no link" {
   tab = open_saved(order_2, address: "/?piece=3&aids=1&way=bars")
   expect place(tab) == in_order_2 and notices(tab) == ""
 }
@@ -160,21 +160,6 @@ test "a link to a frame that the evening has yet to let go waits until it has" {
   expect notices(tab) == ""
 }
 
-test "a link that's played in one tab leaves the kept evening to another that's playing" {
-  set_time_limit(120s)
-  playing = open_saved(order_2)
-  playing.key_down("space")
-  linked = open_at("/?practice=1&piece=1")
-  linked.key_down("space")
-  wait_for_bar(playing, 4)
-  playing.key_up("space")
-  wait_for_bar(linked, 3)
-  linked.key_up("space")
-  linked.click("Back to the evening")
-  expect place(linked) == "100 | TYSTNAD | Too soon | +0"
-  expect place(open_tab("/")) == "100 | TYSTNAD | Too soon | +0"
-}
-
 // In a test, the first order that's drawn at random is always 93104.
 test "a link works even if its order is the one that's drawn for a fresh evening" {
   tab = open_tab("/?practice=93104&piece=3")
@@ -194,7 +179,7 @@ test "a finished evening behind a link counts toward the best score only on goin
   expect text_of(tab, "#score") == "460" and best_score(tab) == 460
 }
 
-test "but a last verdict that comes during Practice counts at once" {
+test "a last verdict that comes during Practice counts toward the best score at once" {
   set_time_limit(120s)
   tab = open_saved(last_bar_in, address: "/?practice=2&piece=1")
   tab.click("Back to the evening")

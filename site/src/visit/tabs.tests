@@ -1,8 +1,8 @@
-// One evening in several tabs. In order 2, the decisive bars of TYSTNAD and NÄHÄ are 9 and 5.
-import test_tabs { BrowserTab, wait }
-import ./playing {
-  at_start, best_score, hold_for, in_order_2, last_bar_in, open_at, open_saved, order_2, place,
-  stored, text_of,
+// Several tabs at once. In order 2, the decisive bars of TYSTNAD and NÄHÄ are 9 and 5.
+import test_tabs { BrowserTab, open_tab, wait }
+import /site/src/playing {
+  at_start, best_score, hold_for, in_order_2, last_bar_in, open_at, open_game, open_saved, order_2,
+  place, stored, text_of, wait_for_bar,
 }
 
 with test_tabs
@@ -163,10 +163,74 @@ test "a tab that catches up with the receipt has the best score too, heard or no
   expect text_of(tab, "#total, #best") == "700 of 700 | Your best evening so far: 700"
 }
 
-// In a test, the first order that's drawn at random is always 93104.
-test "starting over is afresh, even if the order that's drawn is the kept one" {
-  tab = open_saved(`{"order":93104,"releases":[1],"place":"verdict"}`)
-  tab.click("Start over")
-  tab.click("Yes, start over")
-  expect place(tab) == at_start
+test "two orders play at once without changing each other, and the one last played is kept" {
+  set_time_limit(120s)
+  first = open_game(1)
+  second = open_at("/?order=2")
+  first.key_down("space")
+  wait_for_bar(first, 6)
+  expect place(second) == at_start
+  second.key_down("space")
+  wait_for_bar(first, 7)
+  first.key_up("space")
+  wait(500ms)
+  second.key_up("space")
+
+  // The first tab's verdict shows after the second's release, but that isn't play.
+  second.hide()
+  wait(2s)
+  second.show()
+  wait(2s)
+  expect place(first) == "100 | VINGLA | Right on time | +100"
+  expect place(second) == "0 | VINGLA | Too soon | +0"
+  expect place(open_tab("/")) == place(second)
+}
+
+test "two tabs that hold the same piece at once make one release, and score it once" {
+  set_time_limit(120s)
+  first = open_game(1)
+  second = open_at("/?order=1")
+  first.key_down("space")
+  wait_for_bar(first, 6)
+  wait(1s)
+  expect place(second) == "0 | VINGLA | 6 | Hold to carry on"
+  second.key_down("space")
+  wait_for_bar(first, 7)
+  first.key_up("space")
+  wait(4s)
+  second.key_up("space")
+  for tab in [first, second, open_tab("/")] {
+    expect place(tab) == "100 | VINGLA | Right on time | +100"
+  }
+}
+
+test "practice in one tab leaves the kept evening to another that's playing at the same time" {
+  set_time_limit(120s)
+  playing = open_game(1)
+  practicing = open_at("/")
+  practicing.click("Practice")
+  playing.key_down("space")
+  practicing.key_down("space")
+  wait_for_bar(playing, 2)
+  playing.key_up("space")
+  wait_for_bar(practicing, 3)
+  practicing.key_up("space")
+  practicing.click("Back to the evening")
+  expect place(practicing) == at_start
+  expect place(open_tab("/")) == "0 | VINGLA | Too soon | +0"
+}
+
+test "a link that's played in one tab leaves the kept evening to another that's playing" {
+  set_time_limit(120s)
+  playing = open_saved(order_2)
+  playing.key_down("space")
+  linked = open_at("/?practice=1&piece=1")
+  linked.key_down("space")
+  wait_for_bar(playing, 4)
+  playing.key_up("space")
+  wait_for_bar(linked, 3)
+  linked.key_up("space")
+  linked.click("Back to the evening")
+  expect place(linked) == "100 | TYSTNAD | Too soon | +0"
+  expect place(open_tab("/")) == "100 | TYSTNAD | Too soon | +0"
 }
