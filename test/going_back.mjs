@@ -2,7 +2,7 @@
 // Back and Forward, which in a real browser bring a page back just as it was left.
 import assert from "node:assert/strict";
 import { test } from "node:test";
-import { browserWith, link, openPlayer, order2 } from "./support/player.mjs";
+import { browserWith, link, openPlayer, order2, space } from "./support/player.mjs";
 
 async function behindTheLink(context) {
   const player = await openPlayer(await browserWith(context, { evening: order2 }));
@@ -15,19 +15,19 @@ test("Back doesn't undo the releases that were made behind a link", async contex
   const player = await behindTheLink(context);
   await player.playOn();
   await player.go(-1);
-  assert.equal(await player.evaluate("sessionStorage.cached"), "1");
-  assert.equal(await player.place(), "100 | ENVIS | Too soon");
+  assert.equal(await player.evaluate("counts.cached"), "1");
+  assert.equal(await player.place(), "100 | ENVIS | Too soon | +0");
   assert.equal(await player.textOf(".done span"), "100 | 0 | 0");
   await player.reload();
-  assert.equal(await player.place(), "100 | ENVIS | Too soon");
+  assert.equal(await player.place(), "100 | ENVIS | Too soon | +0");
 });
 
-test("nor does it bring back an evening that was given up", async context => {
+test("Back doesn't bring back an evening that was given up", async context => {
   const player = await behindTheLink(context);
   await player.startOver();
   await player.letGoAfter(2);
   await player.go(-1);
-  assert.equal(await player.place(), "0 | VINGLA | Too soon");
+  assert.equal(await player.place(), "0 | VINGLA | Too soon | +0");
 });
 
 // Each is an address, and what the player does there before leaving.
@@ -53,13 +53,11 @@ async function leaveAndReturn(context, [address, begin], meanwhile, step) {
   await begin(player);
   await (step < 0 ? player.visit(elsewhere) : player.go(-1));
   await meanwhile(player);
-  const cached = await player.evaluate("Number(sessionStorage.cached ?? 0)");
+  const cached = await player.evaluate("Number(counts.cached ?? 0)");
   await player.go(step);
-  assert.equal(await player.evaluate("Number(sessionStorage.cached)"), cached + 1);
+  assert.equal(await player.evaluate("Number(counts.cached)"), cached + 1);
   return player;
 }
-
-const kept = player => player.evaluate("localStorage.evening");
 
 for (const [at, [left, page]] of Object.entries(pagesLeft).entries()) {
   for (const step of [-1, 1]) {
@@ -68,13 +66,13 @@ for (const [at, [left, page]] of Object.entries(pagesLeft).entries()) {
       let played;
       const player = await leaveAndReturn(context, page, async it => {
         await make(it);
-        played = await kept(it);
+        played = await it.keptEvening();
       }, step);
 
       const shown = await player.textOf("body");
       await player.reload();
       assert.equal(shown, await player.textOf("body"));
-      assert.equal(await kept(player), played);
+      assert.equal(await player.keptEvening(), played);
     });
   }
 }
@@ -91,10 +89,10 @@ test("a page that's out of date can't be played, however long its reload takes",
   }`);
   await player.visit("/?from=chat");
   await player.startOver();
-  const played = await kept(player);
+  const played = await player.keptEvening();
   await player.evaluate("history.back()");
-  await player.until(`sessionStorage.cached === "1"`);
-  await player.send("Input.dispatchKeyEvent", { type: "keyDown", key: " ", code: "Space" });
+  await player.until(`counts.cached === "1"`);
+  await player.keyDown(space);
   assert.equal(await player.place(), "");
-  assert.equal(await kept(player), played);
+  assert.equal(await player.keptEvening(), played);
 });

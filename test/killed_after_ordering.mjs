@@ -13,11 +13,11 @@ test("the new order comes back, and so does the last evening's best score", asyn
   }
 
   await before.press("Order more furniture");
-  const ordered = await before.evaluate("localStorage.evening");
+  const ordered = await before.keptEvening();
   assert.notEqual(JSON.parse(ordered).order, 1);
 
   const after = await killAndOpen(browser);
   assert.equal(await after.place(), "0 | VINGLA | 0 | Press and hold");
-  assert.equal(await after.evaluate("localStorage.evening"), ordered);
+  assert.equal(await after.keptEvening(), ordered);
   assert.equal(await after.evaluate("JSON.parse(localStorage.keepsakes).best_score"), 460);
 });

@@ -9,7 +9,7 @@ test("a release comes back, and so do the receipt and a new best score", async c
   let player = await openPlayer(browser, "/?order=1");
   await player.letGoAfter(2);
   player = await killAndOpen(browser);
-  assert.equal(await player.place(), "0 | VINGLA | Too soon");
+  assert.equal(await player.place(), "0 | VINGLA | Too soon | +0");
   for (const bars of [6, 5, 4, 7, 8, 7]) {
     await player.press("Next piece");
     await player.letGoAfter(bars);

@@ -13,19 +13,16 @@ const links = [
   ["?order=79302", "Copy a challenge"],
 ];
 
-async function failToCopy(player, [width, height], [query, button], path = "/") {
-  await player.send("Emulation.setTouchEmulationEnabled", { enabled: true });
-  await player.send("Emulation.setDeviceMetricsOverride", { width, height, deviceScaleFactor: 1, mobile: true });
-  await player.visit(`/${query}`);
-  await player.evaluate(`
-    history.replaceState(history.state, "", "${path}");
-    navigator.clipboard.writeText = () => Promise.reject(new DOMException("", "NotAllowedError"));`);
+const refuseToCopy = `navigator.clipboard.writeText = () => Promise.reject(new DOMException("", "NotAllowedError"))`;
+
+async function failToCopy(player, screen, [query, button], path = "/") {
+  await player.resize(screen, { isPhone: true });
+  await player.visit(`/${query}`, { atStart: refuseToCopy });
+  await player.evaluate(`history.replaceState(history.state, "", "${path}")`);
   await player.press(button);
   await player.until(`document.querySelector(".toast")?.getAnimations().length === 0`);
   assert.ok((await player.textOf(".toast")).includes(player.origin + path + query));
 }
-
-const boxOf = (player, part) => player.evaluate(`(${part}).getBoundingClientRect().toJSON()`);
 
 function assertInside(outer, inner) {
   const isInside =
@@ -34,18 +31,20 @@ function assertInside(outer, inner) {
 }
 
 async function assertReadable(player) {
-  const text = `{ const range = new Range(); range.selectNodeContents(document.querySelector(".toast span")); return range; }`;
-  assertInside(await boxOf(player, `document.querySelector(".toast")`), await boxOf(player, `(() => ${text})()`));
+  const [notice] = await player.boxesOf(".toast");
+  assertInside(notice, await player.evaluate(`{
+    const text = new Range();
+    text.selectNodeContents(document.querySelector(".toast span"));
+    text.getBoundingClientRect().toJSON();
+  }`));
 }
 
 async function assertCloses(player, [width, height]) {
-  const notice = await boxOf(player, `document.querySelector(".toast")`);
-  const cross = await boxOf(player, `document.querySelector(".toast button")`);
+  const [notice] = await player.boxesOf(".toast");
+  const [cross] = await player.boxesOf(".toast button");
   assertInside({ left: 0, top: 0, right: width, bottom: height }, notice);
   assertInside(notice, cross);
-  const finger = { x: cross.x + cross.width / 2, y: cross.y + cross.height / 2 };
-  await player.send("Input.dispatchTouchEvent", { type: "touchStart", touchPoints: [finger] });
-  await player.send("Input.dispatchTouchEvent", { type: "touchEnd", touchPoints: [] });
+  await player.tap({ x: cross.x + cross.width / 2, y: cross.y + cross.height / 2 });
   await player.until(`!document.querySelector(".toast")`);
 }
 
@@ -64,7 +63,7 @@ for (const link of links) {
 const pathOf = letters => `/${"W".repeat(letters)}/`;
 
 for (const link of links) {
-  test(`so does the one after ${link[1]}, however wide the page's address is`, async context => {
+  test(`the notice after ${link[1]} shows the whole link and closes, however wide the page's address is`, async context => {
     const player = await openPlayer(await browserWith(context, { evening: receipt }));
     for (const screen of [...screens, [1280, 800]]) {
       for (const letters of [25, 250]) {
@@ -80,4 +79,20 @@ test("a link that's more than a screenful still leaves the × in reach", async c
   const player = await openPlayer(await browserWith(context));
   await failToCopy(player, screens[0], links[0], pathOf(2000));
   await assertCloses(player, screens[0]);
+});
+
+test("a link that wasn't copied has just its four parts, fits a phone, and leaves the round as it is", async context => {
+  const evening = { order: 1, releases: [7, 6], place: "verdict" };
+  const player = await openPlayer(await browserWith(context, { evening }));
+  await player.resize([390, 800], { isPhone: true });
+  await player.visit("/?order=1&from=chat#top", { atStart: refuseToCopy });
+  for (const label of ["Try it again", "No aids", "Bar by bar", "Helps", "Copy link"]) await player.press(label);
+  await player.waitFor("[data-kind=error]");
+  const [, shown] = (await player.textOf("[data-kind=error]")).match(/The link is ([!-~]+)/);
+  assert.equal(shown, `${player.origin}/?practice=1&piece=2&aids=4&way=bars`);
+  assert.match(await player.textOf(".answer"), /^Right. Bar 1 helps/);
+  assert.ok(await player.evaluate(`{
+    const toast = document.querySelector("[data-kind=error]");
+    toast.getBoundingClientRect().right <= 390 && toast.scrollWidth <= toast.clientWidth;
+  }`));
 });
