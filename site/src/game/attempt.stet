@@ -21,6 +21,7 @@ pub type Attempt {
   pub readonly kit: Kit,
   pub readonly turn: Turn,
   pub readonly is_judged: Bool = false,
+  // How far the frame is leaning just now, as `Kit.pose_at` takes it.
   swing: F64 = 0.0,
   // Seconds since the player let go.
   pub readonly seconds_alone: F64 = 0.0,

@@ -154,7 +154,8 @@ pub fn House.practice(edit self, drawn: Order) {
   claim identical(@game, old @game)
   claim if not old @is_holding() { @workshop is not none }
   claim if (old @workshop) is none and @workshop is some(workshop) {
-    workshop.kit().piece == @game.attempt.kit.piece
+    workshop.order != @game.evening.order
+      and workshop.kit().piece == @game.attempt.kit.piece
       and workshop.kit().aids == @game.attempt.kit.aids
       and workshop.way() == :hold
       and workshop.is_fresh()
